@@ -1,0 +1,60 @@
+// The kernel's fading average (kernel/sched/loadavg.c). Every five seconds it keeps most of the old
+// figure, and makes up the rest from the number of threads that are active at that instant.
+
+// Linux can't have more threads than this (PID_MAX_LIMIT).
+pub const max_threads = 4_194_304
+
+// The kernel counts in 2048ths of a thread, and its rounding can move the 15-minute figure by 0.09.
+// That would be repeated for each service, so these averages count in millionths.
+pub const one_thread = 1_000_000
+const one_hundredth = one_thread / 100
+
+pub type Threads = Int where 0 <= it <= max_threads
+pub type Level = Int where 0 <= it <= max_threads * one_thread
+
+// A number of threads as it's displayed. A remainder can be negative, but the kernel's figure
+// can't.
+pub type Load = Decimal(2)
+pub type Figure = Load where 0 <= it <= 4_194_304
+
+// `kept` is how many 2048ths of the old figure an update keeps: EXP_1, EXP_5 and EXP_15.
+pub table Span    | minutes: Int | kept: Int {
+  one_minute      | 1            | 1884
+  five_minutes    | 5            | 2014
+  fifteen_minutes | 15           | 2037
+}
+
+// One value for each Span, in order.
+pub type Figures = [Figure; 3]
+pub type Levels = [Level; 3]
+
+pub fn level_of(figure: Figure) -> Level { figure.units * one_hundredth }
+
+pub fn rounded(level: Level) -> Figure {
+  claim (result.units * 10_000 - level).abs() <= 5_000
+
+  Load.units((level + one_hundredth / 2) / one_hundredth)
+}
+
+// Returns the level after one update. Like the kernel, it rounds toward the target, so that a
+// steady target is reached in the end.
+pub fn step(level: Level, target: Level, span: Span) -> Level {
+  // It's the kernel's formula, to within a millionth of a thread.
+  claim (result * 2048 - (level * span.kept + target * (2048 - span.kept))).abs() < 2048
+
+  // It never overshoots, and never gets stuck.
+  claim min(level, target) <= result <= max(level, target)
+  claim level == target or result != level
+
+  weighted = level * span.kept + target * (2048 - span.kept)
+  if target >= level { (weighted + 2047) / 2048 } else { weighted / 2048 }
+}
+
+// Returns the level after several updates with the same target.
+pub fn after(level: Level, target: Level, span: Span, updates: Size) -> Level {
+  claim min(level, target) <= result <= max(level, target)
+
+  var current = level
+  for _ in 0..updates { current = step(current, target, span) }
+  current
+}
