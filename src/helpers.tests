@@ -18,3 +18,19 @@ fn displayed(fixed: Int) -> Figure { Load.units((fixed + 2048 / 200) * 100 / 204
 pub fn Kernel.figures(self) -> Figures {
   [displayed(@averages[0]), displayed(@averages[1]), displayed(@averages[2])]
 }
+
+pub fn stat_line(id: Int, name: Str, letter: Str, parent: Int = 1, started: Int = 100) -> Text {
+  "{id} ({name}) {letter} {parent} 7 7 0 -1 4194304 9 0 0 0 0 0 0 0 20 0 1 0 {started} 3133440 389\n"
+}
+
+// A process for a fake /proc. `states` has a letter for each of its threads.
+pub data Fake { id: Int, name: Text, states: Text, parent: Int = 1, started: Int = 100 }
+
+pub fn Fake.install(self, edit files: Map<Text, List<u8>>) {
+  files.retain((path, _) => not path.starts_with("/proc/{@id}/"))
+  for at in 0..@states.size {
+    line = stat_line(@id + at, @name, @states[at..at + 1], @parent, @started)
+    if at == 0 { files["/proc/{@id}/stat"] = line.bytes }
+    files["/proc/{@id}/task/{@id + at}/stat"] = line.bytes
+  }
+}

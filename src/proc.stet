@@ -1,0 +1,81 @@
+// Reads Linux's /proc. It stays away from cmdline and other files that read a process's memory,
+// since those block while the process is stuck on a disk, which is just when this tool is needed.
+import io
+import ./average { Figure, Figures, Load }
+
+// `resting` is every state that isn't load: asleep, idle, stopped, traced, parked or dead.
+pub type State = runnable | uninterruptible | resting
+
+// What a process's or a thread's stat file says. `id` and `started` together identify a process,
+// even after the id has been given to another. A name is whatever bytes the process chose.
+pub data Stat { id: Int, name: List<u8>, state: State, parent: Int, started: u64 }
+
+fn state_of(letter: u8) -> State {
+  claim (result == :runnable) == (letter == 'R')
+  claim (result == :uninterruptible) == (letter == 'D')
+
+  match letter {
+    'R' => :runnable
+    'D' => :uninterruptible
+    else => :resting
+  }
+}
+
+// A name can hold spaces, brackets and line breaks, so it ends at the last closing bracket.
+fn parse_stat(contents: [u8]) -> Stat? {
+  (id, some(after_id)) = contents.cut('(') else return none
+  (name, some(after_name)) = after_id.cut_last(')') else return none
+  fields = after_name.words().list()
+  [[letter], parent, ..] = fields else return none
+  Stat {
+    id: try id.trim().to_int(),
+    name,
+    state: state_of(letter),
+    parent: try parent.to_int(),
+    started: try (try fields.get(19)).to_u64(),
+  }
+}
+
+fn parse_figure(word: Str) -> Figure? { Figure.of(try Load.read(word)) }
+
+fn parse_load(contents: Str) -> Figures? {
+  [one, five, fifteen, ..] = contents.words().list() else return none
+  [try parse_figure(one), try parse_figure(five), try parse_figure(fifteen)]
+}
+
+pub data Unrecognized { path: Text }
+
+Unrecognized is Shown {
+  fn text(self) -> LogLine { "{@path}: it isn't in the form that Linux writes" }
+}
+
+pub fn load() -> Figures {
+  parse_load(io.read_text("/proc/loadavg")) else fail Unrecognized { path: "/proc/loadavg" }
+}
+
+// Returns none if the process or the thread has ended. One that ends partway through a call gives
+// ESRCH, which arrives as `other`, and a second try then finds that it's missing.
+fn unless_ended<T: Owned>(attempt: fn() -> T fails io.Error) -> T? {
+  {
+    attempt() catch io.Error { reason: :other, .. } { attempt() }
+  } catch io.Error { reason: :missing, .. } {
+    return none
+  }
+}
+
+fn read_stat(folder: Path) -> Stat? {
+  contents = try unless_ended(() => io.read("{folder}/stat"))
+  parse_stat(contents) else fail Unrecognized { path: "{folder.display()}/stat" }
+}
+
+pub fn process_ids() -> List<Int> { io.list_names("/proc").filter_map(name => name.to_int()) }
+
+// Returns none if the process has ended.
+pub fn process(id: Int) -> Stat? { read_stat("/proc/{id}") }
+
+// Returns the state of each thread that's still there. The process's own stat file only has the
+// state of its first thread.
+pub fn thread_states(id: Int) -> List<State> {
+  threads = unless_ended(() => io.list_names("/proc/{id}/task")) else return []
+  threads.filter_map(thread => read_stat("/proc/{id}/task/{thread}")?.state)
+}

@@ -1,0 +1,52 @@
+import system { FakeDisk }
+import ./helpers { Fake, stat_line }
+
+with Fs, Disk, FileInfo, FileControl = FakeDisk.new()
+
+test "a real stat line is read" {
+  line = "1929 (cat) R 1923 1923 1427 0 -1 4194304 100 0 0 0 0 0 0 0 20 0 1 0 3857 3133440 389 0\n"
+  expect parse_stat(line)
+    == Stat { id: 1929, name: "cat".bytes, state: :runnable, parent: 1923, started: 3857 }
+}
+
+test "a name can't pass for a state" (noise: List<u8>) {
+  name = concat([each("", ") R 1 ", "(\n) D"), noise])
+  line = concat(["5 (", name, stat_line(5, "", "S").trim_prefix("5 (")])
+  expect parse_stat(line) == Stat { id: 5, name, state: :resting, parent: 1, started: 100 }
+}
+
+test "a stat line that's cut short is refused" {
+  expect parse_stat(each("", "5", "5 (a", "5 (a)", "5 (a) R 1 2 3")) is none
+}
+
+test "the three figures are read exactly" {
+  Fs.files["/proc/loadavg"] = "112.07 0.10 0.00 1/153 1926\n".bytes
+  expect load() == [112.07, 0.10, 0.00]
+}
+
+test "impossible figures are refused" {
+  Fs.files["/proc/loadavg"] = each("", "1.00 2.00", "-1.00 0 0", "4294967295.00 0 0", "a b c").bytes
+  expect load() fails Unrecognized { .. }
+}
+
+test "each thread has its own state, even if the first has ended" {
+  Fake { id: 10, name: "exams", states: "ZRDSITtXP" }.install(edit Fs.files)
+  Fs.files["/proc/uptime"] = []
+  expect process_ids() == [10]
+  expect thread_states(10)[..3] == [:resting, :runnable, :uninterruptible]
+  expect thread_states(10)[3..] == List.filled(6, State.resting)
+}
+
+test "a process that has ended isn't an error" {
+  expect process(10) is none
+  expect thread_states(10).is_empty()
+
+  Fs.read.answer_next(:failed(:other))
+  expect process(10) is none
+}
+
+test "a process that can't be read isn't taken to have ended" {
+  Fake { id: 10, name: "exams", states: "R" }.install(edit Fs.files)
+  Fs.denied = ["/proc/10/stat"]
+  expect process(10) fails io.Error { reason: :denied, .. }
+}
