@@ -1,0 +1,51 @@
+import ./average { Load }
+
+// A reading of figures that have changed this many times.
+fn reading(changes: Size, time: Duration, taking: Duration = 0s) -> Reading {
+  began = MonotonicTime.distant_past() + time
+  Reading { load: [Load.units(changes), 0, 0], began, ended: began + taking }
+}
+
+test "a change is an update, however soon it comes" {
+  var pulse = Pulse.new(reading(0, 0s))
+  expect pulse.count_updates(reading(0, 100ms)) == 0
+  expect pulse.count_updates(reading(1, 200ms)) == 1
+  expect pulse.count_updates(reading(1, 300ms)) == 0
+}
+
+test "steady figures are updated by the clock" {
+  var pulse = Pulse.new(reading(0, 0s))
+  expect pulse.count_updates(reading(0, 5.5s)) == 0
+  expect pulse.count_updates(reading(0, 5.6s)) == 1
+  expect pulse.count_updates(reading(0, 10.5s)) == 0
+  expect pulse.count_updates(reading(0, 10.6s)) == 1
+}
+
+test "the updates during a pause are counted" {
+  var pulse = Pulse.new(reading(0, 0s))
+  expect pulse.count_updates(reading(each(0, 12), 62s)) == 12
+}
+
+test "a slow reading doesn't count an update twice" {
+  var pulse = Pulse.new(reading(0, 0s))
+  expect pulse.count_updates(reading(0, 4s, taking: 3s)) == 0
+  expect pulse.count_updates(reading(1, 7.1s)) == 1
+}
+
+// Each step waits for up to 25 seconds, and is followed by a reading.
+test "it's never ahead of the kernel, or more than two updates behind" (
+  phase: u8,
+  steps: List<(u8, Bool)>,
+) {
+  period = each(5001ms, 5004ms, 5010ms)
+  first_update_early_by = 19ms * Int(phase)
+  var pulse = Pulse.new(reading(0, 0s)), time = 0s, counted = 0, changes = 0, actual = 0
+  for (tenths, is_changing) in steps.first_items(50) {
+    time += 100ms * Int(tenths)
+    so_far = (time + first_update_early_by) / period
+    if so_far > actual and is_changing { changes += 1 }
+    actual = so_far
+    counted += pulse.count_updates(reading(changes, time))
+    expect actual - 2 <= counted <= actual
+  }
+}
