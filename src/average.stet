@@ -52,9 +52,23 @@ pub fn step(level: Level, target: Level, span: Span) -> Level {
 
 // Returns the level after several updates with the same target.
 pub fn after(level: Level, target: Level, span: Span, updates: Size) -> Level {
+  claim result == stepped(level, target, span, updates)
   claim min(level, target) <= result <= max(level, target)
 
   var current = level
-  for _ in 0..updates { current = step(current, target, span) }
+  for done in 0..updates {
+    invariant current == stepped(level, target, span, done)
+
+    current = step(current, target, span)
+  }
+
   current
+}
+
+pub spec fn stepped(level: Level, target: Level, span: Span, updates: Int) -> Level {
+  if updates <= 0 {
+    level
+  } else {
+    step(stepped(level, target, span, updates - 1), target, span)
+  }
 }

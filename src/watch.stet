@@ -1,9 +1,8 @@
 // All that's known after some time spent watching.
 import ./average { Figures, Span }
 import ./breakdown { Breakdown }
+import ./census { Updates }
 import ./ledger { Count, Ledger }
-
-pub type Updates = Size where it >= 1
 
 // `updates` counts the kernel's updates since watching began, and `missed` those with no sample.
 pub type Watch {
