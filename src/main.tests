@@ -48,14 +48,15 @@ test "a minute of an exam" with scenarios {
     expect tool.stdout() == """
       2027-03-01 09:00:59 UTC, after watching for 1m00s
 
-      Service          Threads          1 min  5 min  15 min
-      exams            runnable          1.27   0.36    0.13
-      exams            uninterruptible   0.00   0.00    0.00
-      mysqld           runnable          0.63   0.18    0.06
-      mysqld           uninterruptible   3.80   1.09    0.38
-      Before watching  unknown           1.47   3.27    3.75
-      Remainder        unexplained      +0.63  +0.19   +0.06
-      Machine's load                     7.80   5.09    4.38
+      Service          Threads            now  last 30s  1 min  5 min  15 min
+      exams            runnable          2.00      2.00   1.27   0.36    0.13
+      exams            uninterruptible   0.00      0.00   0.00   0.00    0.00
+      mysqld           runnable          1.00      1.00   0.63   0.18    0.06
+      mysqld           uninterruptible   6.00      6.00   3.80   1.09    0.38
+      Before watching  unknown           0.00      0.00   1.47   3.27    3.75
+      Remainder        unexplained      +1.00     +1.00  +0.63  +0.19   +0.06
+      Machine's load                    10.00     10.00   7.80   5.09    4.38
+        of which       fading memory                      0.00   0.00    0.00
 
 
       """
@@ -69,7 +70,7 @@ test "it reports at each update, even on an idle machine" with scenarios {
     tool = start_command("web")
     wait(21s)
     expect tool.stdout().count("after watching") == 4
-    expect row(tool, "Machine's load") == "0.00 0.00 0.00"
+    expect row(tool, "Machine's load") == "0.00 0.00 0.00 0.00 0.00"
     tool.signal(:int)
     expect tool.wait_for_exit(1s) == 130
   })
@@ -84,7 +85,20 @@ test "a service that restarts keeps its average" with scenarios {
     set_process(1000, "web", "")
     set_process(2000, "web", "RR")
     kernel.run(6, threads: 2)
-    expect row(tool, "web runnable") == "1.27 0.36 0.13"
+    expect row(tool, "web runnable") == "2.00 2.00 1.27 0.36 0.13"
+  })
+}
+
+test "a frightening load on a quiet machine is only a memory" with scenarios {
+  on_machine(() => {
+    var kernel = kernel_at(40)
+    set_process(1000, "web", "SRSS")
+    tool = start_command("web --count 3")
+    kernel.run(3, threads: 1)
+    expect row(tool, "web runnable") == "1.00 1.00 0.22 0.05 0.02"
+    expect row(tool, "Before watching unknown") == "0.00 0.00 31.14 38.04 39.36"
+    expect row(tool, "Machine's load") == "1.00 1.00 31.36 38.09 39.37"
+    expect row(tool, "of which fading memory") == "30.36 37.09 38.37"
   })
 }
 

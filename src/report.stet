@@ -14,9 +14,16 @@ fn row(label: Str, state: Str, columns: [Breakdown], cell: fn(Breakdown) -> Text
 }
 
 fn contributions(labels: [Text], watch: Watch) -> Text {
-  columns = Span.all.map(span => watch.average(span))
-  var headings: List<Text> = ["Service", "Threads"]
-  var rows: List<List<Text>> = [headings + Span.all.map(span => "{span.minutes} min")]
+  var headings: List<Text> = ["Service", "Threads", "now", "last 30s"]
+  var columns: List<Breakdown> = [watch.now(), watch.lately()]
+  var memory: List<Text> = ["  of which", "fading memory", "", ""]
+  for span in Span.all {
+    headings.push("{span.minutes} min")
+    columns.push(watch.average(span))
+    memory.push(watch.memory(span).text())
+  }
+
+  var rows: List<List<Text>> = [headings]
   for at, label in labels {
     rows.push(row(label, "runnable", columns, column => column.shares[at].runnable.text()))
     rows.push(
@@ -27,7 +34,8 @@ fn contributions(labels: [Text], watch: Watch) -> Text {
   rows.push(row("Before watching", "unknown", columns, column => column.unknown.text()))
   rows.push(row("Remainder", "unexplained", columns, column => signed(column.remainder)))
   rows.push(row("Machine's load", "", columns, column => column.total.text()))
-  unicode.format_table(rows, [:left, :left, :right, :right, :right])
+  rows.push(memory)
+  unicode.format_table(rows, [:left, :left, :right, :right, :right, :right, :right])
 }
 
 pub fn render(time: Str, labels: [Text], watch: Watch) -> Text {

@@ -1,12 +1,20 @@
 // All that's known after some time spent watching.
-import ./average { Figures, Span }
+import ./average { Figure, Figures, Level, Span, Threads, one_thread, rounded }
 import ./breakdown { Breakdown }
 import ./census { Updates }
-import ./ledger { Count, Ledger }
+import ./ledger { Account, Count, Ledger }
+
+// "Lately" is this many updates, or 30 seconds. A single sample of a busy server is too erratic to
+// say where its load is heading.
+pub const recent_updates = 6
+
+// The threads that were active at one update, in each service and on the whole machine.
+type Snapshot { update: Size, counts: List<Count>, machine: Threads }
 
 // `updates` counts the kernel's updates since watching began, and `missed` those with no sample.
 pub type Watch {
   ledgers: List<Ledger>,
+  recent: List<Snapshot> = [],
   pub readonly load: Figures,
   pub readonly updates: Size = 0,
   pub readonly missed: Size = 0,
@@ -25,8 +33,13 @@ pub fn Watch.record(edit self, updates: Updates, load: Figures, counts: [Count])
     ledger.update(counts)
   }
 
+  machine = census.threads_counted(@load[0], load[0], updates)
+  update = @updates + updates
+  @recent.retain(snapshot => update - snapshot.update < recent_updates)
+  @recent.push(Snapshot { update, counts, machine })
+
   @load = load
-  @updates += updates
+  @updates = update
   @missed += updates - 1
 }
 
@@ -36,3 +49,26 @@ pub fn Watch.average(self, span: Span) -> Breakdown {
   ledger = @ledgers[Int(span)]
   Breakdown.new(ledger.accounts, ledger.unknown, @load[Int(span)])
 }
+
+fn mean(snapshots: [Snapshot], threads: fn(Snapshot) -> Int) -> Level {
+  snapshots.sum(threads) * one_thread / snapshots.size
+}
+
+// The plain mean of some samples, in which nothing from earlier lingers.
+fn activity(snapshots: [Snapshot]) -> Breakdown {
+  require not snapshots.is_empty()
+
+  accounts = List.filled_by(snapshots[0].counts.size, at => Account {
+    runnable: mean(snapshots, snapshot => snapshot.counts[at].runnable),
+    uninterruptible: mean(snapshots, snapshot => snapshot.counts[at].uninterruptible),
+  })
+
+  Breakdown.new(accounts, 0, rounded(mean(snapshots, snapshot => snapshot.machine)))
+}
+
+// These three need an update to have been recorded.
+pub fn Watch.now(self) -> Breakdown { activity(@recent.last_items(1)) }
+pub fn Watch.lately(self) -> Breakdown { activity(@recent) }
+
+// How much of a figure is above what the machine has been doing lately, and so will fade by itself.
+pub fn Watch.memory(self, span: Span) -> Figure { max(@load[Int(span)] - @lately().total, 0) }

@@ -29,3 +29,30 @@ test "load that nobody saw goes to the remainder" {
   expect (average.shares[0].runnable, average.remainder, average.total) == (0.80, 5.53, 6.33)
   expect (watch.updates, watch.missed) == (12, 11)
 }
+
+test "lately is the last six updates" {
+  var kernel = Kernel {}, watch = Watch.new(1, [0, 0, 0])
+  for threads in [90, 6, 0, 0, 0, 0, 3] {
+    kernel.update(threads + 1)
+    watch.record(1, kernel.figures(), [Count { uninterruptible: threads }])
+  }
+
+  expect (watch.now().shares[0].uninterruptible, watch.now().total) == (3, 4)
+  expect (watch.lately().shares[0].uninterruptible, watch.lately().total) == (1.50, 2.50)
+  expect watch.memory(:one_minute) == watch.load[0] - 2.50
+  expect watch.memory(:fifteen_minutes) == 0
+}
+
+test "samples from before a pause aren't recent" {
+  var watch = Watch.new(1, [0, 0, 0])
+  watch.record(1, [0, 0, 0], [Count { runnable: 8 }])
+  watch.record(6, [0, 0, 0], [Count {}])
+  expect watch.lately().shares[0].runnable == 0
+}
+
+test "earlier load that's still going on isn't called a memory" {
+  var watch = Watch.new(1, [8, 8, 8])
+  watch.record(1, [8, 8, 8], [Count { runnable: 8 }])
+  expect watch.average(:one_minute).unknown == 7.36
+  expect watch.memory(each(Span.all)) == 0
+}
