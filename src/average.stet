@@ -24,6 +24,8 @@ pub table Span    | minutes: Int | kept: Int {
   fifteen_minutes | 15           | 2037
 }
 
+pub fn Span.lasting(minutes: Int) -> Span? { Span.all.first_where(span => span.minutes == minutes) }
+
 // One value for each Span, in order.
 pub type Figures = [Figure; 3]
 pub type Levels = [Level; 3]

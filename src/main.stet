@@ -1,9 +1,10 @@
-// whyload [--every DURATION] [--count N] SERVICE...
+// whyload [--every DURATION] [--count N] [--forecast MINUTES] SERVICE...
 import cli
 import io
 import system
 import tasks
 import zone
+import ./average { Span }
 import ./proc
 import ./pulse { Pulse, Reading }
 import ./report
@@ -16,17 +17,20 @@ import ./watch { Watch }
 // descendants.
 data Options {
   services: Arguments,
-  every: Interval = 5s,  // how often to report, in steps of 5s
-  count: ReportCount?,   // stop after this many reports
+  every: Interval = 5s,   // how often to report, in steps of 5s
+  count: ReportCount?,    // stop after this many reports
+  forecast: Minutes = 1,  // which average to forecast: 1, 5 or 15
 }
 
 Options is cli.Cli {
   services as "SERVICE", every as "--every DURATION", count as "--count N"
+  forecast as "--forecast MINUTES"
 }
 
 type Arguments = List<Text> where it.size > 0
 type Interval = Duration where it >= 5s and it.round_down(5s) == it, "has to be a multiple of 5s"
 type ReportCount = Int where it >= 1
+type Minutes = Int where Span.lasting(it) is not none, "has to be 1, 5 or 15"
 
 // Threads are sampled just after each of the kernel's updates, so this is how much later than the
 // kernel they're seen. That also keeps the work of sampling out of the kernel's count.
@@ -42,6 +46,7 @@ fn run(options: Options) {
   roster = sampler.enroll(services.parse(options.services))
   labels = roster.services.map(service => service.label)
   local = zone.local(system.time_zone())
+  forecast_span = Span.lasting(options.forecast) else panic("Minutes rules out any other number")
 
   first = read_load()
   var pulse = Pulse.new(first), watch = Watch.new(labels.size, first.load)
@@ -54,7 +59,8 @@ fn run(options: Options) {
     watch.record(updates, reading.load, sampler.sample(roster).counts)
     if 5s * (watch.updates - reported_at) < options.every { continue }
 
-    io.write_stdout(report.render(local.format("%F %T %Z", Clock.now()), labels, watch))
+    time = local.format("%F %T %Z", Clock.now())
+    io.write_stdout(report.render(time, labels, watch, forecast_span))
     reported_at = watch.updates
     reports += 1
   }

@@ -58,6 +58,11 @@ test "a minute of an exam" with scenarios {
       Machine's load                    10.00     10.00   7.80   5.09    4.38
         of which       fading memory                      0.00   0.00    0.00
 
+      The 1 min figure   now  in 30s  in 1m  in 2m  in 5m  in 15m
+      if nothing stops  7.80    8.67   9.19   9.70   9.99   10.00
+      if exams stops    7.80    7.88   7.93   7.97   8.00    8.00
+      if mysqld stops   7.80    5.91   4.76   3.65   3.03    3.00
+
 
       """
   })
@@ -93,20 +98,23 @@ test "a frightening load on a quiet machine is only a memory" with scenarios {
   on_machine(() => {
     var kernel = kernel_at(40)
     set_process(1000, "web", "SRSS")
-    tool = start_command("web --count 3")
+    tool = start_command("web --count 3 --forecast 15")
     kernel.run(3, threads: 1)
     expect row(tool, "web runnable") == "1.00 1.00 0.22 0.05 0.02"
     expect row(tool, "Before watching unknown") == "0.00 0.00 31.14 38.04 39.36"
     expect row(tool, "Machine's load") == "1.00 1.00 31.36 38.09 39.37"
     expect row(tool, "of which fading memory") == "30.36 37.09 38.37"
+    expect row(tool, "The 15 min figure") == "now in 30s in 1m in 2m in 5m in 15m"
+    expect row(tool, "if web stops") == "39.37 38.12 36.91 34.60 28.50 14.93"
   })
 }
 
 test "mistakes in the command line exit with 2" with scenarios {
   on_machine(() => {
     _ = kernel_at(0)
-    expect run_command(each("", "a --every 7s", "a --every 0s", "a --count 0", "a a")).exit_code
-      == 2
+    expect run_command(
+      each("", "a --every 7s", "a --every 0s", "a --count 0", "a --forecast 2", "a a")
+    ).exit_code == 2
     expect run_command("pid:9") == CommandResult {
       exit_code: 2,
       stderr: "whyload: \"pid:9\": there's no process with that id, or it can't be read\n",

@@ -1,7 +1,8 @@
 // Turns a watch into the text that the user reads.
 import unicode
-import ./average { Load, Span }
+import ./average { Figure, Load, Span }
 import ./breakdown { Breakdown }
+import ./forecast
 import ./watch { Watch }
 
 fn signed(load: Load) -> Text {
@@ -38,8 +39,51 @@ fn contributions(labels: [Text], watch: Watch) -> Text {
   unicode.format_table(rows, [:left, :left, :right, :right, :right, :right, :right])
 }
 
-pub fn render(time: Str, labels: [Text], watch: Watch) -> Text {
+table Horizon     | heading: Str | updates: Size {
+  now             | "now"        | 0
+  half_a_minute   | "in 30s"     | 6
+  one_minute      | "in 1m"      | 12
+  two_minutes     | "in 2m"      | 24
+  five_minutes    | "in 5m"      | 60
+  fifteen_minutes | "in 15m"     | 180
+}
+
+fn horizon_row(label: Str, cell: fn(Horizon) -> Text) -> List<Text> {
+  var cells: List<Text> = [label]
+  cells + Horizon.all.map(cell)
+}
+
+fn forecast_row(
+  label: Str,
+  load: Figure,
+  active: Figure,
+  stopped: Figure,
+  span: Span,
+) -> List<Text> {
+  horizon_row(
+    label,
+    horizon => forecast.figure_after(load, active, stopped, span, horizon.updates).text(),
+  )
+}
+
+fn forecasts(labels: [Text], watch: Watch, span: Span) -> Text {
+  load = watch.load[Int(span)]
+  lately = watch.lately()
+  var rows: List<List<Text>> = [
+    horizon_row("The {span.minutes} min figure", horizon => horizon.heading),
+    forecast_row("if nothing stops", load, lately.total, 0, span),
+  ]
+
+  for at, share in lately.shares {
+    stopped = share.runnable + share.uninterruptible
+    rows.push(forecast_row("if {labels[at]} stops", load, lately.total, stopped, span))
+  }
+
+  unicode.format_table(rows, [:left, :right, :right, :right, :right, :right, :right])
+}
+
+pub fn render(time: Str, labels: [Text], watch: Watch, forecast_span: Span) -> Text {
   seconds = watch.updates * 5
   title = "{time}, after watching for {seconds / 60}m{(seconds % 60).zero_pad(2)}s"
-  "{title}\n\n{contributions(labels, watch)}\n"
+  "{title}\n\n{contributions(labels, watch)}\n{forecasts(labels, watch, forecast_span)}\n"
 }
