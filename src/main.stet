@@ -49,6 +49,8 @@ fn run(options: Options) {
   forecast_span = Span.lasting(options.forecast) else panic("Minutes rules out any other number")
 
   first = read_load()
+  io.write_stdout(report.legend)
+
   var pulse = Pulse.new(first), watch = Watch.new(labels.size, first.load)
   var reports = 0, reported_at = 0
   while reports != options.count and tasks.sleep(poll_interval) is :woke {
@@ -56,11 +58,12 @@ fn run(options: Options) {
     updates = pulse.count_updates(reading)
     if updates == 0 { continue }
 
-    watch.record(updates, reading.load, sampler.sample(roster).counts)
+    sample = sampler.sample(roster)
+    watch.record(updates, reading.load, sample.counts)
     if 5s * (watch.updates - reported_at) < options.every { continue }
 
     time = local.format("%F %T %Z", Clock.now())
-    io.write_stdout(report.render(time, labels, watch, forecast_span))
+    io.write_stdout(report.render(time, labels, watch, sample, forecast_span))
     reported_at = watch.updates
     reports += 1
   }

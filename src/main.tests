@@ -45,7 +45,7 @@ test "a minute of an exam" with scenarios {
     kernel.run(12, threads: 10)
 
     expect tool.wait_for_exit(1s) == 0
-    expect tool.stdout() == """
+    expect tool.stdout() == report.legend + """
       2027-03-01 09:00:59 UTC, after watching for 1m00s
 
       Service          Threads            now  last 30s  1 min  5 min  15 min
@@ -106,6 +106,38 @@ test "a frightening load on a quiet machine is only a memory" with scenarios {
     expect row(tool, "of which fading memory") == "30.36 37.09 38.37"
     expect row(tool, "The 15 min figure") == "now in 30s in 1m in 2m in 5m in 15m"
     expect row(tool, "if web stops") == "39.37 38.12 36.91 34.60 28.50 14.93"
+  })
+}
+
+test "it says what it couldn't see" with scenarios {
+  on_machine(() => {
+    var kernel = kernel_at(0)
+    set_process(1000, "web", "R")
+    set_process(2000, "mail", "R")
+    main_host().edit_disk((edit disk) => disk.denied.push("/proc/2000/stat"))
+    tool = start_command("web mail --count 1")
+    kernel.run(1, threads: 2)
+    expect row(tool, "Remainder unexplained") == "+1.00 +1.00 +0.08 +0.01 0.00"
+    expect tool.stdout().lines().filter(line => line.starts_with("Note:")) == [
+      "Note: no process was found for mail.",
+      "Note: 1 process couldn't be read, so any load there is in the remainder.",
+    ]
+  })
+}
+
+test "it catches up after being paused" with scenarios {
+  on_machine(() => {
+    var kernel = kernel_at(10)
+    set_process(1000, "web", "S")
+    tool = start_command("web")
+    kernel.run(1, threads: 0)
+    tool.signal(:stop)
+    kernel.run(11, threads: 0)
+    tool.signal(:cont)
+    wait(1s)
+    expect row(tool, "Before watching unknown") == "0.00 0.00 3.67 8.18 9.37"
+    expect row(tool, "Note:")
+      == "the watch has missed 10 samples, so any load then went to the remainder."
   })
 }
 

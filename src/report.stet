@@ -1,9 +1,20 @@
 // Turns a watch into the text that the user reads.
+import printf
 import unicode
 import ./average { Figure, Load, Span }
 import ./breakdown { Breakdown }
 import ./forecast
+import ./sampler { Sample }
 import ./watch { Watch }
+
+pub const legend = """
+  Load is a fading average of the number of threads in two states. Runnable ones
+  are using a CPU or queuing for one. Uninterruptible ones are waiting, often for
+  a disk, and use no CPU. Fading memory is how far a figure is above the activity
+  of the last 30s. Forecasts suppose that whatever isn't stopped stays as busy.
+
+
+  """
 
 fn signed(load: Load) -> Text {
   if load > 0 { "+{load}" } else { load.text() }
@@ -82,8 +93,41 @@ fn forecasts(labels: [Text], watch: Watch, span: Span) -> Text {
   unicode.format_table(rows, [:left, :right, :right, :right, :right, :right, :right])
 }
 
-pub fn render(time: Str, labels: [Text], watch: Watch, forecast_span: Span) -> Text {
+// Says what the watch couldn't see, so that a zero isn't taken for an idle service.
+fn blind_spots(labels: [Text], watch: Watch, sample: Sample) -> Text {
+  var notes = ""
+  for at, label in labels {
+    if sample.is_present[at] { continue }
+    notes.add("Note: no process was found for {printf.replace_control_chars(label)}.\n")
+  }
+
+  if sample.unreadable > 0 {
+    processes = sample.unreadable.with_noun("process", "processes")
+    notes.add("Note: {processes} couldn't be read, so any load there is in the remainder.\n")
+  }
+
+  if watch.missed > 0 {
+    samples = watch.missed.with_noun("sample", "samples")
+    notes.add("Note: the watch has missed {samples}, so any load then went to the remainder.\n")
+  }
+
+  notes
+}
+
+pub fn render(
+  time: Str,
+  labels: [Text],
+  watch: Watch,
+  sample: Sample,
+  forecast_span: Span,
+) -> Text {
   seconds = watch.updates * 5
-  title = "{time}, after watching for {seconds / 60}m{(seconds % 60).zero_pad(2)}s"
-  "{title}\n\n{contributions(labels, watch)}\n{forecasts(labels, watch, forecast_span)}\n"
+  sections: List<Text> = [
+    "{time}, after watching for {seconds / 60}m{(seconds % 60).zero_pad(2)}s\n",
+    contributions(labels, watch),
+    forecasts(labels, watch, forecast_span),
+    blind_spots(labels, watch, sample),
+  ]
+
+  sections.filter(section => not section.is_empty()).join("\n") + "\n"
 }
