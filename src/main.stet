@@ -13,8 +13,8 @@ import ./services { Roster }
 import ./watch { Watch }
 
 // Shows which services the machine's load averages come from. A SERVICE is [LABEL=]PICK[,PICK...],
-// and a PICK is a process's name, the start of one followed by *, or pid:ID for a process and its
-// descendants.
+// and a PICK is a process's name, the start of one followed by *, pid:ID for a process and its
+// descendants, or unit:NAME for a systemd unit.
 data Options {
   services: Arguments,
   every: Interval = 5s,   // how often to report, in steps of 5s

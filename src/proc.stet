@@ -79,3 +79,23 @@ pub fn thread_states(id: Int) -> List<State> {
   threads = unless_ended(() => io.list_names("/proc/{id}/task")) else return []
   threads.filter_map(thread => read_stat("/proc/{id}/task/{thread}")?.state)
 }
+
+// systemd names each control group after its unit, in the unified hierarchy or else in its own.
+fn parse_units(contents: Str) -> List<Text> {
+  var names = List<Text>()
+  for line in contents.lines() {
+    (_, some(rest)) = line.cut(':') else continue
+    ("" | "name=systemd", some(path)) = rest.cut(':') else continue
+    for name in path.split('/') {
+      if not name.is_empty() { names.push(name) }
+    }
+  }
+
+  names
+}
+
+// Returns the systemd units that a process is inside, from the outermost slice down.
+pub fn units(id: Int) -> List<Text> {
+  contents = unless_ended(() => io.read("/proc/{id}/cgroup")) else return []
+  parse_units(contents.utf8_lossy())
+}

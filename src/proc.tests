@@ -50,3 +50,12 @@ test "a process that can't be read isn't taken to have ended" {
   Fs.denied = ["/proc/10/stat"]
   expect process(10) fails io.Error { reason: :denied, .. }
 }
+
+test "units are read from either of systemd's hierarchies" {
+  Fs.files["/proc/10/cgroup"] = each(
+    "0::/system.slice/a:b.service\n",
+    "4:memory:/other.service\n1:name=systemd:/system.slice/a:b.service\n0::/\n",
+  ).bytes
+  expect units(10) == ["system.slice", "a:b.service"]
+  expect units(11).is_empty()
+}

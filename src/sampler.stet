@@ -2,7 +2,7 @@
 import unix
 import ./average { max_threads }
 import ./ledger { Count }
-import ./proc { State }
+import ./proc { Stat, State }
 import ./services { Processes, Roster, Service }
 
 // `counts` and `is_present` have an item for each service. `unreadable` is how many processes
@@ -46,6 +46,13 @@ fn read_processes() -> (Processes, Size) {
 
 pub fn enroll(take chosen: List<Service>) -> Roster { Roster.new(chosen, read_processes().0) }
 
+fn Sample.add_process(edit self, roster: Roster, process: Stat, processes: Processes) {
+  units: List<Text> = if roster.needs_units() { proc.units(process.id) } else { [] }
+  owner = roster.owner(process, units, processes) else return
+  @is_present[owner] = true
+  @counts[owner] = add_threads(@counts[owner], proc.thread_states(process.id))
+}
+
 pub fn sample(roster: Roster) -> Sample {
   (processes, unreadable) = read_processes()
   var seen = Sample {
@@ -58,14 +65,7 @@ pub fn sample(roster: Roster) -> Sample {
     // This program is always running when it looks at itself.
     if id == Process.pid() { continue }
 
-    owner = roster.owner(process, processes) else continue
-    seen.is_present[owner] = true
-    states = proc.thread_states(id) catch _ {
-      seen.unreadable += 1
-      continue
-    }
-
-    seen.counts[owner] = add_threads(seen.counts[owner], states)
+    seen.add_process(roster, process, processes) catch _ { seen.unreadable += 1 }
   }
 
   seen

@@ -46,3 +46,17 @@ test "a process or a thread that ends during the sample is left out" {
   expect sample_of(["exams"])
     == Sample { counts: [Count { uninterruptible: 1 }], is_present: [true] }
 }
+
+test "a unit picks the processes inside it, whatever their names" {
+  for (id, unit) in [
+    (100, "exams.service"),
+    (200, "exams.service/workers"),
+    (300, "exams2.service"),
+  ] {
+    run(id, "python3", "R")
+    Fs.files["/proc/{id}/cgroup"] = "0::/system.slice/{unit}\n".bytes
+  }
+
+  expect sample_of([each("unit:exams", "unit:exams.service"), "unit:system.slice"]).counts
+    == [Count { runnable: 2 }, Count { runnable: 1 }]
+}

@@ -5,7 +5,7 @@ import ./proc { Stat }
 const kept_name_bytes = 15
 
 // One way to choose processes. `family` is a process along with its descendants.
-pub type Pick = name(Text) | name_prefix(Text) | family(Int)
+pub type Pick = name(Text) | name_prefix(Text) | family(Int) | unit(Text)
 
 pub data Service { label: Text, picks: List<Pick> }
 
@@ -28,6 +28,11 @@ fn parse_pick(text: Str) -> Pick {
     id = digits.to_int() else fail Problem.bad_id
     if id < 1 { fail Problem.bad_id }
     return :family(id)
+  }
+
+  if text.strip_prefix("unit:") is some(unit) {
+    if unit.is_empty() { fail Problem.blank }
+    return :unit(unit)
   }
 
   if text.strip_suffix("*") is some(start) { :name_prefix(start) } else { :name(text) }
@@ -92,15 +97,22 @@ fn is_cut_to(name: [u8], kept: [u8]) -> Bool {
   kept.size == kept_name_bytes and name.starts_with(kept)
 }
 
-fn Roster.is_picked(self, process: Stat, pick: Pick, processes: Processes) -> Bool {
+fn Roster.is_picked(self, process: Stat, units: [Text], pick: Pick, processes: Processes) -> Bool {
   match pick {
     :name(name) => process.name == name.bytes or is_cut_to(name, process.name)
     :name_prefix(start) => process.name.starts_with(start) or is_cut_to(start, process.name)
     :family(head) => @is_in_family(process, head, processes)
+    :unit(name) => units.any(unit => unit == name or unit.strip_suffix(".service") == name[..])
   }
 }
 
+pub fn Roster.needs_units(self) -> Bool {
+  @services.any(service => service.picks.any(pick => pick is :unit(_)))
+}
+
 // Returns the position of the first service that picks the process, so that none is counted twice.
-pub fn Roster.owner(self, process: Stat, processes: Processes) -> Size? {
-  @services.find_where(service => service.picks.any(pick => @is_picked(process, pick, processes)))
+pub fn Roster.owner(self, process: Stat, units: [Text], processes: Processes) -> Size? {
+  @services.find_where(
+    service => service.picks.any(pick => @is_picked(process, units, pick, processes))
+  )
 }

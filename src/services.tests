@@ -5,7 +5,7 @@ fn process(id: Int, name: Str, parent: Int = 0, started: u64 = 100) -> Stat {
 fn by_id(stats: [Stat]) -> Processes { Map.of(stats, stat => (stat.id, stat)) }
 
 fn owners(roster: Roster, stats: [Stat]) -> List<Size?> {
-  stats.map(stat => roster.owner(stat, by_id(stats)))
+  stats.map(stat => roster.owner(stat, [], by_id(stats)))
 }
 
 fn roster_of(arguments: [Text], stats: [Stat]) -> Roster {
@@ -20,7 +20,7 @@ test "a service has a label and picks" {
 }
 
 test "a mistake in a service is named" {
-  expect parse([each("", "=a", "a=", "a,,b")]) fails BadService { problem: :blank, .. }
+  expect parse([each("", "=a", "a=", "a,,b", "unit:")]) fails BadService { problem: :blank, .. }
   expect parse([each("pid:", "pid:0", "pid:-1", "pid:x")]) fails BadService { problem: :bad_id, .. }
   expect parse(["a", "a=b"]) fails BadService { argument: "a=b", problem: :repeated_label }
   expect roster_of(["pid:9"], []) fails BadService { argument: "pid:9", problem: :no_such_process }
