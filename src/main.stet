@@ -36,6 +36,9 @@ type Minutes = Int where Span.lasting(it) is not none, "has to be 1, 5 or 15"
 // kernel they're seen. That also keeps the work of sampling out of the kernel's count.
 const poll_interval = 100ms
 
+// What a shell shows for SIGPIPE. A reader such as `head` is free to leave.
+const closed_pipe_code: u8 = 141
+
 fn read_load() -> Reading {
   began = Clock.monotonic()
   load = proc.load()
@@ -72,7 +75,11 @@ fn run(options: Options) {
 fn main() -> u8 {
   options = cli.read<Options>("whyload") catch e { return cli.report(e) }
   run(options) catch e {
-    return io.report(if e is services.BadService(_) { 2 } else { 1 }, "whyload: {e}")
+    return match e {
+      services.BadService(_) => io.report(2, "whyload: {e}")
+      io.Error { reason: :closed, .. } => closed_pipe_code
+      else => io.report(1, "whyload: {e}")
+    }
   }
 
   0

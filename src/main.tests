@@ -160,3 +160,13 @@ test "a machine with no /proc exits with 1" with scenarios {
       == CommandResult { exit_code: 1, stderr: "whyload: \"/proc\": no such file or folder\n" }
   })
 }
+
+test "a reader that goes away ends it quietly" with scenarios {
+  on_machine(() => {
+    _ = kernel_at(0)
+    tool = start_command("web")
+    tool.close_output()
+    expect tool.wait_for_exit(10s) == 141
+    expect tool.stderr() == ""
+  })
+}
