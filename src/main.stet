@@ -9,7 +9,7 @@ import ./proc
 import ./pulse { Pulse, Reading }
 import ./report
 import ./sampler
-import ./services { Roster }
+import ./services
 import ./watch { Watch }
 
 // Shows which services the machine's load averages come from. A SERVICE is [LABEL=]PICK[,PICK...],
@@ -23,7 +23,9 @@ data Options {
 }
 
 Options is cli.Cli {
-  services as "SERVICE", every as "--every DURATION", count as "--count N"
+  services as "SERVICE"
+  every as "--every DURATION"
+  count as "--count N"
   forecast as "--forecast MINUTES"
 }
 
