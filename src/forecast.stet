@@ -1,36 +1,92 @@
 // Predicts a load average, supposing that whatever isn't stopped stays as busy as it's been lately.
-import ./average { Figure, Level, Span, after, level_of, rounded, stepped }
+import ./average { Figure, Level, Span, after, level_of, max_threads, rounded, stepped }
+import ./breakdown { Breakdown, Share }
 
-// Returns what the figure `load` will be after some updates, if `stopped` of the machine's `active`
-// threads stop now. Their past load doesn't vanish, but fades like any other.
+// The threads of these services, in hundredths.
+spec fn used_by(shares: [Share]) -> Int {
+  shares.sum(share => share.runnable.units + share.uninterruptible.units)
+}
+
+spec fn used_by_the_rest(shares: [Share], stopped: Size?) -> Int {
+  at = stopped else return used_by(shares)
+  used_by(shares[..at]) + used_by(shares[at + 1..])
+}
+
+// The activity that goes on if the service at position `stopped` stops, or if none does.
+fn activity_left(lately: Breakdown, stopped: Size?) -> Figure {
+  require lately.unknown == 0
+
+  claim result.units == used_by_the_rest(lately.shares, stopped) + max(lately.remainder.units, 0)
+
+  at = stopped else return lately.total
+  max(lately.total - lately.shares[at].runnable - lately.shares[at].uninterruptible, 0)
+}
+
+// Returns what the figure `load` will be after some updates, if that service stops now. Its past
+// load doesn't vanish, but fades like any other.
 pub fn figure_after(
   load: Figure,
-  active: Figure,
-  stopped: Figure,
+  lately: Breakdown,
+  stopped: Size?,
   span: Span,
   updates: Size,
 ) -> Figure {
-  claim min(load, max(active - stopped, 0)) <= result <= max(load, active - stopped)
+  claim min(load, activity_left(lately, stopped))
+    <= result
+    <= max(load, activity_left(lately, stopped))
 
-  // A service can be seen with more threads than the kernel counted an instant earlier.
-  left: Figure = max(active - stopped, 0)
-  rounded(after(level_of(load), level_of(left), span, updates))
+  // It never promises relief from the load of a service that's still running.
+  claim result.units >= min(load.units, used_by_the_rest(lately.shares, stopped))
+
+  rounded(after(level_of(load), level_of(activity_left(lately, stopped)), span, updates))
+}
+
+// How much of a figure is above the ongoing activity, and so will fade by itself.
+pub fn memory(load: Figure, lately: Breakdown) -> Figure {
+  claim result.units == max(load.units - used_by(lately.shares) - max(lately.remainder.units, 0), 0)
+
+  max(load - activity_left(lately, none), 0)
+}
+
+// If nothing stops, the memory fades as any load does once its threads are gone, and the rest of
+// the figure stays.
+pub proof fn memory_fades(load: Figure, lately: Breakdown, span: Span, updates: Size) {
+  spec fading = memory(load, lately)
+  claim if fading > 0 {
+    figure_after(load, lately, none, span, updates)
+      == load - fading + rounded(after(level_of(fading), 0, span, updates))
+  }
+
+  if fading > 0 {
+    excess_fades_alone(level_of(load), level_of(load - fading), span, updates)
+  }
+}
+
+proof fn excess_fades_alone(level: Level, target: Level, span: Span, updates: Size) {
+  require target <= level
+
+  claim stepped(level, target, span, updates) == target + stepped(level - target, 0, span, updates)
+
+  if updates > 0 { excess_fades_alone(level, target, span, updates - 1) }
 }
 
 pub proof fn stopping_is_never_worse(
   load: Figure,
-  active: Figure,
-  stopped: Figure,
+  lately: Breakdown,
+  stopped: Size,
   span: Span,
   updates: Size,
 ) {
-  claim figure_after(load, active, stopped, span, updates)
-    <= figure_after(load, active, 0, span, updates)
+  require stopped < lately.shares.size and lately.unknown == 0
+  require used_by(lately.shares) <= max_threads * 100
+
+  claim figure_after(load, lately, stopped, span, updates)
+    <= figure_after(load, lately, none, span, updates)
 
   lower_target_stays_lower(
     level_of(load),
-    level_of(max(active - stopped, 0)),
-    level_of(active),
+    level_of(activity_left(lately, stopped)),
+    level_of(activity_left(lately, none)),
     span,
     updates,
   )

@@ -1,5 +1,10 @@
-import ./average { Load }
+import ./average { one_thread }
 import ./helpers { Kernel }
+import ./ledger { Account }
+
+fn one_service(threads: Int, machine: Int) -> Breakdown {
+  Breakdown.new([Account { runnable: threads * one_thread }], 0, rounded(machine * one_thread))
+}
 
 test "it predicts what the kernel goes on to show" (
   earlier: u8,
@@ -12,8 +17,8 @@ test "it predicts what the kernel goes on to show" (
   for _ in 0..30 { kernel.update(earlier) }
   predicted = figure_after(
     kernel.figures()[Int(span)],
-    Load.units(100 * (Int(others) + stopped)),
-    Load.units(100 * Int(stopped)),
+    one_service(stopped, machine: Int(others) + stopped),
+    0,
     span,
     updates,
   )
@@ -24,6 +29,6 @@ test "it predicts what the kernel goes on to show" (
 }
 
 test "stopping more threads than the kernel counted leads to zero" {
-  expect figure_after(5, 2, 3, :one_minute, 12) == 1.84
-  expect figure_after(5, 2, 3, :one_minute, 180) == 0
+  expect figure_after(5, one_service(3, machine: 2), 0, :one_minute, 12) == 1.84
+  expect figure_after(5, one_service(3, machine: 2), 0, :one_minute, 180) == 0
 }

@@ -67,13 +67,13 @@ fn horizon_row(label: Str, cell: fn(Horizon) -> Text) -> List<Text> {
 fn forecast_row(
   label: Str,
   load: Figure,
-  active: Figure,
-  stopped: Figure,
+  lately: Breakdown,
+  stopped: Size?,
   span: Span,
 ) -> List<Text> {
   horizon_row(
     label,
-    horizon => forecast.figure_after(load, active, stopped, span, horizon.updates).text(),
+    horizon => forecast.figure_after(load, lately, stopped, span, horizon.updates).text(),
   )
 }
 
@@ -82,12 +82,11 @@ fn forecasts(labels: [Text], watch: Watch, span: Span) -> Text {
   lately = watch.lately()
   var rows: List<List<Text>> = [
     horizon_row("The {span.minutes} min figure", horizon => horizon.heading),
-    forecast_row("if nothing stops", load, lately.total, 0, span),
+    forecast_row("if nothing stops", load, lately, none, span),
   ]
 
-  for at, share in lately.shares {
-    stopped = share.runnable + share.uninterruptible
-    rows.push(forecast_row("if {labels[at]} stops", load, lately.total, stopped, span))
+  for at, label in labels {
+    rows.push(forecast_row("if {label} stops", load, lately, at, span))
   }
 
   unicode.format_table(rows, [:left, :right, :right, :right, :right, :right, :right])

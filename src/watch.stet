@@ -2,6 +2,7 @@
 import ./average { Figure, Figures, Level, Span, Threads, one_thread, rounded }
 import ./breakdown { Breakdown }
 import ./census { Updates }
+import ./forecast
 import ./ledger { Account, Count, Ledger }
 
 // "Lately" is this many updates, or 30 seconds. A single sample of a busy server is too erratic to
@@ -69,6 +70,4 @@ fn activity(snapshots: [Snapshot]) -> Breakdown {
 // These three need an update to have been recorded.
 pub fn Watch.now(self) -> Breakdown { activity(@recent.last_items(1)) }
 pub fn Watch.lately(self) -> Breakdown { activity(@recent) }
-
-// How much of a figure is above what the machine has been doing lately, and so will fade by itself.
-pub fn Watch.memory(self, span: Span) -> Figure { max(@load[Int(span)] - @lately().total, 0) }
+pub fn Watch.memory(self, span: Span) -> Figure { forecast.memory(@load[Int(span)], @lately()) }
