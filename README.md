@@ -40,8 +40,11 @@ It reports every 5 seconds until Ctrl-C. `--every 1m` reports less often, `--cou
 - **now** and **last 30s** are plain numbers of threads. The other three columns are the figures that `uptime` shows. Each column adds up to the machine's load.
 - **Before watching** is what's left of the load that was there at the start. Nobody knows whose it was. It falls to a third in about 1, 5 or 15 minutes.
 - **Remainder** is everything else: processes that you didn't name, threads that changed state between the kernel's look and ours about a tenth of a second later, and rounding, of which the kernel's own can reach 0.09. It's negative if we saw more than the kernel did. If it stays large, name more services.
-- **Fading memory** is how far a figure is above the machine's activity in the last 30 seconds. That much will go away by itself if nothing changes.
-- **The forecasts** suppose that whatever isn't stopped stays as busy as in the last 30 seconds.
+- **The ongoing activity** comes from the "last 30s" column, as it's displayed. It's all the services' threads, in both states, plus the remainder if that's positive. A negative remainder takes nothing away.
+- **Fading memory** is how far a figure is above the ongoing activity, or 0.00. That much will go away by itself if nothing changes.
+- **The forecasts** suppose that whatever isn't stopped stays as busy. "If nothing stops" heads for the ongoing activity, and "if X stops" heads for that less X's threads.
+
+Samples can't settle the future. The ongoing activity errs high when work comes in short bursts, or when a service shows threads that the kernel doesn't count. The forecasts are then too high, and the fading memory too low.
 
 ## What's proved
 These are about the calculations. Reading /proc, feeding them and printing their answers are only tested.
@@ -50,9 +53,10 @@ These are about the calculations. Reading /proc, feeding them and printing their
 - Each update follows the kernel's formula, to within a millionth of a thread.
 - Only the states R and D count as load, and each such thread of a process adds exactly one. Finding the threads, and choosing their service, are only tested.
 - The number of threads that the kernel counted on the whole machine is recovered exactly from two successive 1-minute figures, given our transcription of the kernel's arithmetic.
-- A forecast lies between the present figure and the activity that would be left, so it's never negative. Stopping a service never gives a higher forecast than stopping nothing.
+- A forecast lies between the present figure and the ongoing activity less the stopped service's threads. It never falls below what the services left running used in the last 30 seconds, unless the figure is already lower, and then it doesn't fall. Stopping a service never gives a higher forecast than stopping nothing.
+- Fading memory is exactly how far a figure is above the ongoing activity, or zero. In "if nothing stops", that much fades by the kernel's formula, and the rest of the figure stays.
 
 ## What's only tested, or checked at run time
-Keeping in step with the kernel, catching up after a pause, the 30-second means, the fading memory and the forecasts' values are tested, mostly against a model of the kernel. test/real_load.py puts real running, sleeping and uninterruptible threads in front of the built program. Picking by systemd unit, and processes that can't be read, are tested only on a simulated /proc.
+Keeping in step with the kernel, catching up after a pause, the 30-second means and the forecasts' other values are tested, mostly against a model of the kernel. test/real_load.py puts real running, sleeping and uninterruptible threads in front of the built program. Picking by systemd unit, and processes that can't be read, are tested only on a simulated /proc.
 
 At run time, the program is denied every file but /proc and the time zone's, and can't write any.

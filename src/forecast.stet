@@ -1,5 +1,5 @@
 // Predicts a load average, supposing that whatever isn't stopped stays as busy as it's been lately.
-import ./average { Figure, Level, Span, after, level_of, max_threads, rounded, stepped }
+import ./average { Figure, Level, Load, Span, after, level_of, max_threads, rounded, stepped }
 import ./breakdown { Breakdown, Share }
 
 // The threads of these services, in hundredths.
@@ -18,8 +18,11 @@ fn activity_left(lately: Breakdown, stopped: Size?) -> Figure {
 
   claim result.units == used_by_the_rest(lately.shares, stopped) + max(lately.remainder.units, 0)
 
-  at = stopped else return lately.total
-  max(lately.total - lately.shares[at].runnable - lately.shares[at].uninterruptible, 0)
+  // A negative remainder means that the services were seen with more threads than the kernel
+  // counted an instant earlier. They're no less busy for that, so it's put back.
+  ongoing: Load = lately.total - min(lately.remainder, 0)
+  at = stopped else return ongoing
+  ongoing - lately.shares[at].runnable - lately.shares[at].uninterruptible
 }
 
 // Returns what the figure `load` will be after some updates, if that service stops now. Its past

@@ -10,8 +10,10 @@ import ./watch { Watch }
 pub const legend = """
   Load is a fading average of the number of threads in two states. Runnable ones
   are using a CPU or queuing for one. Uninterruptible ones are waiting, often for
-  a disk, and use no CPU. Fading memory is how far a figure is above the activity
-  of the last 30s. Forecasts suppose that whatever isn't stopped stays as busy.
+  a disk, and use no CPU. The ongoing activity is the services' threads in the
+  last 30s, plus that column's remainder if it's positive. Fading memory is how
+  far a figure is above that activity. Forecasts head for it, less the threads
+  of the service that stops.
 
 
   """
