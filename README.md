@@ -54,7 +54,7 @@ These are about the calculations. Reading /proc, feeding them and printing their
 - Only the states R and D count as load, and each such thread of a process adds exactly one. Finding the threads, and choosing their service, are only tested.
 - The number of threads that the kernel counted on the whole machine is recovered exactly from two successive 1-minute figures, given our transcription of the kernel's arithmetic.
 - A forecast lies between the present figure and the ongoing activity less the stopped service's threads. It never falls below what the services left running used in the last 30 seconds, unless the figure is already lower, and then it doesn't fall. Stopping a service never gives a higher forecast than stopping nothing.
-- Fading memory is exactly how far a figure is above the ongoing activity, or zero. In "if nothing stops", that much fades by the kernel's formula, and the rest of the figure stays.
+- Fading memory is exactly how far a figure is above the ongoing activity, or zero. If there is any, "if nothing stops" fades just that much by the kernel's formula, and keeps the rest of the figure.
 
 ## What's only tested, or checked at run time
 Keeping in step with the kernel, catching up after a pause, the 30-second means and the forecasts' other values are tested, mostly against a model of the kernel. test/real_load.py puts real running, sleeping and uninterruptible threads in front of the built program. Picking by systemd unit, and processes that can't be read, are tested only on a simulated /proc.
