@@ -9,13 +9,17 @@ pub const max_threads = 4_194_304
 pub const one_thread = 1_000_000
 const one_hundredth = one_thread / 100
 
+// Figures that have each been rounded up can add up to more threads than there are, though never to
+// more than twice as many.
+pub const max_figure = 2 * max_threads
+
 pub type Threads = Int where 0 <= it <= max_threads
-pub type Level = Int where 0 <= it <= max_threads * one_thread
+pub type Level = Int where 0 <= it <= max_figure * one_thread
 
 // A number of threads as it's displayed. A remainder can be negative, but the kernel's figure
 // can't.
 pub type Load = Decimal(2)
-pub type Figure = Load where 0 <= it <= 4_194_304
+pub type Figure = Load where 0 <= it.units <= max_figure * 100
 
 // `kept` is how many 2048ths of the old figure an update keeps: EXP_1, EXP_5 and EXP_15.
 pub table Span    | minutes: Int | kept: Int {

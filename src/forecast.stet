@@ -1,5 +1,5 @@
 // Predicts a load average, supposing that whatever isn't stopped stays as busy as it's been lately.
-import ./average { Figure, Level, Load, Span, after, level_of, max_threads, rounded, stepped }
+import ./average { Figure, Level, Load, Span, after, level_of, max_figure, rounded, stepped }
 import ./breakdown { Breakdown, Share }
 
 // The threads of these services, in hundredths.
@@ -81,7 +81,7 @@ pub proof fn stopping_is_never_worse(
   updates: Size,
 ) {
   require stopped < lately.shares.size and lately.unknown == 0
-  require used_by(lately.shares) <= max_threads * 100
+  require used_by(lately.shares) <= max_figure * 100
 
   claim figure_after(load, lately, stopped, span, updates)
     <= figure_after(load, lately, none, span, updates)

@@ -1,7 +1,7 @@
 // Reads Linux's /proc. It stays away from cmdline and other files that read a process's memory,
 // since those block while the process is stuck on a disk, which is just when this tool is needed.
 import io
-import ./average { Figure, Figures, Load }
+import ./average { Figure, Figures, Load, max_threads }
 
 // `resting` is every state that isn't load: asleep, idle, stopped, traced, parked or dead.
 pub type State = runnable | uninterruptible | resting
@@ -36,7 +36,10 @@ fn parse_stat(contents: [u8]) -> Stat? {
   }
 }
 
-fn parse_figure(word: Str) -> Figure? { Figure.of(try Load.read(word)) }
+fn parse_figure(word: Str) -> Figure? {
+  figure = try Figure.of(try Load.read(word))
+  if figure.units <= max_threads * 100 { figure } else { none }
+}
 
 fn parse_load(contents: Str) -> Figures? {
   [one, five, fifteen, ..] = contents.words().list() else return none

@@ -25,7 +25,8 @@ test "the three figures are read exactly" {
 }
 
 test "impossible figures are refused" {
-  Fs.files["/proc/loadavg"] = each("", "1.00 2.00", "-1.00 0 0", "4294967295.00 0 0", "a b c").bytes
+  Fs.files["/proc/loadavg"] =
+    each("", "1.00 2.00", "-1.00 0 0", "4194304.01 0 0", "4294967295.00 0 0", "a b c").bytes
   expect load() fails Unrecognized { .. }
 }
 

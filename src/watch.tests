@@ -1,3 +1,4 @@
+import ./average { max_threads }
 import ./helpers { Kernel }
 
 test "if every active thread is watched, only the kernel's rounding is left over" (
@@ -55,4 +56,17 @@ test "earlier load that's still going on isn't called a memory" {
   watch.record(1, [8, 8, 8], [Count { runnable: 8 }])
   expect watch.average(:one_minute).unknown == 7.36
   expect watch.memory(each(Span.all)) == 0
+}
+
+test "rounding can take the ongoing activity past Linux's limit on threads" {
+  var watch = Watch.new(4, [0, 0, 0])
+  for last_thread_in in [1, 2, 3, 3, 3, 3] {
+    var counts: List<Count> = [Count { runnable: max_threads - 1 }, Count {}, Count {}, Count {}]
+    counts[last_thread_in].runnable = 1
+    watch.record(1, [0, 0, 0], counts)
+  }
+
+  expect watch.lately().shares.map(share => share.runnable) == [4_194_303, 0.17, 0.17, 0.67]
+  expect watch.memory(:one_minute) == 0
+  expect forecast.figure_after(0, watch.lately(), none, :one_minute, 1000) == 4_194_304.01
 }
