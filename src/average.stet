@@ -34,7 +34,11 @@ pub fn Span.lasting(minutes: Int) -> Span? { Span.all.first_where(span => span.m
 pub type Figures = [Figure; 3]
 pub type Levels = [Level; 3]
 
-pub fn level_of(figure: Figure) -> Level { figure.units * one_hundredth }
+pub fn level_of(figure: Figure) -> Level {
+  claim result == figure.units * 10_000
+
+  figure.units * one_hundredth
+}
 
 pub fn rounded(level: Level) -> Figure {
   claim (result.units * 10_000 - level).abs() <= 5_000
@@ -77,4 +81,54 @@ pub spec fn stepped(level: Level, target: Level, span: Span, updates: Int) -> Le
   } else {
     step(stepped(level, target, span, updates - 1), target, span)
   }
+}
+
+// What's left of the gap to the target is (kept / 2048)^updates of it, to within a millionth of a
+// thread for each update.
+pub proof fn fades_exponentially(level: Level, target: Level, span: Span, updates: Size) {
+  spec whole = Int(2048).power(updates)
+  spec left = stepped(level, target, span, updates) - target
+  claim (left * whole - (level - target) * span.kept.power(updates)).abs() <= updates * whole
+
+  if updates > 0 { fades_exponentially(level, target, span, updates - 1) }
+}
+
+// After the span's own 1, 5 or 15 minutes, 36% to 38% of the gap is left, give or take a millionth
+// of a thread for each of up to 180 updates.
+pub proof fn a_span_leaves_a_third(level: Level, target: Level, span: Span) {
+  spec gap = (level - target).abs()
+  spec left = (stepped(level, target, span, 12 * span.minutes) - target).abs()
+  claim 36 * gap - 18_000 <= 100 * left <= 38 * gap + 18_000
+
+  updates = 12 * span.minutes
+  fades_exponentially(level, target, span, updates)
+  kept_over_a_span(span)
+  scaled_gap(
+    level - target,
+    stepped(level, target, span, updates) - target,
+    span.kept.power(updates),
+    Int(2048).power(updates),
+    updates,
+  )
+}
+
+proof fn kept_over_a_span(span: Span) {
+  spec whole = Int(2048).power(12 * span.minutes)
+  claim 36 * whole <= 100 * span.kept.power(12 * span.minutes) <= 38 * whole
+
+  power_of_power(2048, 12, span.minutes)
+  power_of_power(span.kept, 12, span.minutes)
+  cases span
+  unfold Int(2048).power(12) 13
+  unfold span.kept.power(12) 13
+  unfold Int(2048).power(12).power(span.minutes) 16
+  unfold span.kept.power(12).power(span.minutes) 16
+}
+
+// Divides the bound of `fades_exponentially` by `whole`.
+proof fn scaled_gap(gap: Int, left: Int, kept: Int, whole: Int, error: Int) {
+  require whole > 0, 36 * whole <= 100 * kept <= 38 * whole
+  require (left * whole - gap * kept).abs() <= error * whole
+
+  claim 36 * gap.abs() - 100 * error <= 100 * left.abs() <= 38 * gap.abs() + 100 * error
 }

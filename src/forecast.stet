@@ -12,11 +12,26 @@ spec fn used_by_the_rest(shares: [Share], stopped: Size?) -> Int {
   used_by(shares[..at]) + used_by(shares[at + 1..])
 }
 
+// Whether a forecast can start from this column: it has no load from before watching, and the
+// services' threads fit in a figure.
+pub spec fn is_activity(column: Breakdown) -> Bool {
+  column.unknown == 0 and used_by(column.shares) <= max_figure * 100
+}
+
+spec fn can_stop(lately: Breakdown, stopped: Size?) -> Bool {
+  if stopped is some(at) { at < lately.shares.size } else { true }
+}
+
+// Where a forecast should head, in hundredths.
+spec fn heads_for(lately: Breakdown, stopped: Size?) -> Int {
+  used_by_the_rest(lately.shares, stopped) + max(lately.remainder.units, 0)
+}
+
 // The activity that goes on if the service at position `stopped` stops, or if none does.
 fn activity_left(lately: Breakdown, stopped: Size?) -> Figure {
   require lately.unknown == 0
 
-  claim result.units == used_by_the_rest(lately.shares, stopped) + max(lately.remainder.units, 0)
+  claim result.units == heads_for(lately, stopped)
 
   // A negative remainder means that the services were seen with more threads than the kernel
   // counted an instant earlier. They're no less busy for that, so it's put back.
@@ -34,6 +49,10 @@ pub fn figure_after(
   span: Span,
   updates: Size,
 ) -> Figure {
+  // It's what the kernel's updates would make of the figure, if the activity that's left went on.
+  spec target = heads_for(lately, stopped) * 10_000
+  claim result == rounded(stepped(load.units * 10_000, target, span, updates))
+
   claim min(load, activity_left(lately, stopped))
     <= result
     <= max(load, activity_left(lately, stopped))
@@ -80,8 +99,7 @@ pub proof fn stopping_is_never_worse(
   span: Span,
   updates: Size,
 ) {
-  require stopped < lately.shares.size and lately.unknown == 0
-  require used_by(lately.shares) <= max_figure * 100
+  require is_activity(lately) and can_stop(lately, stopped)
 
   claim figure_after(load, lately, stopped, span, updates)
     <= figure_after(load, lately, none, span, updates)
@@ -109,4 +127,16 @@ proof fn lower_target_stays_lower(
   if updates > 0 {
     lower_target_stays_lower(level, low, high, span, updates - 1)
   }
+}
+
+// In the average's own span of 1, 5 or 15 minutes, a forecast covers 62% to 64% of the way, give or
+// take a hundredth. That's so whether it's rising or falling.
+pub proof fn covers_most_of_the_way(load: Figure, lately: Breakdown, stopped: Size?, span: Span) {
+  require is_activity(lately) and can_stop(lately, stopped)
+
+  spec gap = (load.units - heads_for(lately, stopped)).abs()
+  spec moved = (load - figure_after(load, lately, stopped, span, 12 * span.minutes)).units.abs()
+  claim 62 * gap - 100 <= 100 * moved <= 64 * gap + 100
+
+  average.a_span_leaves_a_third(level_of(load), level_of(activity_left(lately, stopped)), span)
 }
