@@ -76,6 +76,8 @@ pub fn after(level: Level, target: Level, span: Span, updates: Size) -> Level {
 }
 
 pub spec fn stepped(level: Level, target: Level, span: Span, updates: Int) -> Level {
+  claim min(level, target) <= result <= max(level, target)
+
   if updates <= 0 {
     level
   } else {
@@ -115,14 +117,6 @@ pub proof fn a_span_leaves_a_third(level: Level, target: Level, span: Span) {
 proof fn kept_over_a_span(span: Span) {
   spec whole = Int(2048).power(12 * span.minutes)
   claim 36 * whole <= 100 * span.kept.power(12 * span.minutes) <= 38 * whole
-
-  power_of_power(2048, 12, span.minutes)
-  power_of_power(span.kept, 12, span.minutes)
-  cases span
-  unfold Int(2048).power(12) 13
-  unfold span.kept.power(12) 13
-  unfold Int(2048).power(12).power(span.minutes) 16
-  unfold span.kept.power(12).power(span.minutes) 16
 }
 
 // Divides the bound of `fades_exponentially` by `whole`.

@@ -1,6 +1,6 @@
 // Keeps a fading average for each service and state, and one for the load that was there before
 // watching began.
-import ./average { Figures, Level, Span, Threads, one_thread, step }
+import ./average { Figures, Level, Span, Threads, after, one_thread, step, stepped }
 
 // How many of one service's threads were in each of the two states that count as load.
 pub data Count { runnable: Threads = 0, uninterruptible: Threads = 0 }
@@ -55,5 +55,21 @@ pub fn Ledger.update(edit self, counts: [Count]) {
       runnable: step(account.runnable, count.runnable * one_thread, @span),
       uninterruptible: step(account.uninterruptible, count.uninterruptible * one_thread, @span),
     }
+  }
+}
+
+// Applies updates at which nobody looked, and so gives no service anything for them.
+pub fn Ledger.fade(edit self, updates: Size) {
+  claim @span == old @span and @accounts.size == (old @accounts).size
+  claim @unknown == stepped(old @unknown, 0, @span, updates)
+  claim every at, account in old @accounts {
+    @accounts[at].runnable == stepped(account.runnable, 0, @span, updates)
+      and @accounts[at].uninterruptible == stepped(account.uninterruptible, 0, @span, updates)
+  }
+
+  @unknown = after(@unknown, 0, @span, updates)
+  for edit account in @accounts {
+    account.runnable = after(account.runnable, 0, @span, updates)
+    account.uninterruptible = after(account.uninterruptible, 0, @span, updates)
   }
 }

@@ -20,3 +20,17 @@ test "the accounts don't depend on the earlier load" (
     expect quiet.accounts == busy.accounts
   }
 }
+
+test "updates that nobody saw are like idle ones" (
+  span: Span,
+  load: Figures,
+  count: Count,
+  missed: u8,
+) {
+  var paused = Ledger.new(span, 1, load)
+  paused.update([count])
+  var idle = copy paused
+  paused.fade(missed)
+  for _ in 0..missed { idle.update([Count {}]) }
+  expect paused == idle
+}

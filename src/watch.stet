@@ -1,43 +1,103 @@
 // All that's known after some time spent watching.
-import ./average { Figure, Figures, Level, Span, Threads, one_thread, rounded }
+import ./average { Figure, Figures, Level, Span, one_thread, rounded }
 import ./breakdown { Breakdown }
 import ./census { Updates }
 import ./forecast
+import ./history { Kind, Snapshot, earned, inherited, last_update }
 import ./ledger { Account, Count, Ledger }
 
 // "Lately" is this many updates, or 30 seconds. A single sample of a busy server is too erratic to
 // say where its load is heading.
 pub const recent_updates = 6
 
-// The threads that were active at one update, in each service and on the whole machine.
-type Snapshot { update: Size, counts: List<Count>, machine: Threads }
-
 // `updates` counts the kernel's updates since watching began, and `missed` those with no sample.
+// For proofs, `first_load` is the load at the start, and `samples` is every snapshot since.
 pub type Watch {
   ledgers: List<Ledger>,
   recent: List<Snapshot> = [],
   pub readonly load: Figures,
   pub readonly updates: Size = 0,
   pub readonly missed: Size = 0,
+  pub readonly service_count: ProofOnly<Size>,
+  first_load: ProofOnly<Figures>,
+  samples: ProofOnly<List<Snapshot>> = proof_only([]),
+}
+  claim @updates == last_update(@samples) and @missed == @updates - @samples.size
+  claim every snapshot in @samples { snapshot.counts.size == @service_count }
+  claim @ledgers.size == 3
+  claim every at, ledger in @ledgers {
+    Int(ledger.span) == at and is_kept(ledger, @service_count, @first_load, @samples)
+  }
+  claim every method {
+    @service_count == old @service_count and @first_load == old @first_load
+  }
+  claim every method { (old @samples).is_prefix_of(@samples) }
+
+// Whether a ledger holds just what the samples and the first load have put there.
+spec fn is_kept(
+  ledger: Ledger,
+  service_count: Int,
+  first_load: Figures,
+  samples: [Snapshot],
+) -> Bool {
+  ledger.unknown == inherited(first_load, ledger.span, last_update(samples))
+    and ledger.accounts.size == service_count
+    and every service, account in ledger.accounts {
+      account.runnable == earned(samples, service, :runnable, ledger.span)
+        and account.uninterruptible == earned(samples, service, :uninterruptible, ledger.span)
+    }
 }
 
 pub fn Watch.new(service_count: Size, load: Figures) -> Watch {
-  Watch { ledgers: Span.all.map(span => Ledger.new(span, service_count, load)), load }
+  claim result.service_count == service_count and result.samples.is_empty()
+  claim result.first_load == load and result.load == load
+
+  Watch {
+    ledgers: Span.all.map(span => Ledger.new(span, service_count, load)),
+    load,
+    service_count: proof_only(service_count),
+    first_load: proof_only(load),
+  }
 }
 
 // Records that the kernel has made some updates, which left `load`. The counts only stand for the
 // last of them. Nobody saw what ran at the others, so that load ends up in the remainder.
 pub fn Watch.record(edit self, updates: Updates, load: Figures, counts: [Count]) {
-  unseen = List.filled(counts.size, Count {})
-  for edit ledger in @ledgers {
-    for _ in 1..updates { ledger.update(unseen) }
+  proved require counts.size == @service_count
+
+  claim @load == load and @updates == old @updates + updates
+  spec counted = census.threads_counted((old @load)[0], load[0], updates)
+  claim @samples == old @samples + [Snapshot { update: @updates, counts, machine: counted }]
+
+  // The load from before watching never grows, whatever the kernel or the services do.
+  claim every span: Span { @average(span).unknown <= (old self).average(span).unknown }
+
+  update = @updates + updates
+  latest = Snapshot { update, counts, machine: census.threads_counted(@load[0], load[0], updates) }
+  spec samples = @samples + [latest]
+  spec before = @ledgers
+  for at, edit ledger in @ledgers {
+    invariant every i in at..3 { @ledgers[i] == before[i] }
+    invariant every i in 0..at {
+      Int(@ledgers[i].span) == i and is_kept(@ledgers[i], @service_count, @first_load, samples)
+    }
+
+    proof history.fading_adds_up(@first_load[at].units * 10_000, ledger.span, @updates, updates - 1)
+    ledger.fade(updates - 1)
     ledger.update(counts)
+    prove samples[..samples.size - 1] == @samples
+    prove every service, account in ledger.accounts {
+      account.runnable == earned(samples, service, :runnable, ledger.span)
+    }
+
+    prove every service, account in ledger.accounts {
+      account.uninterruptible == earned(samples, service, :uninterruptible, ledger.span)
+    }
   }
 
-  machine = census.threads_counted(@load[0], load[0], updates)
-  update = @updates + updates
   @recent.retain(snapshot => update - snapshot.update < recent_updates)
-  @recent.push(Snapshot { update, counts, machine })
+  @recent.push(latest)
+  @samples = proof_only(samples)
 
   @load = load
   @updates = update
@@ -46,6 +106,12 @@ pub fn Watch.record(edit self, updates: Updates, load: Figures, counts: [Count])
 
 pub fn Watch.average(self, span: Span) -> Breakdown {
   claim result.total == @load[Int(span)]
+  claim result.unknown == rounded(inherited(@first_load, span, @updates))
+  claim result.shares.size == @service_count
+  claim every service, share in result.shares {
+    share.runnable == rounded(earned(@samples, service, :runnable, span))
+      and share.uninterruptible == rounded(earned(@samples, service, :uninterruptible, span))
+  }
 
   ledger = @ledgers[Int(span)]
   Breakdown.new(ledger.accounts, ledger.unknown, @load[Int(span)])
@@ -71,3 +137,22 @@ fn activity(snapshots: [Snapshot]) -> Breakdown {
 pub fn Watch.now(self) -> Breakdown { activity(@recent.last_items(1)) }
 pub fn Watch.lately(self) -> Breakdown { activity(@recent) }
 pub fn Watch.memory(self, span: Span) -> Figure { forecast.memory(@load[Int(span)], @lately()) }
+
+spec fn Watch.saw_at_most(self, service: Int, kind: Kind, most: Int) -> Bool {
+  every snapshot in @samples { snapshot.threads(service, kind) <= most }
+}
+
+// However high the machine's load was or is, no average shows a service with more threads than it
+// was seen to have. So one that was never seen busy stays at zero.
+pub proof fn blames_only_what_was_seen(watch: Watch, span: Span, service: Size, most: Count) {
+  require service < watch.service_count
+  require watch.saw_at_most(service, :runnable, most.runnable)
+  require watch.saw_at_most(service, :uninterruptible, most.uninterruptible)
+
+  spec share = watch.average(span).shares[service]
+  claim share.runnable.units <= most.runnable * 100
+  claim share.uninterruptible.units <= most.uninterruptible * 100
+
+  history.earns_at_most(watch.samples, service, :runnable, span, most.runnable)
+  history.earns_at_most(watch.samples, service, :uninterruptible, span, most.uninterruptible)
+}
