@@ -23,7 +23,7 @@ spec fn can_stop(lately: Breakdown, stopped: Size?) -> Bool {
 }
 
 // Where a forecast should head, in hundredths.
-spec fn heads_for(lately: Breakdown, stopped: Size?) -> Int {
+pub spec fn heads_for(lately: Breakdown, stopped: Size?) -> Int {
   used_by_the_rest(lately.shares, stopped) + max(lately.remainder.units, 0)
 }
 

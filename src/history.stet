@@ -1,6 +1,7 @@
 // Says what a watch should show, given every sample that it has taken. Only Snapshot is built into
 // the program.
-import ./average { Figures, Level, Span, Threads, step, stepped }
+import ./breakdown { Breakdown }
+import ./average { Figure, Figures, Level, Span, Threads, step, stepped }
 import ./ledger { Count }
 
 // The threads that were active at one update, in each service and on the whole machine.
@@ -31,6 +32,34 @@ pub spec fn inherited(first_load: Figures, span: Span, updates: Int) -> Level {
   stepped(first_load[Int(span)].units * 10_000, 0, span, updates)
 }
 
+// The samples from the last six updates.
+pub spec fn last_30s(samples: [Snapshot]) -> [Snapshot] {
+  samples.filter(snapshot => snapshot.update > last_update(samples) - 6)
+}
+
+// Whether a figure is the mean of `count` numbers that add up to `total`, to the nearest hundredth.
+pub spec fn is_mean(figure: Figure, total: Int, count: Int) -> Bool {
+  2 * (figure.units * count - 100 * total).abs() <= count
+}
+
+// Whether a column is the plain mean of these samples, with nothing from before watching.
+pub spec fn shows_mean(column: Breakdown, samples: [Snapshot]) -> Bool {
+  column.unknown == 0
+    and is_mean(column.total, samples.sum(snapshot => snapshot.machine), samples.size)
+    and every service, share in column.shares {
+      is_mean(share.runnable, threads_in(samples, service, :runnable), samples.size)
+        and is_mean(
+          share.uninterruptible,
+          threads_in(samples, service, :uninterruptible),
+          samples.size,
+        )
+    }
+}
+
+pub spec fn threads_in(samples: [Snapshot], service: Int, kind: Kind) -> Int {
+  samples.sum(snapshot => snapshot.threads(service, kind))
+}
+
 // No average gets above the most threads that any sample had.
 pub proof fn earns_at_most(
   samples: [Snapshot],
@@ -53,4 +82,22 @@ pub proof fn fading_adds_up(level: Level, span: Span, first: Size, second: Size)
     == stepped(level, 0, span, first + second)
 
   if second > 0 { fading_adds_up(level, span, first, second - 1) }
+}
+
+pub proof fn window_slides(samples: [Snapshot], latest: Snapshot) {
+  require latest.update > last_update(samples)
+
+  claim last_30s(samples + [latest])
+    == last_30s(samples).filter(snapshot => latest.update - snapshot.update < 6) + [latest]
+
+  later_window(samples, last_update(samples), latest.update)
+}
+
+proof fn later_window(samples: [Snapshot], early: Int, late: Int) {
+  require early <= late
+
+  claim samples
+      .filter(snapshot => snapshot.update > early - 6)
+      .filter(snapshot => late - snapshot.update < 6)
+    == samples.filter(snapshot => snapshot.update > late - 6)
 }

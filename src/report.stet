@@ -28,6 +28,8 @@ fn row(label: Str, state: Str, columns: [Breakdown], cell: fn(Breakdown) -> Text
 }
 
 fn contributions(labels: [Text], watch: Watch) -> Text {
+  proved require watch.updates > 0
+
   var headings: List<Text> = ["Service", "Threads", "now", "last 30s"]
   var columns: List<Breakdown> = [watch.now(), watch.lately()]
   var memory: List<Text> = ["  of which", "fading memory", "", ""]
@@ -80,6 +82,8 @@ fn forecast_row(
 }
 
 fn forecasts(labels: [Text], watch: Watch, span: Span) -> Text {
+  proved require watch.updates > 0
+
   load = watch.load[Int(span)]
   lately = watch.lately()
   var rows: List<List<Text>> = [
@@ -122,6 +126,8 @@ pub fn render(
   sample: Sample,
   forecast_span: Span,
 ) -> Text {
+  proved require watch.updates > 0
+
   seconds = watch.updates * 5
   sections: List<Text> = [
     "{time}, after watching for {seconds / 60}m{(seconds % 60).zero_pad(2)}s\n",

@@ -3,7 +3,9 @@ import ./average { Figure, Figures, Level, Span, one_thread, rounded }
 import ./breakdown { Breakdown }
 import ./census { Updates }
 import ./forecast
-import ./history { Kind, Snapshot, earned, inherited, last_update }
+import ./history {
+  Kind, Snapshot, earned, inherited, is_mean, last_30s, last_update, shows_mean, threads_in,
+}
 import ./ledger { Account, Count, Ledger }
 
 // "Lately" is this many updates, or 30 seconds. A single sample of a busy server is too erratic to
@@ -24,6 +26,8 @@ pub type Watch {
 }
   claim @updates == last_update(@samples) and @missed == @updates - @samples.size
   claim every snapshot in @samples { snapshot.counts.size == @service_count }
+  claim every snapshot in @samples { 1 <= snapshot.update <= @updates }
+  claim @recent == last_30s(@samples)
   claim @ledgers.size == 3
   claim every at, ledger in @ledgers {
     Int(ledger.span) == at and is_kept(ledger, @service_count, @first_load, @samples)
@@ -95,6 +99,7 @@ pub fn Watch.record(edit self, updates: Updates, load: Figures, counts: [Count])
     }
   }
 
+  proof history.window_slides(@samples, latest)
   @recent.retain(snapshot => update - snapshot.update < recent_updates)
   @recent.push(latest)
   @samples = proof_only(samples)
@@ -118,25 +123,62 @@ pub fn Watch.average(self, span: Span) -> Breakdown {
 }
 
 fn mean(snapshots: [Snapshot], threads: fn(Snapshot) -> Int) -> Level {
+  claim is_mean(rounded(result), snapshots.sum(threads), snapshots.size)
+
   snapshots.sum(threads) * one_thread / snapshots.size
 }
 
 // The plain mean of some samples, in which nothing from earlier lingers.
 fn activity(snapshots: [Snapshot]) -> Breakdown {
   require not snapshots.is_empty()
+  proved require every snapshot in snapshots { snapshot.counts.size == snapshots[0].counts.size }
+
+  claim result.shares.size == snapshots[0].counts.size and shows_mean(result, snapshots)
 
   accounts = List.filled_by(snapshots[0].counts.size, at => Account {
     runnable: mean(snapshots, snapshot => snapshot.counts[at].runnable),
     uninterruptible: mean(snapshots, snapshot => snapshot.counts[at].uninterruptible),
   })
 
+  // These are the sums that `shows_mean` asks about.
+  prove every at in 0..accounts.size {
+    threads_in(snapshots, at, :runnable) == snapshots.sum(snapshot => snapshot.counts[at].runnable)
+      and threads_in(snapshots, at, :uninterruptible)
+        == snapshots.sum(snapshot => snapshot.counts[at].uninterruptible)
+  }
+
   Breakdown.new(accounts, 0, rounded(mean(snapshots, snapshot => snapshot.machine)))
 }
 
-// These three need an update to have been recorded.
-pub fn Watch.now(self) -> Breakdown { activity(@recent.last_items(1)) }
-pub fn Watch.lately(self) -> Breakdown { activity(@recent) }
-pub fn Watch.memory(self, span: Span) -> Figure { forecast.memory(@load[Int(span)], @lately()) }
+pub fn Watch.now(self) -> Breakdown {
+  proved require @updates > 0
+
+  claim result.shares.size == @service_count and result.unknown == 0
+  claim @samples.last() is some(latest)
+    and result.total.units == latest.machine * 100
+    and every service, share in result.shares {
+      share.runnable.units == latest.counts[service].runnable * 100
+        and share.uninterruptible.units == latest.counts[service].uninterruptible * 100
+    }
+
+  activity(@recent.last_items(1))
+}
+
+pub fn Watch.lately(self) -> Breakdown {
+  proved require @updates > 0
+
+  claim result.shares.size == @service_count and shows_mean(result, last_30s(@samples))
+
+  activity(@recent)
+}
+
+pub fn Watch.memory(self, span: Span) -> Figure {
+  proved require @updates > 0
+
+  claim result.units == max(@load[Int(span)].units - forecast.heads_for(@lately(), none), 0)
+
+  forecast.memory(@load[Int(span)], @lately())
+}
 
 spec fn Watch.saw_at_most(self, service: Int, kind: Kind, most: Int) -> Bool {
   every snapshot in @samples { snapshot.threads(service, kind) <= most }

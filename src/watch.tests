@@ -70,3 +70,12 @@ test "rounding can take the ongoing activity past Linux's limit on threads" {
   expect watch.memory(:one_minute) == 0
   expect forecast.figure_after(0, watch.lately(), none, :one_minute, 1000) == 4_194_304.01
 }
+
+test "after a short pause, lately is the mean of the samples that were taken" {
+  var watch = Watch.new(1, [0, 0, 0])
+  for (updates, threads) in [(1, 90), (1, 8), (5, 3)] {
+    watch.record(updates, [0, 0, 0], [Count { runnable: threads }])
+  }
+
+  expect watch.lately().shares[0].runnable == 5.50
+}
