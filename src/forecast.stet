@@ -18,7 +18,7 @@ pub spec fn is_activity(column: Breakdown) -> Bool {
   column.unknown == 0 and used_by(column.shares) <= max_figure * 100
 }
 
-spec fn can_stop(lately: Breakdown, stopped: Size?) -> Bool {
+pub spec fn can_stop(lately: Breakdown, stopped: Size?) -> Bool {
   if stopped is some(at) { at < lately.shares.size } else { true }
 }
 
@@ -29,7 +29,7 @@ pub spec fn heads_for(lately: Breakdown, stopped: Size?) -> Int {
 
 // The activity that goes on if the service at position `stopped` stops, or if none does.
 fn activity_left(lately: Breakdown, stopped: Size?) -> Figure {
-  require lately.unknown == 0
+  proved require is_activity(lately) and can_stop(lately, stopped)
 
   claim result.units == heads_for(lately, stopped)
 
@@ -49,6 +49,10 @@ pub fn figure_after(
   span: Span,
   updates: Size,
 ) -> Figure {
+  proved require is_activity(lately) and can_stop(lately, stopped)
+
+  claim never panics
+
   // It's what the kernel's updates would make of the figure, if the activity that's left went on.
   spec target = heads_for(lately, stopped) * 10_000
   claim result == rounded(stepped(load.units * 10_000, target, span, updates))
@@ -65,6 +69,9 @@ pub fn figure_after(
 
 // How much of a figure is above the ongoing activity, and so will fade by itself.
 pub fn memory(load: Figure, lately: Breakdown) -> Figure {
+  proved require is_activity(lately)
+
+  claim never panics
   claim result.units == max(load.units - used_by(lately.shares) - max(lately.remainder.units, 0), 0)
 
   max(load - activity_left(lately, none), 0)
@@ -73,6 +80,8 @@ pub fn memory(load: Figure, lately: Breakdown) -> Figure {
 // If nothing stops, the memory fades as any load does once its threads are gone, and the rest of
 // the figure stays.
 pub proof fn memory_fades(load: Figure, lately: Breakdown, span: Span, updates: Size) {
+  require is_activity(lately)
+
   spec fading = memory(load, lately)
   claim if fading > 0 {
     figure_after(load, lately, none, span, updates)

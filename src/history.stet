@@ -1,13 +1,20 @@
 // Says what a watch should show, given every sample that it has taken. Only Snapshot is built into
 // the program.
 import ./breakdown { Breakdown }
-import ./average { Figure, Figures, Level, Span, Threads, step, stepped }
+import ./average { Figure, Figures, Level, Span, Threads, max_threads, step, stepped }
+import ./forecast
 import ./ledger { Count }
 
 // The threads that were active at one update, in each service and on the whole machine.
 pub data Snapshot { update: Size, counts: List<Count>, machine: Threads }
 
 pub spec fn last_update(samples: [Snapshot]) -> Int { samples.last()?.update else 0 }
+
+// Whether it has a count for each service, and no more threads in all than Linux allows.
+pub spec fn Snapshot.is_possible(self, service_count: Int) -> Bool {
+  @counts.size == service_count
+    and @counts.sum(count => count.runnable + count.uninterruptible) <= max_threads
+}
 
 // The two states that count as load.
 pub spec type Kind = runnable | uninterruptible
@@ -100,4 +107,78 @@ proof fn later_window(samples: [Snapshot], early: Int, late: Int) {
       .filter(snapshot => snapshot.update > early - 6)
       .filter(snapshot => late - snapshot.update < 6)
     == samples.filter(snapshot => snapshot.update > late - 6)
+}
+
+// Rounding at most doubles a mean, and the exact means add up to no more than `max_threads`.
+pub proof fn means_fit_in_a_figure(column: Breakdown, samples: [Snapshot]) {
+  require samples.size > 0 and shows_mean(column, samples)
+  require every snapshot in samples { snapshot.is_possible(column.shares.size) }
+
+  claim forecast.is_activity(column)
+
+  services = range_list(0, column.shares.size)
+  all_threads_fit(samples, column.shares.size)
+  prove every service in services {
+    shown(column, service) * samples.size <= 200 * seen(samples, service)
+  } by {
+    at_most_doubled(
+      column.shares[service].runnable,
+      threads_in(samples, service, :runnable),
+      samples.size,
+    )
+    at_most_doubled(
+      column.shares[service].uninterruptible,
+      threads_in(samples, service, :uninterruptible),
+      samples.size,
+    )
+  }
+
+  sum_le(
+    services,
+    service => shown(column, service) * samples.size,
+    service => 200 * seen(samples, service),
+  )
+  sum_scaled(
+    services,
+    samples.size,
+    service => shown(column, service),
+    service => shown(column, service) * samples.size,
+  )
+  prove services.sum(service => shown(column, service))
+    == column.shares.sum(share => share.runnable.units + share.uninterruptible.units)
+}
+
+// A service's two figures in a column, in hundredths.
+spec fn shown(column: Breakdown, service: Int) -> Int {
+  share = column.shares.get(service) else return 0
+  share.runnable.units + share.uninterruptible.units
+}
+
+// A service's threads in both states, added up over the samples.
+spec fn seen(samples: [Snapshot], service: Int) -> Int {
+  threads_in(samples, service, :runnable) + threads_in(samples, service, :uninterruptible)
+}
+
+proof fn at_most_doubled(figure: Figure, total: Int, count: Int) {
+  require is_mean(figure, total, count) and total >= 0
+
+  claim figure.units * count <= 200 * total
+}
+
+proof fn all_threads_fit(samples: [Snapshot], service_count: Size) {
+  require every snapshot in samples { snapshot.is_possible(service_count) }
+
+  claim range_list(0, service_count).sum(service => seen(samples, service))
+    <= max_threads * samples.size
+
+  services = range_list(0, service_count)
+
+  sum_by_rows_or_columns(
+    services,
+    samples,
+    (service, snapshot) => snapshot.threads(service, :runnable)
+      + snapshot.threads(service, :uninterruptible),
+    service => seen(samples, service),
+    snapshot => snapshot.counts.sum(count => count.runnable + count.uninterruptible),
+  )
 }

@@ -28,7 +28,7 @@ fn row(label: Str, state: Str, columns: [Breakdown], cell: fn(Breakdown) -> Text
 }
 
 fn contributions(labels: [Text], watch: Watch) -> Text {
-  proved require watch.updates > 0
+  proved require watch.updates > 0 and labels.size == watch.service_count
 
   var headings: List<Text> = ["Service", "Threads", "now", "last 30s"]
   var columns: List<Breakdown> = [watch.now(), watch.lately()]
@@ -75,6 +75,8 @@ fn forecast_row(
   stopped: Size?,
   span: Span,
 ) -> List<Text> {
+  proved require forecast.is_activity(lately) and forecast.can_stop(lately, stopped)
+
   horizon_row(
     label,
     horizon => forecast.figure_after(load, lately, stopped, span, horizon.updates).text(),
@@ -82,7 +84,12 @@ fn forecast_row(
 }
 
 fn forecasts(labels: [Text], watch: Watch, span: Span) -> Text {
-  proved require watch.updates > 0
+  proved require watch.updates > 0 and labels.size == watch.service_count
+
+  // Every forecast starts from the chosen figure and the "last 30s" column.
+  claim before forecast.figure_after(from, activity, _, fading_as, _) {
+    from == watch.load[Int(span)] and activity == watch.lately() and fading_as == span
+  }
 
   load = watch.load[Int(span)]
   lately = watch.lately()
@@ -126,7 +133,7 @@ pub fn render(
   sample: Sample,
   forecast_span: Span,
 ) -> Text {
-  proved require watch.updates > 0
+  proved require watch.updates > 0 and labels.size == watch.service_count
 
   seconds = watch.updates * 5
   sections: List<Text> = [

@@ -1,5 +1,5 @@
 // All that's known after some time spent watching.
-import ./average { Figure, Figures, Level, Span, one_thread, rounded }
+import ./average { Figure, Figures, Level, Span, max_threads, one_thread, rounded }
 import ./breakdown { Breakdown }
 import ./census { Updates }
 import ./forecast
@@ -25,7 +25,7 @@ pub type Watch {
   samples: ProofOnly<List<Snapshot>> = proof_only([]),
 }
   claim @updates == last_update(@samples) and @missed == @updates - @samples.size
-  claim every snapshot in @samples { snapshot.counts.size == @service_count }
+  claim every snapshot in @samples { snapshot.is_possible(@service_count) }
   claim every snapshot in @samples { 1 <= snapshot.update <= @updates }
   claim @recent == last_30s(@samples)
   claim @ledgers.size == 3
@@ -67,6 +67,7 @@ pub fn Watch.new(service_count: Size, load: Figures) -> Watch {
 // Records that the kernel has made some updates, which left `load`. The counts only stand for the
 // last of them. Nobody saw what ran at the others, so that load ends up in the remainder.
 pub fn Watch.record(edit self, updates: Updates, load: Figures, counts: [Count]) {
+  require counts.sum(count => count.runnable + count.uninterruptible) <= max_threads
   proved require counts.size == @service_count
 
   claim @load == load and @updates == old @updates + updates
@@ -168,8 +169,11 @@ pub fn Watch.lately(self) -> Breakdown {
   proved require @updates > 0
 
   claim result.shares.size == @service_count and shows_mean(result, last_30s(@samples))
+  claim forecast.is_activity(result)
 
-  activity(@recent)
+  column = activity(@recent)
+  proof history.means_fit_in_a_figure(column, @recent)
+  column
 }
 
 pub fn Watch.memory(self, span: Span) -> Figure {
