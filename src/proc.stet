@@ -76,11 +76,38 @@ pub fn process_ids() -> List<Int> { io.list_names("/proc").filter_map(name => na
 // Returns none if the process has ended.
 pub fn process(id: Int) -> Stat? { read_stat("/proc/{id}") }
 
+fn thread_ids(id: Int) -> List<Text> {
+  unless_ended(() => io.list_names("/proc/{id}/task")) else []
+}
+
+fn thread_state(id: Int, thread: Str) -> State? { read_stat("/proc/{id}/task/{thread}")?.state }
+
 // Returns the state of each thread that's still there. The process's own stat file only has the
 // state of its first thread.
 pub fn thread_states(id: Int) -> List<State> {
-  threads = unless_ended(() => io.list_names("/proc/{id}/task")) else return []
-  threads.filter_map(thread => read_stat("/proc/{id}/task/{thread}")?.state)
+  // Each thread that's listed is read once, and gives one state unless it has ended.
+  claim if succeeds {
+    result == thread_state.calls.filter_map(call => call.result else none)
+  }
+
+  claim if succeeds {
+    any thread_ids(listed) returned threads {
+      listed == id
+        and thread_state.calls.size == threads.size
+        and every thread in threads { thread_state(id, thread) called }
+    }
+  }
+
+  threads = thread_ids(id)
+  var states = List<State>()
+  for at, thread in threads {
+    invariant thread_state.calls.size == at
+    invariant every done in threads[..at] { thread_state(id, done) called }
+
+    if thread_state(id, thread) is some(state) { states.push(state) }
+  }
+
+  states
 }
 
 // systemd names each control group after its unit, in the unified hierarchy or else in its own.

@@ -31,14 +31,35 @@ fn add_threads(count: Count, states: [State]) -> Count {
 
 // Returns the processes that could be read, and how many couldn't.
 fn read_processes() -> (Processes, Size) {
+  claim if succeeds {
+    every id, process in result.0 { process.id == id }
+  }
+
+  // Each process that's listed is tried, and each that's read is kept.
+  claim if succeeds {
+    any proc.process_ids returned ids {
+      every id in ids { proc.process(id) called }
+    }
+  }
+
+  claim if succeeds {
+    every proc.process returned found {
+      if found is some(process) { result.0.has(process.id) }
+    }
+  }
+
   var processes = Processes(), unreadable = 0
-  for id in proc.process_ids() {
+  ids = proc.process_ids()
+  for at, id in ids {
+    invariant every done in ids[..at] { proc.process(done) called }
+
     found = proc.process(id) catch _ {
       unreadable += 1
       continue
     }
 
-    if found is some(process) { processes[id] = process }
+    // Its threads are found by the id in its stat file, so that's the one that mustn't repeat.
+    if found is some(process) { processes[process.id] = process }
   }
 
   (processes, unreadable)
@@ -47,13 +68,90 @@ fn read_processes() -> (Processes, Size) {
 pub fn enroll(take chosen: List<Service>) -> Roster { Roster.new(chosen, read_processes().0) }
 
 fn Sample.add_process(edit self, roster: Roster, process: Stat, processes: Processes) {
+  claim @counts.size == (old @counts).size and @is_present.size == (old @is_present).size
+
+  // It asks who owns the process, and reads its threads if anyone does.
+  claim if succeeds {
+    any Roster.owner(asked, about, _, among) returned owner {
+      identical(asked, roster)
+        and about == process
+        and identical(among, processes)
+        and (owner is none or proc.thread_states(process.id) returned _)
+    }
+  }
+
+  // It reads them once, and reads no others.
+  claim Roster.owner.calls.size <= 1 and proc.thread_states.calls.size <= 1
+  claim before proc.thread_states(id) {
+    id == process.id and Roster.owner returned some(_) and proc.thread_states never called
+  }
+
+  claim every other: Int {
+    other == process.id or proc.thread_states(other) never called
+  }
+
+  // They go to that service, and no other count changes.
+  claim every at, count in old @counts {
+    if last Roster.owner returned some(owner)
+        and owner == at
+        and last proc.thread_states returned states {
+      @counts[at].runnable == count.runnable + states.count(state => state is :runnable)
+        and @counts[at].uninterruptible
+          == count.uninterruptible + states.count(state => state is :uninterruptible)
+    } else {
+      @counts[at] == count
+    }
+  }
+
+  claim @counts.sum(count => count.runnable)
+    == (old @counts).sum(count => count.runnable) + threads_read(:runnable)
+  claim @counts.sum(count => count.uninterruptible)
+    == (old @counts).sum(count => count.uninterruptible) + threads_read(:uninterruptible)
+
   units: List<Text> = if roster.needs_units() { proc.units(process.id) } else { [] }
   owner = roster.owner(process, units, processes) else return
   @is_present[owner] = true
   @counts[owner] = add_threads(@counts[owner], proc.thread_states(process.id))
 }
 
+// How many of the threads that have been read so far were in this state.
+spec fn threads_read(wanted: State) -> Int {
+  proc.thread_states.calls.sum(call => (call.result else []).count(state => state == wanted))
+}
+
 pub fn sample(roster: Roster) -> Sample {
+  claim if succeeds {
+    result.counts.size == roster.services.size and result.is_present.size == roster.services.size
+  }
+
+  // Every process is considered, with this roster, apart from this program.
+  claim if succeeds {
+    any read_processes returned found {
+      every id, process in found.0 {
+        Process.pid returned id or Sample.add_process(process: process) called
+      }
+    }
+  }
+
+  claim before Sample.add_process(_, given, _, among) {
+    identical(given, roster) and last read_processes returned found and identical(among, found.0)
+  }
+
+  // No process has its threads read twice, and this program's own aren't read at all.
+  claim before proc.thread_states(id) { proc.thread_states(id) never called }
+  claim before proc.thread_states(id) {
+    any Process.pid returned own { id != own }
+  }
+
+  // The services together have exactly the threads that were read.
+  claim if succeeds {
+    result.counts.sum(count => count.runnable) == threads_read(:runnable)
+      and result.counts.sum(count => count.uninterruptible) == threads_read(:uninterruptible)
+  }
+
+  // No process can make it fail, by ending or by being unreadable.
+  claim succeeds or proc.process_ids failed _
+
   (processes, unreadable) = read_processes()
   var seen = Sample {
     counts: List.filled(roster.services.size, Count {}),
@@ -62,6 +160,17 @@ pub fn sample(roster: Roster) -> Sample {
   }
 
   for id, process in processes {
+    invariant every later: Int {
+      not _rest.has(later) or proc.thread_states(later) never called
+    }
+
+    invariant every done, other in processes {
+      _rest.has(done) or Process.pid returned done or Sample.add_process(process: other) called
+    }
+
+    invariant seen.counts.sum(count => count.runnable) == threads_read(:runnable)
+    invariant seen.counts.sum(count => count.uninterruptible) == threads_read(:uninterruptible)
+
     // This program is always running when it looks at itself.
     if id == Process.pid() { continue }
 

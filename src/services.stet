@@ -112,6 +112,14 @@ pub fn Roster.needs_units(self) -> Bool {
 
 // Returns the position of the first service that picks the process, so that none is counted twice.
 pub fn Roster.owner(self, process: Stat, units: [Text], processes: Processes) -> Size? {
+  spec picks_it =
+    @services.map(service => service.picks.any(pick => @is_picked(process, units, pick, processes)))
+  claim if result is some(at) {
+    at < @services.size and picks_it[at] and not picks_it[..at].has(true)
+  } else {
+    not picks_it.has(true)
+  }
+
   @services.find_where(
     service => service.picks.any(pick => @is_picked(process, units, pick, processes))
   )
