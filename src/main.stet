@@ -3,6 +3,7 @@ import cli
 import io
 import system
 import tasks
+import unix
 import zone
 import ./average { Span }
 import ./proc
@@ -41,13 +42,49 @@ const poll_interval = 100ms
 // What a shell shows for SIGPIPE. A reader such as `head` is free to leave.
 const closed_pipe_code: u8 = 141
 
+// Watching changes nothing on the machine.
+claim never uses files except [files.read]
+claim never uses programs
+claim never uses network
+claim never uses unix.ProcessControl
+
 fn read_load() -> Reading {
+  claim if succeeds { proc.load returned result.load }
+
   began = Clock.monotonic()
   load = proc.load()
   Reading { load, began, ended: Clock.monotonic() }
 }
 
 fn run(options: Options) {
+  // There's one watch, and it starts from the kernel's figures.
+  claim before Watch.new(_, load) {
+    Watch.new never called and last read_load returned first and load == first.load
+  }
+
+  // It's given the latest figures, the updates that led to them, and a sample that's used once.
+  claim before Pulse.count_updates(_, reading) {
+    last read_load returned latest and reading == latest
+  }
+
+  claim before sampler.sample(_) { last Pulse.count_updates returned updates and updates > 0 }
+  claim before Watch.record(_, updates, load, counts) {
+    last read_load returned reading
+      and load == reading.load
+      and last Pulse.count_updates returned counted
+      and updates == counted
+      and last sampler.sample returned sample
+      and counts == sample.counts
+      and sampler.sample.calls.size == Watch.record.calls.size + 1
+  }
+
+  // A report is of the latest figures, and leaves out no update.
+  claim before report.render(_, _, watch, _, _) {
+    last read_load returned reading
+      and watch.load == reading.load
+      and watch.updates == Pulse.count_updates.calls.sum(call => call.result else 0)
+  }
+
   roster = sampler.enroll(services.parse(options.services))
   labels = roster.services.map(service => service.label)
   local = zone.local(system.time_zone())
@@ -59,6 +96,9 @@ fn run(options: Options) {
   var pulse = Pulse.new(first), watch = Watch.new(labels.size, first.load)
   var reports = 0, reported_at = 0
   while reports != options.count and tasks.sleep(poll_interval) is :woke {
+    invariant sampler.sample.calls.size == Watch.record.calls.size
+    invariant watch.updates == Pulse.count_updates.calls.sum(call => call.result else 0)
+
     reading = read_load()
     updates = pulse.count_updates(reading)
     if updates == 0 { continue }

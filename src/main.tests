@@ -241,6 +241,45 @@ test "it catches up after being paused" with scenarios {
   })
 }
 
+test "a service that's busy after a pause gets nothing for the pause" with scenarios {
+  on_machine(() => {
+    var kernel = kernel_at(4)
+    set_process(1000, "web", "RRRRRRRRRR")
+    tool = start_command("web")
+    kernel.run(1, threads: 10)
+    tool.signal(:stop)
+    kernel.run(11, threads: 10)
+    tool.signal(:cont)
+    wait(1s)
+
+    // Two updates were sampled, 11 apart: 10 * (164 / 2048) * (1 + (1884 / 2048)^11) is 1.12.
+    expect row(tool, "web runnable") == "10.00 10.00 1.12 0.30 0.10"
+    expect row(tool, "Before watching unknown") == "0.00 0.00 1.47 3.27 3.75"
+    expect row(tool, "Remainder unexplained") == "0.00 0.00 +5.21 +1.52 +0.53"
+  })
+}
+
+test "the watch outlasts a process that's unreadable and then ends" with scenarios {
+  on_machine(() => {
+    var kernel = kernel_at(0)
+    set_process(1000, "web", "RR")
+    set_process(2000, "db", "D")
+    tool = start_command("--count 3 web=pid:1000 db")
+    kernel.run(1, threads: 3)
+    main_host().edit_disk((edit disk) => disk.denied.push("/proc/1000/task"))
+    kernel.run(1, threads: 3)
+    expect row(tool, "Note:")
+      == "1 process couldn't be read, so any load there is in the remainder."
+    set_process(1000, "web", "")
+    kernel.run(1, threads: 1)
+
+    expect tool.wait_for_exit(1s) == 0
+    expect row(tool, "Note:") == "no process was found for web."
+    expect row(tool, "web runnable") == "0.00 0.67 0.14 0.03 0.01"
+    expect row(tool, "db uninterruptible") == "1.00 1.00 0.22 0.05 0.02"
+  })
+}
+
 test "mistakes in the command line exit with 2" with scenarios {
   on_machine(() => {
     _ = kernel_at(0)
