@@ -13,8 +13,9 @@ None.
 7. Watching changes nothing on the machine, and a process that ends or can't be read doesn't end the watch.
 
 ## Other rules
-- Threads are sampled once for each of the kernel's updates, just after it. A process that starts and ends between two samples is never seen.
-- If the program is held up, as by Ctrl-Z or a full pipe, the services get nothing for the updates that it missed. That load goes to the remainder, and every later report says how many were missed. In the first report afterward, the machine's "now" is an estimate across the gap.
+- Threads are sampled once for each of the kernel's updates, just after it. While the figures don't change, updates are timed by the clock instead. A process that starts and ends between two samples is never seen.
+- "Last 30s" is the mean of the samples that were taken in that time, so it rests on fewer at the start and after a pause.
+- If the program is held up, as by Ctrl-Z or a full pipe, the services get nothing for the updates that it missed. That load goes to the remainder, and every later report says how many were missed. The first sample afterward stands for the latest update, though it's taken late. For that sample, the machine's "now" is an estimate across the gap.
 - A service with no process is reported as idle, with a note, and is picked up when one appears. A `pid:` that doesn't exist at the start is refused.
 - A `pid:` doesn't carry over to a later process with the same id, and a descendant stops counting once it's orphaned.
 - The kernel keeps 15 bytes of a name, so longer names that start alike match the same processes.

@@ -47,16 +47,33 @@ It reports every 5 seconds until Ctrl-C. `--every 1m` reports less often, `--cou
 Samples can't settle the future. The ongoing activity errs high when work comes in short bursts, or when a service shows threads that the kernel doesn't count. The forecasts are then too high, and the fading memory too low.
 
 ## What's proved
-These are about the calculations. Reading /proc, feeding them and printing their answers are only tested.
+The proofs start from what was read out of /proc, and end at the numbers for a report. Parsing those files and printing the numbers are only tested.
+
+**Sampling**
+- Only the states R and D count as load. In a sample, no process has its threads read twice, each thread that Linux lists for it is read once, and the services' counts add up to exactly the R and D threads that were read.
+- Every process that could be read is considered, apart from this program. Its threads are added to the first service that picks it, and to no other. Whether a pick matches a process is only tested, and so is that the finished counts stay in the services' order.
+- A process that ends or can't be read doesn't make a sample fail.
+- The program writes no file, runs no other program, sends no signal and uses no network.
+
+**Keeping in step**
+- A change in the kernel's figures always counts as an update, and the count never gets ahead of a kernel that updates at a steady period of up to 5.01 seconds. How far it falls behind is only tested.
+- The watch starts from the kernel's figures, and is given every counted update, the latest figures, and each sample once.
+- The number of threads that the kernel counted on the whole machine is recovered exactly from two successive 1-minute figures, given our transcription of the kernel's arithmetic. The estimate across a pause is only tested.
+
+**The columns**
 - In each column, the services' shares, the unknown load and the remainder add up to the total exactly, in hundredths. For the three averages, that total is the kernel's figure.
-- Every service starts at zero, and the earlier load starts as unknown. At each update the unknown load shrinks until it's gone, and a service's average depends only on its old value and its own thread count, and doesn't exceed the larger of them.
-- Each update follows the kernel's formula, to within a millionth of a thread.
-- Only the states R and D count as load, and each such thread of a process adds exactly one. Finding the threads, and choosing their service, are only tested.
-- The number of threads that the kernel counted on the whole machine is recovered exactly from two successive 1-minute figures, given our transcription of the kernel's arithmetic.
-- A forecast lies between the present figure and the ongoing activity less the stopped service's threads. It never falls below what the services left running used in the last 30 seconds, unless the figure is already lower, and then it doesn't fall. Stopping a service never gives a higher forecast than stopping nothing.
+- "Before watching" is the load at the start, faded once for each update. It never grows.
+- A service's averages start at zero, and come from its own samples alone. A sample stands for one update, and a missed update gives it nothing. No average shows more threads than the service was seen to have in that state.
+- Each update follows the kernel's formula, to within a millionth of a thread. That its three constants are exactly the kernel's is only tested.
+- "Now" is the latest sample. "Last 30s" is the mean of the samples from the last six updates, to the nearest hundredth. Neither has any load from before watching.
+
+**Forecasts and fading memory**
+- Both are worked out from the figure in question and the "last 30s" column, which always has what they need, so that neither calculation can crash. That each row gets the right service, and each heading the right time, is only tested.
+- A forecast is exactly what that formula makes of the present figure, as it heads for the ongoing activity less the stopped service's threads. Rising or falling, it never overshoots, and covers 62% to 64% of the way in the average's own 1, 5 or 15 minutes, give or take a hundredth.
+- It never falls below what the services left running used in the last 30 seconds, unless the figure is already lower, and then it doesn't fall. Stopping a service never gives a higher forecast than stopping nothing.
 - Fading memory is exactly how far a figure is above the ongoing activity, or zero. If there is any, "if nothing stops" fades just that much by the kernel's formula, and keeps the rest of the figure.
 
 ## What's only tested, or checked at run time
-Keeping in step with the kernel, catching up after a pause, the 30-second means and the forecasts' other values are tested, mostly against a model of the kernel. test/real_load.py puts real running, sleeping and uninterruptible threads in front of the built program. Picking by systemd unit, and processes that can't be read, are tested only on a simulated /proc.
+Whole reports are tested against a model of the kernel, and the choice of processes against a plain count on generated machines. test/real_load.py puts real running, sleeping and uninterruptible threads in front of the built program. Picking by systemd unit, and processes that can't be read, are tested only on a simulated /proc. The notes on what the watch couldn't see are only tested.
 
-At run time, the program is denied every file but /proc and the time zone's, and can't write any.
+Apart from the forecasts and the fading memory, the program isn't proved never to crash. It checks at run time that a sample has no more threads than Linux allows (4,194,304), and stops if one does. It's also denied every file but /proc and the time zone's, and can't write any.
