@@ -1,5 +1,5 @@
-import system { FakeDisk }
-import ./helpers { Fake }
+import system { At, FakeDisk }
+import ./helpers { Fake, stat_line }
 
 with Fs, Disk, FileInfo, FileControl = FakeDisk.new()
 with Process = unix.FakeProcess.new()
@@ -135,4 +135,87 @@ test "a process whose files make no sense is unreadable, and the others still co
   Fs.files[each("/proc/100/stat", "/proc/100/task/100/stat")] = each("", "100 (exams) R").bytes
   expect sample_of(["exams"])
     == Sample { counts: [Count { uninterruptible: 1 }], is_present: [true], unreadable: 1 }
+}
+
+// A /proc that goes on changing while it's read, with time counted in calls. The service "exams"
+// always has `workers` runnable jobs. One ends and another starts every `calls_per_job` calls, so a
+// sample that isn't held up by the idle ones loses one at most.
+const workers = 5
+const calls_per_job = 40
+const lowest_id = 300
+const job_ids = 500
+
+// Whether the jobs and the idle ones are the children of process 2, or its threads.
+type Form = processes | threads
+
+type BusyProc { form: Form, idle: Size, calls: Size = 0 }
+
+// Jobs have the odd ids, which wrap around as Linux's do, and the idle ones have the even ids.
+fn job_id(job: Int) -> Int { lowest_id + 2 * (job % job_ids) + 1 }
+
+fn BusyProc.jobs(self) -> List<Int> {
+  List.filled_by(workers, at => job_id(@calls / calls_per_job + at))
+}
+
+fn BusyProc.ids(self, form: Form) -> List<Int> {
+  var ids: List<Int> = [2]
+  if form != @form { return ids }
+  ids + List.filled_by(@idle, at => lowest_id + 2 * at) + @jobs()
+}
+
+fn BusyProc.stat(self, id: Int) -> Text? {
+  jobs = @jobs()
+  if jobs.find(id) is some(at) {
+    return stat_line(id, "exams", "R", parent: 2, started: 100 + @calls / calls_per_job + at)
+  }
+
+  if id % 2 == 1 { return none }
+  stat_line(id, "exams", "S", parent: if id == 2 { 1 } else { 2 }, started: 1)
+}
+
+fn BusyProc.contents(self, names: [Text]) -> Text? {
+  match names {
+    ["loadavg"] => "0.00 0.00 0.00 5/400 {@jobs()[workers - 1]}\n"
+    [_, "cgroup"] => "0::/system.slice/exams.service\n"
+    [id, "stat"] => @stat(try id.to_int())
+    [_, "task", id, "stat"] => @stat(try id.to_int())
+    else => none
+  }
+}
+
+fn names_below_proc(at: At) -> List<Text> {
+  :path(path) = at else panic("only paths are read")
+  var names = List<Text>()
+  for name in path.display().split('/') {
+    if name is not "" | "." | "proc" { names.push(name) }
+  }
+
+  names
+}
+
+BusyProc is Fs {
+  fn read(edit self, at: At, _max_bytes: Int) -> Fs.read {
+    @calls += 1
+    contents = @contents(names_below_proc(at)) else return :failed(:missing)
+    :ok(contents.bytes)
+  }
+
+  fn list(edit self, at: At) -> Fs.list {
+    @calls += 1
+    names = names_below_proc(at)
+    match names {
+      [] => :ok(@ids(:processes).map(id => "{id}").sorted())
+      ["2", "task"] => :ok(@ids(:threads).map(id => "{id}").sorted())
+      [id, "task"] => :ok([id])
+      else => :failed(:missing)
+    }
+  }
+
+  forward begin, write, list_with_stat, stat_path, prefetch, mkdir, mkdir_above, rename, remove
+}
+
+test "short jobs are counted on a machine with many idle processes or threads" {
+  with Fs = BusyProc { form: each(Form.all), idle: 300, calls: 12_000 } {
+    expect sample_of(["exams"]).counts[0].runnable >= workers - 1
+  }
 }
