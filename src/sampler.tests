@@ -219,3 +219,17 @@ test "short jobs are counted on a machine with many idle processes or threads" {
     expect sample_of(["exams"]).counts[0].runnable >= workers - 1
   }
 }
+
+type Idle = Int where 0 <= it <= 400
+
+test "what a sample finds doesn't depend on how much is idle, or on where the ids wrap" (
+  form: Form,
+  idle: Idle,
+  calls: u16,
+) {
+  with Fs = BusyProc { form, idle, calls } {
+    seen = sample_of([each("exams", "pid:2", "unit:exams")])
+    expect workers - 1 <= seen.counts[0].runnable <= workers
+    expect seen.unreadable == 0
+  }
+}
