@@ -14,6 +14,7 @@ None.
 
 ## Other rules
 - Threads are sampled once for each of the kernel's updates, just after it. While the figures don't change, updates are timed by the clock instead. A process that starts and ends between two samples is never seen.
+- A sample reads the newest processes and threads first, so that those that serve a single request are still there. One that ends before it's read goes to the remainder, as many do if they last only a millisecond or so.
 - "Last 30s" is the mean of the samples that were taken in that time, so it rests on fewer at the start and after a pause.
 - If the program is held up, as by Ctrl-Z or a full pipe, the services get nothing for the updates that it missed. That load goes to the remainder, and every later report says how many were missed. The first sample afterward stands for the latest update, though it's taken late. For that sample, the machine's "now" is an estimate across the gap.
 - A service with no process is reported as idle, with a note, and is picked up when one appears. A `pid:` that doesn't exist at the start is refused.

@@ -52,7 +52,7 @@ The proofs start from what was read out of /proc, and end at the numbers for a r
 **Sampling**
 - Only the states R and D count as load. In a sample, no process has its threads read twice, each thread that Linux lists for it is read once, and the services' counts add up to exactly the R and D threads that were read.
 - Every process that could be read is considered, apart from this program. Its threads are added to the first service that picks it, and to no other. Whether a pick matches a process is only tested, and so is that the finished counts stay in the services' order.
-- A process that ends or can't be read doesn't make a sample fail.
+- A process that ends or can't be read doesn't make a sample fail. That short-lived processes and threads are read before they end is only tested.
 - The program writes no file, runs no other program, sends no signal and uses no network.
 
 **Keeping in step**

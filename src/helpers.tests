@@ -27,6 +27,7 @@ pub fn stat_line(id: Int, name: Str, letter: Str, parent: Int = 1, started: Int 
 pub data Fake { id: Int, name: Text, states: Text, parent: Int = 1, started: Int = 100 }
 
 pub fn Fake.install(self, edit files: Map<Text, List<u8>>) {
+  if not files.has("/proc/loadavg") { files["/proc/loadavg"] = "0.00 0.00 0.00 1/153 1926\n".bytes }
   files.retain((path, _) => not path.starts_with("/proc/{@id}/"))
   for at in 0..@states.size {
     line = stat_line(@id + at, @name, @states[at..at + 1], @parent, @started)

@@ -56,6 +56,12 @@ pub fn load() -> Figures {
   parse_load(io.read_text("/proc/loadavg")) else fail Unrecognized { path: "/proc/loadavg" }
 }
 
+// The id that Linux last gave to a process or a thread.
+fn last_id() -> Int {
+  io.read_text("/proc/loadavg").words().get(4)?.to_int()
+    else fail Unrecognized { path: "/proc/loadavg" }
+}
+
 // Returns none if the process or the thread has ended. One that ends partway through a call gives
 // ESRCH, which arrives as `other`, and a second try then finds that it's missing.
 fn unless_ended<T: Owned>(attempt: fn() -> T fails io.Error) -> T? {
@@ -76,11 +82,18 @@ pub fn process_ids() -> List<Int> { io.list_names("/proc").filter_map(name => na
 // Returns none if the process has ended.
 pub fn process(id: Int) -> Stat? { read_stat("/proc/{id}") }
 
-fn thread_ids(id: Int) -> List<Text> {
-  unless_ended(() => io.list_names("/proc/{id}/task")) else []
+// The newest come first, since one that serves a single request would end while thousands of idle
+// ones were being read. Ids count up and wrap around, so those above the last are from before that.
+fn thread_ids(id: Int) -> List<Int> {
+  names = unless_ended(() => io.list_names("/proc/{id}/task")) else return []
+  threads = names.filter_map(name => name.to_int())
+  if threads.size <= 1 { return threads }
+
+  last = last_id()
+  threads.sorted_by(thread => (thread > last, -thread))
 }
 
-fn thread_state(id: Int, thread: Str) -> State? { read_stat("/proc/{id}/task/{thread}")?.state }
+fn thread_state(id: Int, thread: Int) -> State? { read_stat("/proc/{id}/task/{thread}")?.state }
 
 // Returns the state of each thread that's still there. The process's own stat file only has the
 // state of its first thread.

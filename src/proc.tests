@@ -34,8 +34,15 @@ test "each thread has its own state, even if the first has ended" {
   Fake { id: 10, name: "exams", states: "ZRDSITtXP" }.install(edit Fs.files)
   Fs.files["/proc/uptime"] = []
   expect process_ids() == [10]
-  expect thread_states(10)[..3] == [:resting, :runnable, :uninterruptible]
-  expect thread_states(10)[3..] == List.filled(6, State.resting)
+  oldest_first = thread_states(10).reversed()
+  expect oldest_first[..3] == [:resting, :runnable, :uninterruptible]
+  expect oldest_first[3..] == List.filled(6, State.resting)
+}
+
+test "the newest threads come first, even after the ids have wrapped around" {
+  Fake { id: 98, name: "exams", states: "SSSSS" }.install(edit Fs.files)
+  Fs.files["/proc/loadavg"] = "0.00 0.00 0.00 1/153 100\n".bytes
+  expect thread_ids(98) == [100, 99, 98, 102, 101]
 }
 
 test "a process that has ended isn't an error" {

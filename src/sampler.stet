@@ -29,7 +29,19 @@ fn add_threads(count: Count, states: [State]) -> Count {
   sum
 }
 
-// Returns the processes that could be read, and how many couldn't.
+fn newest_first(processes: Processes) -> Processes {
+  proved require every id, process in processes { process.id == id }
+
+  claim every id, process in processes { result.get(id) == process }
+  claim every id, process in result { processes.get(id) == process }
+
+  stats = processes.values().sorted_by(process => process.started).reversed()
+  Map.of(stats, process => (process.id, process))
+}
+
+// Returns the processes that could be read, and how many couldn't. One that serves a single request
+// may last no longer than it takes to read the others. So a second listing finds those that have
+// started meanwhile, and the newest come first, to have their threads read before they end.
 fn read_processes() -> (Processes, Size) {
   claim if succeeds {
     every id, process in result.0 { process.id == id }
@@ -37,9 +49,7 @@ fn read_processes() -> (Processes, Size) {
 
   // Each process that's listed is tried, and each that's read is kept.
   claim if succeeds {
-    any proc.process_ids returned ids {
-      every id in ids { proc.process(id) called }
-    }
+    last proc.process_ids returned ids and every id in ids { proc.process(id) called }
   }
 
   claim if succeeds {
@@ -48,21 +58,29 @@ fn read_processes() -> (Processes, Size) {
     }
   }
 
-  var processes = Processes(), unreadable = 0
-  ids = proc.process_ids()
-  for at, id in ids {
-    invariant every done in ids[..at] { proc.process(done) called }
+  var processes = Processes(), tried = Set<Int>(), unreadable = 0
+  for round in 0..2 {
+    invariant every id in tried { proc.process(id) called }
+    invariant round == 0 or last proc.process_ids returned ids and every id in ids { tried.has(id) }
 
-    found = proc.process(id) catch _ {
-      unreadable += 1
-      continue
+    ids = proc.process_ids()
+    for at, id in ids {
+      invariant every done in tried { proc.process(done) called }
+      invariant every done in ids[..at] { tried.has(done) }
+
+      if tried.has(id) { continue }
+      tried.add(id)
+      found = proc.process(id) catch _ {
+        unreadable += 1
+        continue
+      }
+
+      // Its threads are found by the id in its stat file, so that's the one that mustn't repeat.
+      if found is some(process) { processes[process.id] = process }
     }
-
-    // Its threads are found by the id in its stat file, so that's the one that mustn't repeat.
-    if found is some(process) { processes[process.id] = process }
   }
 
-  (processes, unreadable)
+  (newest_first(processes), unreadable)
 }
 
 pub fn enroll(take chosen: List<Service>) -> Roster { Roster.new(chosen, read_processes().0) }
