@@ -259,6 +259,31 @@ test "a service that's busy after a pause gets nothing for the pause" with scena
   })
 }
 
+// Returns the machine's "now" and "last 30s" from each report so far.
+fn machine_activity(tool: HostProcess) -> List<Text> {
+  lines = tool.stdout().lines().filter(line => line.starts_with("Machine's load"))
+  lines.map(line => line.words().list()[2..4].join(" "))
+}
+
+test "load that ended during a pause is only a memory" with scenarios {
+  on_machine(() => {
+    var kernel = kernel_at(10)
+    set_process(1000, "web", "S")
+    tool = start_command("web")
+    kernel.run(1, threads: 0)
+    tool.signal(:stop)
+    kernel.run(14, threads: 100)
+    kernel.run(7, threads: 0)
+    tool.signal(:cont)
+    kernel.run(1, threads: 0)
+
+    expect machine_activity(tool).filter(cells => cells != "0.00 0.00") == []
+    [one, five, fifteen] = kernel.figures()
+    expect row(tool, "of which fading memory") == "{one} {five} {fifteen}"
+    expect row(tool, "if nothing stops").ends_with(" 0.00")
+  })
+}
+
 test "the watch outlasts a process that's unreadable and then ends" with scenarios {
   on_machine(() => {
     var kernel = kernel_at(0)
