@@ -284,6 +284,66 @@ test "load that ended during a pause is only a memory" with scenarios {
   })
 }
 
+type SpellLength = Int where 1 <= it <= 10
+type Spells = List<Spell> where it.size <= 4
+
+// For some updates the kernel counts the same number of threads. The program is paused or continued
+// `offset` milliseconds into the first, and with `is_long` a pause lasts 15 times as long.
+data Spell { threads: u8, updates: SpellLength, is_paused: Bool, is_long: Bool, offset: u16 }
+
+// The last 30 seconds are six updates, and the program's count of them may be two behind.
+const settled_updates = 8
+
+test "however it's paused, load from before the last 30s isn't shown as activity" (
+  earlier: u8,
+  spells: Spells,
+  last_offset: u16,
+) with scenarios {
+  set_time_limit(120s)
+  on_machine(() => {
+    var kernel = kernel_at(earlier), counted = List<Int>(), reports = 0
+    set_process(1000, "web", "S")
+    tool = start_command("web")
+    wait(1s)
+
+    // The machine stays as it was while the program goes on, and has to be reported on again.
+    ending = Spell {
+      threads: spells.last()?.threads else 0,
+      updates: 4,
+      is_paused: false,
+      is_long: false,
+      offset: last_offset,
+    }
+
+    var reports_before_spell = 0
+    for spell in spells + [ending] {
+      reports_before_spell = reports
+      offset = 1ms * (spell.offset % 5001)
+      for update in 0..spell.updates * (if spell.is_paused and spell.is_long { 15 } else { 1 }) {
+        wait(offset)
+        if update == 0 {
+          tool.signal(if spell.is_paused { :stop } else { :cont })
+        }
+
+        wait(5001ms - offset)
+
+        shown = machine_activity(tool)
+        recent = counted.last_items(settled_updates)
+        if recent.size == settled_updates and recent.all(threads => threads == recent[0]) {
+          expect shown[reports..].filter(cells => cells != "{recent[0]}.00 {recent[0]}.00") == []
+        }
+
+        reports = shown.size
+        counted.push(spell.threads)
+        kernel.update(spell.threads)
+        kernel.publish()
+      }
+    }
+
+    expect reports >= reports_before_spell + 2
+  })
+}
+
 test "the watch outlasts a process that's unreadable and then ends" with scenarios {
   on_machine(() => {
     var kernel = kernel_at(0)
