@@ -58,14 +58,15 @@ The proofs start from what was read out of /proc, and end at the numbers for a r
 **Keeping in step**
 - A change in the kernel's figures always counts as an update, and the count never gets ahead of a kernel that updates at a steady period of up to 5.01 seconds. How far it falls behind is only tested.
 - The watch starts from the kernel's figures, and is given every counted update, the latest figures, and each sample once.
-- The number of threads that the kernel counted on the whole machine is recovered exactly from two successive 1-minute figures, given our transcription of the kernel's arithmetic. The estimate across a pause is only tested.
+- After a pause of more than six updates, or one that leaves their count in doubt, the program waits for the next update before it samples or reports. Unchanged figures are only trusted if the kernel's latest update left them so. That other doubtful counts are noticed, and that reports start again, is only tested.
+- The number of threads that the kernel counted on the whole machine is recovered exactly from two successive 1-minute figures, given our transcription of the kernel's arithmetic. The estimate across a short pause is only tested.
 
 **The columns**
 - In each column, the services' shares, the unknown load and the remainder add up to the total exactly, in hundredths. For the three averages, that total is the kernel's figure.
 - "Before watching" is the load at the start, faded once for each update. It never grows.
 - A service's averages start at zero, and come from its own samples alone. A sample stands for one update, and a missed update gives it nothing. No average shows more threads than the service was seen to have in that state.
 - Each update follows the kernel's formula, to within a millionth of a thread. That its three constants are exactly the kernel's is only tested.
-- "Now" is the latest sample. "Last 30s" is the mean of the samples from the last six updates, to the nearest hundredth. Neither has any load from before watching.
+- "Now" is the latest sample. "Last 30s" is the mean of the samples that rest only on the last six updates, to the nearest hundredth. Neither has any load from before watching.
 
 **Forecasts and fading memory**
 - Both are worked out from the figure in question and the "last 30s" column, which always has what they need, so that neither calculation can crash. That each row gets the right service, and each heading the right time, is only tested.

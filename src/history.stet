@@ -5,8 +5,9 @@ import ./average { Figure, Figures, Level, Span, Threads, max_threads, step, ste
 import ./forecast
 import ./ledger { Count }
 
-// The threads that were active at one update, in each service and on the whole machine.
-pub data Snapshot { update: Size, counts: List<Count>, machine: Threads }
+// The threads that were active at one update, in each service and on the whole machine. After a
+// hold-up, the machine's number is an estimate across all the updates from `since` to this one.
+pub data Snapshot { since: Size, update: Size, counts: List<Count>, machine: Threads }
 
 pub spec fn last_update(samples: [Snapshot]) -> Int { samples.last()?.update else 0 }
 
@@ -34,14 +35,25 @@ pub spec fn earned(samples: [Snapshot], service: Int, kind: Kind, span: Span) ->
   step(faded, last.threads(service, kind) * 1_000_000, span)
 }
 
+// The same, once any updates after the last sample have been missed too.
+pub spec fn earned_by(
+  updates: Int,
+  samples: [Snapshot],
+  service: Int,
+  kind: Kind,
+  span: Span,
+) -> Level {
+  stepped(earned(samples, service, kind, span), 0, span, updates - last_update(samples))
+}
+
 // What should be left of the load from before watching.
 pub spec fn inherited(first_load: Figures, span: Span, updates: Int) -> Level {
   stepped(first_load[Int(span)].units * 10_000, 0, span, updates)
 }
 
-// The samples from the last six updates.
+// The samples that rest on nothing but the last six updates.
 pub spec fn last_30s(samples: [Snapshot]) -> [Snapshot] {
-  samples.filter(snapshot => snapshot.update > last_update(samples) - 6)
+  samples.filter(snapshot => snapshot.since > last_update(samples) - 6)
 }
 
 // Whether a figure is the mean of `count` numbers that add up to `total`, to the nearest hundredth.
@@ -92,10 +104,10 @@ pub proof fn fading_adds_up(level: Level, span: Span, first: Size, second: Size)
 }
 
 pub proof fn window_slides(samples: [Snapshot], latest: Snapshot) {
-  require latest.update > last_update(samples)
+  require latest.update > last_update(samples) and latest.since > latest.update - 6
 
   claim last_30s(samples + [latest])
-    == last_30s(samples).filter(snapshot => latest.update - snapshot.update < 6) + [latest]
+    == last_30s(samples).filter(snapshot => latest.update - snapshot.since < 6) + [latest]
 
   later_window(samples, last_update(samples), latest.update)
 }
@@ -104,9 +116,9 @@ proof fn later_window(samples: [Snapshot], early: Int, late: Int) {
   require early <= late
 
   claim samples
-      .filter(snapshot => snapshot.update > early - 6)
-      .filter(snapshot => late - snapshot.update < 6)
-    == samples.filter(snapshot => snapshot.update > late - 6)
+      .filter(snapshot => snapshot.since > early - 6)
+      .filter(snapshot => late - snapshot.since < 6)
+    == samples.filter(snapshot => snapshot.since > late - 6)
 }
 
 // Rounding at most doubles a mean, and the exact means add up to no more than `max_threads`.

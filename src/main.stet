@@ -7,11 +7,11 @@ import unix
 import zone
 import ./average { Span }
 import ./proc
-import ./pulse { Pulse, Reading }
+import ./pulse { Progress, Pulse, Reading }
 import ./report
 import ./sampler
 import ./services
-import ./watch { Watch }
+import ./watch { Watch, recent_updates }
 
 // Shows which services the machine's load averages come from. A SERVICE is [LABEL=]PICK[,PICK...],
 // and a PICK is a process's name, the start of one followed by *, pid:ID for a process and its
@@ -67,22 +67,35 @@ fn run(options: Options) {
     last read_load returned latest and reading == latest
   }
 
-  claim before sampler.sample(_) { last Pulse.count_updates returned updates and updates > 0 }
+  claim before sampler.sample(_) {
+    last Pulse.count_updates returned progress and progress.updates > 0
+  }
+
   claim before Watch.record(_, updates, load, counts) {
     last read_load returned reading
       and load == reading.load
-      and last Pulse.count_updates returned counted
-      and updates == counted
+      and last Pulse.count_updates returned progress
+      and updates == progress.updates
+      and not progress.is_in_doubt
       and last sampler.sample returned sample
       and counts == sample.counts
       and sampler.sample.calls.size == Watch.record.calls.size + 1
+  }
+
+  // Updates only go without a sample if their count is in doubt, or they span more than 30 seconds.
+  claim before Watch.skip(_, updates, load) {
+    last read_load returned reading
+      and load == reading.load
+      and last Pulse.count_updates returned progress
+      and updates == progress.updates
+      and (progress.is_in_doubt or updates > 6)
   }
 
   // A report is of the latest figures, and leaves out no update.
   claim before report.render(_, _, watch, _, _) {
     last read_load returned reading
       and watch.load == reading.load
-      and watch.updates == Pulse.count_updates.calls.sum(call => call.result else 0)
+      and watch.updates == Pulse.count_updates.calls.sum(call => call.result?.updates else 0)
   }
 
   roster = sampler.enroll(services.parse(options.services))
@@ -97,11 +110,17 @@ fn run(options: Options) {
   var reports = 0, reported_at = 0
   while reports != options.count and tasks.sleep(poll_interval) is :woke {
     invariant sampler.sample.calls.size == Watch.record.calls.size
-    invariant watch.updates == Pulse.count_updates.calls.sum(call => call.result else 0)
+    invariant watch.updates == Pulse.count_updates.calls.sum(call => call.result?.updates else 0)
 
     reading = read_load()
-    updates = pulse.count_updates(reading)
+    Progress { updates, is_in_doubt } = pulse.count_updates(reading)
     if updates == 0 { continue }
+
+    // These figures don't tell what the machine is doing now, and the next update's will.
+    if is_in_doubt or updates > recent_updates {
+      watch.skip(updates, reading.load)
+      continue
+    }
 
     sample = sampler.sample(roster)
     watch.record(updates, reading.load, sample.counts)

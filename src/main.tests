@@ -232,9 +232,9 @@ test "it catches up after being paused" with scenarios {
     tool = start_command("web")
     kernel.run(1, threads: 0)
     tool.signal(:stop)
-    kernel.run(11, threads: 0)
+    kernel.run(10, threads: 0)
     tool.signal(:cont)
-    wait(1s)
+    kernel.run(1, threads: 0)
     expect row(tool, "Before watching unknown") == "0.00 0.00 3.67 8.18 9.37"
     expect row(tool, "Note:")
       == "the watch has missed 10 samples, so any load then went to the remainder."
@@ -248,14 +248,35 @@ test "a service that's busy after a pause gets nothing for the pause" with scena
     tool = start_command("web")
     kernel.run(1, threads: 10)
     tool.signal(:stop)
-    kernel.run(11, threads: 10)
+    kernel.run(10, threads: 10)
     tool.signal(:cont)
-    wait(1s)
+    kernel.run(1, threads: 10)
 
     // Two updates were sampled, 11 apart: 10 * (164 / 2048) * (1 + (1884 / 2048)^11) is 1.12.
     expect row(tool, "web runnable") == "10.00 10.00 1.12 0.30 0.10"
     expect row(tool, "Before watching unknown") == "0.00 0.00 1.47 3.27 3.75"
     expect row(tool, "Remainder unexplained") == "0.00 0.00 +5.21 +1.52 +0.53"
+  })
+}
+
+test "a program that's held up at every update still reports" with scenarios {
+  on_machine(() => {
+    var kernel = kernel_at(0)
+    set_process(1000, "web", "RRRR")
+    tool = start_command("web")
+    kernel.run(1, threads: 5)
+    for _ in 0..3 {
+      tool.signal(:stop)
+      kernel.run(1, threads: 5)
+      wait(4004ms)
+      kernel.update(5)
+      kernel.publish()
+      wait(700ms)
+      tool.signal(:cont)
+      wait(300ms)
+    }
+
+    expect machine_activity(tool) == List.filled(4, "5.00 5.00")
   })
 }
 

@@ -12,13 +12,20 @@ const patience = 500ms
 // those can be far apart.
 pub data Reading { load: Figures, began: MonotonicTime, ended: MonotonicTime }
 
-// The last update that was counted happened no later than `updated_by`.
-pub type Pulse { load: Figures, updated_by: MonotonicTime }
+// How many more updates are certain to have happened. After a hold-up the count can be one short,
+// and catch up later. `is_in_doubt` marks both, since those updates don't match the change in the
+// figures, and would give a wrong number of threads for the machine.
+pub data Progress { updates: Size, is_in_doubt: Bool }
+
+// The last update that was counted happened no later than `updated_by`. Every reading since
+// `steady_since` has shown `load`.
+pub type Pulse { load: Figures, updated_by: MonotonicTime, steady_since: MonotonicTime }
 
 pub fn Pulse.new(first: Reading) -> Pulse {
   claim result.load == first.load and result.updated_by == first.ended
+  claim result.steady_since == first.ended
 
-  Pulse { load: first.load, updated_by: first.ended }
+  Pulse { load: first.load, updated_by: first.ended, steady_since: first.ended }
 }
 
 // What the program can't see. The kernel makes its update number n at `start + n * period`, in
@@ -40,27 +47,42 @@ spec fn Truth.explains(self, pulse: Pulse, reading: Reading) -> Bool {
     and (@made > @shown or reading.load == pulse.load)
 }
 
-// Returns how many more updates are now certain to have happened. A change in the figures shows
-// one. Those on a steady machine, or while this program wasn't running, only show by the clock.
-pub fn Pulse.count_updates(edit self, reading: Reading) -> Size {
+// A change in the figures shows an update. Those on a steady machine, or while this program wasn't
+// running, only show by the clock.
+pub fn Pulse.count_updates(edit self, reading: Reading) -> Progress {
   claim @load == reading.load
-  claim reading.load == old @load or result >= 1
+  claim @steady_since == if reading.load == old @load { old @steady_since } else { reading.ended }
+  claim reading.load == old @load or result.updates >= 1
 
   // It never gets ahead of the kernel, however slow or late the reading is.
   claim every truth: Truth {
     if truth.explains(old self, reading) {
-      truth.counted + result <= truth.made and truth.is_made_by(truth.counted + result, @updated_by)
+      truth.counted + result.updates <= truth.made
+        and truth.is_made_by(truth.counted + result.updates, @updated_by)
+    }
+  }
+
+  // Unchanged figures are only trusted if the kernel's latest update really left them as they were.
+  claim every truth: Truth {
+    if truth.explains(old self, reading) and reading.load == old @load and not result.is_in_doubt {
+      not truth.is_made_by(truth.made, @steady_since)
     }
   }
 
   elapsed = reading.began - @updated_by
-  updates = if reading.load != @load {
-    max(elapsed / longest_period, 1)
+  var progress = Progress { updates: 0, is_in_doubt: false }
+  if reading.load != @load {
+    // `updated_by` is a little late, so an update that's nearly due may have been made already.
+    progress.updates = max(elapsed / longest_period, 1)
+    progress.is_in_doubt =
+      (reading.ended + patience - @updated_by) / longest_period > progress.updates
+    @steady_since = reading.ended
   } else {
-    max((elapsed - patience) / longest_period, 0)
+    progress.updates = max((elapsed - patience) / longest_period, 0)
+    progress.is_in_doubt = reading.began - @steady_since < longest_period
   }
 
   @load = reading.load
-  @updated_by = min(@updated_by + longest_period * updates, reading.ended)
-  updates
+  @updated_by = min(@updated_by + longest_period * progress.updates, reading.ended)
+  progress
 }

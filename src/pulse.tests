@@ -8,28 +8,44 @@ fn reading(changes: Size, time: Duration, taking: Duration = 0s) -> Reading {
 
 test "a change is an update, however soon it comes" {
   var pulse = Pulse.new(reading(0, 0s))
-  expect pulse.count_updates(reading(0, 100ms)) == 0
-  expect pulse.count_updates(reading(1, 200ms)) == 1
-  expect pulse.count_updates(reading(1, 300ms)) == 0
+  expect pulse.count_updates(reading(0, 100ms)).updates == 0
+  expect pulse.count_updates(reading(1, 200ms)).updates == 1
+  expect pulse.count_updates(reading(1, 300ms)).updates == 0
 }
 
 test "steady figures are updated by the clock" {
   var pulse = Pulse.new(reading(0, 0s))
-  expect pulse.count_updates(reading(0, 5.5s)) == 0
-  expect pulse.count_updates(reading(0, 5.6s)) == 1
-  expect pulse.count_updates(reading(0, 10.5s)) == 0
-  expect pulse.count_updates(reading(0, 10.6s)) == 1
+  expect pulse.count_updates(reading(0, 5.5s)).updates == 0
+  expect pulse.count_updates(reading(0, 5.6s)).updates == 1
+  expect pulse.count_updates(reading(0, 10.5s)).updates == 0
+  expect pulse.count_updates(reading(0, 10.6s)).updates == 1
 }
 
 test "the updates during a pause are counted" {
   var pulse = Pulse.new(reading(0, 0s))
-  expect pulse.count_updates(reading(each(0, 12), 62s)) == 12
+  expect pulse.count_updates(reading(each(0, 12), 62s)).updates == 12
 }
 
 test "a slow reading doesn't count an update twice" {
   var pulse = Pulse.new(reading(0, 0s))
-  expect pulse.count_updates(reading(0, 4s, taking: 3s)) == 0
-  expect pulse.count_updates(reading(1, 7.1s)) == 1
+  expect pulse.count_updates(reading(0, 4s, taking: 3s)).updates == 0
+  expect pulse.count_updates(reading(1, 7.1s)).updates == 1
+}
+
+test "a count that may be one short is in doubt, and so is the update that catches up" {
+  // The kernel updates every 5 seconds from the start, and the program sees the first at 5.1s.
+  var pulse = Pulse.new(reading(0, 100ms))
+  expect pulse.count_updates(reading(1, 5.1s)) == Progress { updates: 1, is_in_doubt: false }
+  expect pulse.count_updates(reading(4, 20.05s)) == Progress { updates: 2, is_in_doubt: true }
+  expect pulse.count_updates(reading(4, 20.65s)) == Progress { updates: 1, is_in_doubt: true }
+  expect pulse.count_updates(reading(5, 25.05s)) == Progress { updates: 1, is_in_doubt: false }
+}
+
+test "a program that's only slow has no doubt" {
+  var pulse = Pulse.new(reading(0, 0s))
+  expect pulse.count_updates(reading(1, 8.5s)) == Progress { updates: 1, is_in_doubt: false }
+  expect pulse.count_updates(reading(3, 17s)) == Progress { updates: 2, is_in_doubt: false }
+  expect pulse.count_updates(reading(3, 25.5s)) == Progress { updates: 1, is_in_doubt: false }
 }
 
 // Each step waits for up to 25 seconds, and is followed by a reading.
@@ -45,7 +61,7 @@ test "it's never ahead of the kernel, or more than two updates behind" (
     so_far = (time + first_update_early_by) / period
     if so_far > actual and is_changing { changes += 1 }
     actual = so_far
-    counted += pulse.count_updates(reading(changes, time))
+    counted += pulse.count_updates(reading(changes, time)).updates
     expect actual - 2 <= counted <= actual
   }
 }

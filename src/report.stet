@@ -28,7 +28,7 @@ fn row(label: Str, state: Str, columns: [Breakdown], cell: fn(Breakdown) -> Text
 }
 
 fn contributions(labels: [Text], watch: Watch) -> Text {
-  proved require watch.updates > 0 and labels.size == watch.service_count
+  proved require watch.is_sampled() and labels.size == watch.service_count
 
   var headings: List<Text> = ["Service", "Threads", "now", "last 30s"]
   var columns: List<Breakdown> = [watch.now(), watch.lately()]
@@ -84,7 +84,7 @@ fn forecast_row(
 }
 
 fn forecasts(labels: [Text], watch: Watch, span: Span) -> Text {
-  proved require watch.updates > 0 and labels.size == watch.service_count
+  proved require watch.is_sampled() and labels.size == watch.service_count
 
   // Every forecast starts from the chosen figure and the "last 30s" column.
   claim before forecast.figure_after(from, activity, _, fading_as, _) {
@@ -133,7 +133,7 @@ pub fn render(
   sample: Sample,
   forecast_span: Span,
 ) -> Text {
-  proved require watch.updates > 0 and labels.size == watch.service_count
+  proved require watch.is_sampled() and labels.size == watch.service_count
 
   seconds = watch.updates * 5
   sections: List<Text> = [

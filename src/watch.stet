@@ -1,10 +1,11 @@
 // All that's known after some time spent watching.
-import ./average { Figure, Figures, Level, Span, max_threads, one_thread, rounded }
+import ./average { Figure, Figures, Level, Span, max_threads, one_thread, rounded, stepped }
 import ./breakdown { Breakdown }
 import ./census { Updates }
 import ./forecast
 import ./history {
-  Kind, Snapshot, earned, inherited, is_mean, last_30s, last_update, shows_mean, threads_in,
+  Kind, Snapshot, earned, earned_by, inherited, is_mean, last_30s, last_update, shows_mean,
+  threads_in,
 }
 import ./ledger { Account, Count, Ledger }
 
@@ -24,13 +25,14 @@ pub type Watch {
   first_load: ProofOnly<Figures>,
   samples: ProofOnly<List<Snapshot>> = proof_only([]),
 }
-  claim @updates == last_update(@samples) and @missed == @updates - @samples.size
+  claim @updates >= last_update(@samples) and @missed == @updates - @samples.size
   claim every snapshot in @samples { snapshot.is_possible(@service_count) }
-  claim every snapshot in @samples { 1 <= snapshot.update <= @updates }
+  claim every snapshot in @samples { snapshot.update - 6 < snapshot.since <= snapshot.update }
+  claim every snapshot in @samples { 1 <= snapshot.update <= last_update(@samples) }
   claim @recent == last_30s(@samples)
   claim @ledgers.size == 3
   claim every at, ledger in @ledgers {
-    Int(ledger.span) == at and is_kept(ledger, @service_count, @first_load, @samples)
+    Int(ledger.span) == at and is_kept(ledger, @service_count, @first_load, @samples, @updates)
   }
   claim every method {
     @service_count == old @service_count and @first_load == old @first_load
@@ -43,13 +45,50 @@ spec fn is_kept(
   service_count: Int,
   first_load: Figures,
   samples: [Snapshot],
+  updates: Int,
 ) -> Bool {
-  ledger.unknown == inherited(first_load, ledger.span, last_update(samples))
+  ledger.unknown == inherited(first_load, ledger.span, updates)
     and ledger.accounts.size == service_count
     and every service, account in ledger.accounts {
-      account.runnable == earned(samples, service, :runnable, ledger.span)
-        and account.uninterruptible == earned(samples, service, :uninterruptible, ledger.span)
+      account.runnable == earned_by(updates, samples, service, :runnable, ledger.span)
+        and account.uninterruptible
+          == earned_by(updates, samples, service, :uninterruptible, ledger.span)
     }
+}
+
+// A ledger that's right stays so, if it fades for the updates that are missed.
+proof fn fading_keeps(
+  ledger: Ledger,
+  faded: Ledger,
+  service_count: Int,
+  first_load: Figures,
+  samples: [Snapshot],
+  updates: Size,
+  missed: Size,
+) {
+  require updates >= last_update(samples)
+    and is_kept(ledger, service_count, first_load, samples, updates)
+  require faded.span == ledger.span and faded.accounts.size == service_count
+  require faded.unknown == stepped(ledger.unknown, 0, ledger.span, missed)
+  require every at, account in ledger.accounts {
+    faded.accounts[at].runnable == stepped(account.runnable, 0, ledger.span, missed)
+      and faded.accounts[at].uninterruptible
+        == stepped(account.uninterruptible, 0, ledger.span, missed)
+  }
+
+  claim is_kept(faded, service_count, first_load, samples, updates + missed)
+
+  span = ledger.span
+  gap = updates - last_update(samples)
+  history.fading_adds_up(first_load[Int(span)].units * 10_000, span, updates, missed)
+  prove every at, account in faded.accounts {
+    account.runnable == earned_by(updates + missed, samples, at, :runnable, span)
+      and account.uninterruptible
+        == earned_by(updates + missed, samples, at, :uninterruptible, span)
+  } by {
+    history.fading_adds_up(earned(samples, at, :runnable, span), span, gap, missed)
+    history.fading_adds_up(earned(samples, at, :uninterruptible, span), span, gap, missed)
+  }
 }
 
 pub fn Watch.new(service_count: Size, load: Figures) -> Watch {
@@ -64,31 +103,73 @@ pub fn Watch.new(service_count: Size, load: Figures) -> Watch {
   }
 }
 
-// Records that the kernel has made some updates, which left `load`. The counts only stand for the
-// last of them. Nobody saw what ran at the others, so that load ends up in the remainder.
+// Whether the latest update has a sample, as it must for a report.
+pub spec fn Watch.is_sampled(self) -> Bool {
+  @samples.last() is some(latest) and latest.update == @updates
+}
+
+// Records that the kernel has made some updates, which left `load`. Nobody saw what ran at them, so
+// that load ends up in the remainder.
+pub fn Watch.skip(edit self, updates: Size, load: Figures) {
+  claim @load == load and @updates == old @updates + updates and @samples == old @samples
+
+  // The load from before watching never grows.
+  claim every span: Span { @average(span).unknown <= (old self).average(span).unknown }
+
+  spec before = @ledgers
+  for at, edit ledger in @ledgers {
+    invariant every i in at..3 { @ledgers[i] == before[i] }
+    invariant every i in 0..at {
+      Int(@ledgers[i].span) == i
+        and is_kept(@ledgers[i], @service_count, @first_load, @samples, @updates + updates)
+    }
+
+    ledger.fade(updates)
+    proof fading_keeps(before[at], ledger, @service_count, @first_load, @samples, @updates, updates)
+  }
+
+  @load = load
+  @updates += updates
+  @missed += updates
+}
+
+// Records that the kernel has made some updates, which left `load`, with counts for the last of
+// them.
 pub fn Watch.record(edit self, updates: Updates, load: Figures, counts: [Count]) {
   require counts.sum(count => count.runnable + count.uninterruptible) <= max_threads
-  proved require counts.size == @service_count
+  proved require counts.size == @service_count and updates <= recent_updates
 
   claim @load == load and @updates == old @updates + updates
   spec counted = census.threads_counted((old @load)[0], load[0], updates)
-  claim @samples == old @samples + [Snapshot { update: @updates, counts, machine: counted }]
+  claim @samples
+    == old @samples
+      + [Snapshot { since: old @updates + 1, update: @updates, counts, machine: counted }]
 
   // The load from before watching never grows, whatever the kernel or the services do.
   claim every span: Span { @average(span).unknown <= (old self).average(span).unknown }
 
   update = @updates + updates
-  latest = Snapshot { update, counts, machine: census.threads_counted(@load[0], load[0], updates) }
+  machine = census.threads_counted(@load[0], load[0], updates)
+  latest = Snapshot { since: @updates + 1, update, counts, machine }
   spec samples = @samples + [latest]
   spec before = @ledgers
   for at, edit ledger in @ledgers {
     invariant every i in at..3 { @ledgers[i] == before[i] }
     invariant every i in 0..at {
-      Int(@ledgers[i].span) == i and is_kept(@ledgers[i], @service_count, @first_load, samples)
+      Int(@ledgers[i].span) == i
+        and is_kept(@ledgers[i], @service_count, @first_load, samples, update)
     }
 
-    proof history.fading_adds_up(@first_load[at].units * 10_000, ledger.span, @updates, updates - 1)
     ledger.fade(updates - 1)
+    proof fading_keeps(
+      before[at],
+      ledger,
+      @service_count,
+      @first_load,
+      @samples,
+      @updates,
+      updates - 1,
+    )
     ledger.update(counts)
     prove samples[..samples.size - 1] == @samples
     prove every service, account in ledger.accounts {
@@ -101,7 +182,7 @@ pub fn Watch.record(edit self, updates: Updates, load: Figures, counts: [Count])
   }
 
   proof history.window_slides(@samples, latest)
-  @recent.retain(snapshot => update - snapshot.update < recent_updates)
+  @recent.retain(snapshot => update - snapshot.since < recent_updates)
   @recent.push(latest)
   @samples = proof_only(samples)
 
@@ -115,8 +196,9 @@ pub fn Watch.average(self, span: Span) -> Breakdown {
   claim result.unknown == rounded(inherited(@first_load, span, @updates))
   claim result.shares.size == @service_count
   claim every service, share in result.shares {
-    share.runnable == rounded(earned(@samples, service, :runnable, span))
-      and share.uninterruptible == rounded(earned(@samples, service, :uninterruptible, span))
+    share.runnable == rounded(earned_by(@updates, @samples, service, :runnable, span))
+      and share.uninterruptible
+        == rounded(earned_by(@updates, @samples, service, :uninterruptible, span))
   }
 
   ledger = @ledgers[Int(span)]
@@ -152,7 +234,7 @@ fn activity(snapshots: [Snapshot]) -> Breakdown {
 }
 
 pub fn Watch.now(self) -> Breakdown {
-  proved require @updates > 0
+  proved require @is_sampled()
 
   claim result.shares.size == @service_count and result.unknown == 0
   claim @samples.last() is some(latest)
@@ -166,7 +248,7 @@ pub fn Watch.now(self) -> Breakdown {
 }
 
 pub fn Watch.lately(self) -> Breakdown {
-  proved require @updates > 0
+  proved require @is_sampled()
 
   claim result.shares.size == @service_count and shows_mean(result, last_30s(@samples))
   claim forecast.is_activity(result)
@@ -177,7 +259,7 @@ pub fn Watch.lately(self) -> Breakdown {
 }
 
 pub fn Watch.memory(self, span: Span) -> Figure {
-  proved require @updates > 0
+  proved require @is_sampled()
 
   claim result.units == max(@load[Int(span)].units - forecast.heads_for(@lately(), none), 0)
 

@@ -23,8 +23,10 @@ test "if every active thread is watched, only the kernel's rounding is left over
 
 test "load that nobody saw goes to the remainder" {
   var kernel = Kernel {}, watch = Watch.new(1, [0, 0, 0])
-  for _ in 0..12 { kernel.update(10) }
-  watch.record(12, kernel.figures(), [Count { runnable: 10 }])
+  for _ in 0..11 { kernel.update(10) }
+  watch.skip(11, kernel.figures())
+  kernel.update(10)
+  watch.record(1, kernel.figures(), [Count { runnable: 10 }])
 
   average = watch.average(:one_minute)
   expect (average.shares[0].runnable, average.remainder, average.total) == (0.80, 5.53, 6.33)
@@ -78,4 +80,15 @@ test "after a short pause, lately is the mean of the samples that were taken" {
   }
 
   expect watch.lately().shares[0].runnable == 5.50
+}
+
+test "an estimate across a pause is recent only as long as all of the pause is" {
+  var kernel = Kernel {}, watch = Watch.new(1, [0, 0, 0])
+  for threads in [100, 0, 0, 0, 0, 0] { kernel.update(threads) }
+  watch.record(6, kernel.figures(), [Count {}])
+  expect watch.lately().total == 13
+
+  kernel.update(0)
+  watch.record(1, kernel.figures(), [Count {}])
+  expect watch.lately().total == 0
 }
