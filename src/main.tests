@@ -259,6 +259,27 @@ test "a service that's busy after a pause gets nothing for the pause" with scena
   })
 }
 
+// Between them, these offsets fall in every read of a poll and of a sample.
+test "a long pause in the middle of a read doesn't end the watch" with scenarios {
+  on_machine(() => {
+    var kernel = kernel_at(10)
+    set_process(1000, "web", "SS")
+    tool = start_command("web")
+    wait(4004ms)
+    kernel.update(0)
+    kernel.publish()
+    wait(2ms * each(0..70))
+    tool.signal(:stop)
+    kernel.run(8, threads: 0)
+    tool.signal(:cont)
+    kernel.run(2, threads: 0)
+
+    expect tool.stderr() == ""
+    expect row(tool, "Machine's load")
+      == "0.00 0.00 {kernel.figures().map(figure => figure.text()).join(" ")}"
+  })
+}
+
 test "a program that's held up at every update still reports" with scenarios {
   on_machine(() => {
     var kernel = kernel_at(0)
