@@ -52,14 +52,27 @@ Unrecognized is Shown {
   fn text(self) -> LogLine { "{@path}: it isn't in the form that Linux writes" }
 }
 
+// A call can time out if this program is paused in the middle of it, so it's then made again. One
+// that's refused at once isn't, since that could go on forever.
+fn despite_pauses<T: Owned>(attempt: fn() -> T fails io.Error) -> T {
+  loop {
+    began = Clock.monotonic()
+    return attempt() catch e {
+      if e.reason is :busy and Clock.monotonic() - began > 1s { continue }
+      fail e
+    }
+  }
+}
+
+fn read_loadavg() -> Text { despite_pauses(() => io.read_text("/proc/loadavg")) }
+
 pub fn load() -> Figures {
-  parse_load(io.read_text("/proc/loadavg")) else fail Unrecognized { path: "/proc/loadavg" }
+  parse_load(read_loadavg()) else fail Unrecognized { path: "/proc/loadavg" }
 }
 
 // The id that Linux last gave to a process or a thread.
 fn last_id() -> Int {
-  io.read_text("/proc/loadavg").words().get(4)?.to_int()
-    else fail Unrecognized { path: "/proc/loadavg" }
+  read_loadavg().words().get(4)?.to_int() else fail Unrecognized { path: "/proc/loadavg" }
 }
 
 // Returns none if the process or the thread has ended. One that ends partway through a call gives
@@ -77,7 +90,9 @@ fn read_stat(folder: Path) -> Stat? {
   parse_stat(contents) else fail Unrecognized { path: "{folder.display()}/stat" }
 }
 
-pub fn process_ids() -> List<Int> { io.list_names("/proc").filter_map(name => name.to_int()) }
+pub fn process_ids() -> List<Int> {
+  despite_pauses(() => io.list_names("/proc")).filter_map(name => name.to_int())
+}
 
 // Returns none if the process has ended.
 pub fn process(id: Int) -> Stat? { read_stat("/proc/{id}") }

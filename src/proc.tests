@@ -30,6 +30,12 @@ test "impossible figures are refused" {
   expect load() fails Unrecognized { .. }
 }
 
+test "a read that's refused at once isn't made again" {
+  Fs.files["/proc/loadavg"] = "0.00 0.00 0.00 1/153 1926\n".bytes
+  Fs.read.answer_next(:failed(:busy))
+  expect load() fails io.Error { reason: :busy, .. }
+}
+
 test "each thread has its own state, even if the first has ended" {
   Fake { id: 10, name: "exams", states: "ZRDSITtXP" }.install(edit Fs.files)
   Fs.files["/proc/uptime"] = []
