@@ -280,6 +280,25 @@ test "a long pause in the middle of a read doesn't end the watch" with scenarios
   })
 }
 
+test "a report that a pause interrupts has the time of its figures" with scenarios {
+  on_machine(() => {
+    var kernel = kernel_at(10)
+    set_process(1000, "web", "SS")
+    tool = start_command("web --count 1")
+    wait(4004ms)
+    kernel.update(15)
+    kernel.publish()
+    wait(2ms * each(0..70))
+    tool.signal(:stop)
+    kernel.run(8, threads: 0)
+    tool.signal(:cont)
+    kernel.run(1, threads: 0)
+
+    is_from_before = machine_activity(tool) == ["15.00 15.00"]
+    expect row(tool, "2027-03-01").starts_with(if is_from_before { "09:00:04" } else { "09:00:48" })
+  })
+}
+
 test "a program that's held up at every update still reports" with scenarios {
   on_machine(() => {
     var kernel = kernel_at(0)
