@@ -122,11 +122,13 @@ fn run(options: Options) {
       continue
     }
 
+    // A report has the time of its figures, since a sample can be held up for any length of time.
+    read_at = Clock.now()
     sample = sampler.sample(roster)
     watch.record(updates, reading.load, sample.counts)
     if 5s * (watch.updates - reported_at) < options.every { continue }
 
-    time = local.format("%F %T %Z", Clock.now())
+    time = local.format("%F %T %Z", read_at)
     io.write_stdout(report.render(time, labels, watch, sample, forecast_span))
     reported_at = watch.updates
     reports += 1

@@ -1,4 +1,5 @@
 // These tests run the real main on a simulated machine, where the test plays the kernel.
+import time
 import server/scenarios { CommandResult, HostProcess, main_host, run_command, start_command, wait }
 import ./helpers { Fake, Kernel }
 
@@ -355,6 +356,11 @@ data Spell { threads: u8, updates: SpellLength, is_paused: Bool, is_long: Bool, 
 // The last 30 seconds are six updates, and the program's count of them may be two behind.
 const settled_updates = 8
 
+fn report_times(tool: HostProcess) -> List<Moment> {
+  headings = tool.stdout().lines().filter(line => line.contains("after watching"))
+  headings.map(line => time.parse("{line[..10]}T{line[11..19]}Z") else panic("{line}"))
+}
+
 test "however it's paused, load from before the last 30s isn't shown as activity" (
   earlier: u8,
   spells: Spells,
@@ -362,7 +368,7 @@ test "however it's paused, load from before the last 30s isn't shown as activity
 ) with scenarios {
   set_time_limit(120s)
   on_machine(() => {
-    var kernel = kernel_at(earlier), counted = List<Int>(), reports = 0
+    var kernel = kernel_at(earlier), counted = List<(Moment, u8)>()
     set_process(1000, "web", "S")
     tool = start_command("web")
     wait(1s)
@@ -376,9 +382,9 @@ test "however it's paused, load from before the last 30s isn't shown as activity
       offset: last_offset,
     }
 
-    var reports_before_spell = 0
+    var spell_began = Clock.now()
     for spell in spells + [ending] {
-      reports_before_spell = reports
+      spell_began = Clock.now()
       offset = 1ms * (spell.offset % 5001)
       for update in 0..spell.updates * (if spell.is_paused and spell.is_long { 15 } else { 1 }) {
         wait(offset)
@@ -387,21 +393,22 @@ test "however it's paused, load from before the last 30s isn't shown as activity
         }
 
         wait(5001ms - offset)
-
-        shown = machine_activity(tool)
-        recent = counted.last_items(settled_updates)
-        if recent.size == settled_updates and recent.all(threads => threads == recent[0]) {
-          expect shown[reports..].filter(cells => cells != "{recent[0]}.00 {recent[0]}.00") == []
-        }
-
-        reports = shown.size
-        counted.push(spell.threads)
+        counted.push((Clock.now(), spell.threads))
         kernel.update(spell.threads)
         kernel.publish()
       }
     }
 
-    expect reports >= reports_before_spell + 2
+    times = report_times(tool)
+    expect times.count(moment => moment >= spell_began) >= 2
+    for at, shown in machine_activity(tool) {
+      // A report's time is cut down to a whole second.
+      so_far = counted.filter(((moment, _)) => moment < times[at] + 1s)
+      recent = so_far.last_items(settled_updates).map(((_, threads)) => threads)
+      if recent.size == settled_updates and recent.all(threads => threads == recent[0]) {
+        expect shown == "{recent[0]}.00 {recent[0]}.00"
+      }
+    }
   })
 }
 
