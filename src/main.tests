@@ -300,6 +300,22 @@ test "a report that a pause interrupts has the time of its figures" with scenari
   })
 }
 
+test "a pause while steady figures are being read doesn't make them look new" with scenarios {
+  on_machine(() => {
+    var kernel = kernel_at(0)
+    set_process(1000, "web", "S")
+    tool = start_command("web --count 1")
+    wait(5500ms + 2ms * each(0..70))
+    tool.signal(:stop)
+    kernel.run(8, threads: 9)
+    tool.signal(:cont)
+    kernel.run(1, threads: 9)
+
+    is_from_before = machine_activity(tool) == ["0.00 0.00"]
+    expect row(tool, "2027-03-01").starts_with(if is_from_before { "09:00:05" } else { "09:00:49" })
+  })
+}
+
 test "a program that's held up at every update still reports" with scenarios {
   on_machine(() => {
     var kernel = kernel_at(0)

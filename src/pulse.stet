@@ -14,18 +14,29 @@ pub data Reading { load: Figures, began: MonotonicTime, ended: MonotonicTime }
 
 // How many more updates are certain to have happened. After a hold-up the count can be one short,
 // and catch up later. `is_in_doubt` marks both, since those updates don't match the change in the
-// figures, and would give a wrong number of threads for the machine.
+// figures, and would give a wrong number of threads for the machine. It also marks a reading that
+// took so long that its figures may be out of date.
 pub data Progress { updates: Size, is_in_doubt: Bool }
 
 // The last update that was counted happened no later than `updated_by`. Every reading since
-// `steady_since` has shown `load`.
-pub type Pulse { load: Figures, updated_by: MonotonicTime, steady_since: MonotonicTime }
+// `steady_since` has shown `load`, and the latest began at `read_at`.
+pub type Pulse {
+  load: Figures,
+  updated_by: MonotonicTime,
+  steady_since: MonotonicTime,
+  read_at: MonotonicTime,
+}
 
 pub fn Pulse.new(first: Reading) -> Pulse {
   claim result.load == first.load and result.updated_by == first.ended
   claim result.steady_since == first.ended
 
-  Pulse { load: first.load, updated_by: first.ended, steady_since: first.ended }
+  Pulse {
+    load: first.load,
+    updated_by: first.ended,
+    steady_since: first.ended,
+    read_at: first.began,
+  }
 }
 
 // What the program can't see. The kernel makes its update number n at `start + n * period`, in
@@ -70,19 +81,29 @@ pub fn Pulse.count_updates(edit self, reading: Reading) -> Progress {
   }
 
   elapsed = reading.began - @updated_by
-  var progress = Progress { updates: 0, is_in_doubt: false }
-  if reading.load != @load {
-    // `updated_by` is a little late, so an update that's nearly due may have been made already.
-    progress.updates = max(elapsed / longest_period, 1)
-    progress.is_in_doubt =
-      (reading.ended + patience - @updated_by) / longest_period > progress.updates
-    @steady_since = reading.ended
+  is_changed = reading.load != @load
+  updates = if is_changed {
+    max(elapsed / longest_period, 1)
   } else {
-    progress.updates = max((elapsed - patience) / longest_period, 0)
-    progress.is_in_doubt = reading.began - @steady_since < longest_period
+    max((elapsed - patience) / longest_period, 0)
   }
 
+  is_in_doubt = if is_changed {
+    // `updated_by` is a little late, so an update that's nearly due may have been made already.
+    (reading.ended + patience - @updated_by) / longest_period > updates
+  } else {
+    reading.began - @steady_since < longest_period or reading.ended - reading.began > longest_period
+  }
+
+  // A change between two close readings shows just when the kernel updates.
+  @updated_by = if is_changed and reading.ended - @read_at <= patience {
+    reading.ended
+  } else {
+    min(@updated_by + longest_period * updates, reading.ended)
+  }
+
+  if is_changed { @steady_since = reading.ended }
   @load = reading.load
-  @updated_by = min(@updated_by + longest_period * progress.updates, reading.ended)
-  progress
+  @read_at = reading.began
+  Progress { updates, is_in_doubt }
 }

@@ -41,6 +41,20 @@ test "a count that may be one short is in doubt, and so is the update that catch
   expect pulse.count_updates(reading(5, 25.05s)) == Progress { updates: 1, is_in_doubt: false }
 }
 
+test "a program that isn't held up has no doubt, whichever updates change the figures" (
+  is_changing: [Bool; 8],
+) {
+  period = each(5001ms, 5004ms, 5010ms)
+  first_update = 10ms * each(1, 45, 50, 52, 55, 58, 60, 250, 499)
+  var pulse = Pulse.new(reading(0, 0s))
+  for poll in 1..350 {
+    time = 100ms * poll
+    made = (time + period - first_update) / period
+    progress = pulse.count_updates(reading(is_changing[..made].count(changed => changed), time))
+    expect progress.updates == 0 or progress == Progress { updates: 1, is_in_doubt: false }
+  }
+}
+
 test "a program that's only slow has no doubt" {
   var pulse = Pulse.new(reading(0, 0s))
   expect pulse.count_updates(reading(1, 8.5s)) == Progress { updates: 1, is_in_doubt: false }
