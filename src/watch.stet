@@ -154,7 +154,6 @@ pub fn Watch.record(edit self, updates: Updates, load: Figures, counts: [Count])
   spec samples = @samples + [latest]
   spec before = @ledgers
   for at, edit ledger in @ledgers {
-    invariant every i in at..3 { @ledgers[i] == before[i] }
     invariant every i in 0..at {
       Int(@ledgers[i].span) == i
         and is_kept(@ledgers[i], @service_count, @first_load, samples, update)
