@@ -39,7 +39,7 @@ It reports every 5 seconds until Ctrl-C. `--every 1m` reports less often, `--cou
 ## Reading a report
 - **now** and **last 30s** are plain numbers of threads. The other three columns are the figures that `uptime` shows. Each column adds up to the machine's load.
 - **Before watching** is what's left of the load that was there at the start. Nobody knows whose it was. It falls to a third in about 1, 5 or 15 minutes.
-- **Remainder** is everything else: processes that you didn't name, threads that changed state between the kernel's look and ours about a tenth of a second later, and rounding, of which the kernel's own can reach 0.09. It's negative if we saw more than the kernel did. If it stays large, name more services.
+- **Remainder** is everything else: processes that you didn't name, threads that ended or changed state between the kernel's look and ours about a tenth of a second later, and rounding, of which the kernel's own can reach 0.09. It's negative if we saw more than the kernel did. If it stays large, name more services.
 - **The ongoing activity** comes from the "last 30s" column, as it's displayed. It's all the services' threads, in both states, plus the remainder if that's positive. A negative remainder takes nothing away.
 - **Fading memory** is how far a figure is above the ongoing activity, or 0.00. That much will go away by itself if nothing changes.
 - **The forecasts** suppose that whatever isn't stopped stays as busy. "If nothing stops" heads for the ongoing activity, and "if X stops" heads for that less X's threads.
@@ -58,7 +58,7 @@ The proofs start from what was read out of /proc, and end at the numbers for a r
 **Keeping in step**
 - A change in the kernel's figures always counts as an update, and the count never gets ahead of a kernel that updates at a steady period of up to 5.01 seconds. How far it falls behind is only tested.
 - The watch starts from the kernel's figures, and is given every counted update, the latest figures, and each sample once.
-- After a pause of more than six updates, or one that leaves their count in doubt, the program waits for the next update before it samples or reports. Unchanged figures are only trusted if the kernel's latest update left them so. That other doubtful counts are noticed, and that reports start again, is only tested.
+- If more than six updates are counted at once, as after a pause, or their number is in doubt, nothing is sampled or reported until a later update. Unchanged figures are only trusted if the kernel's latest update left them so. Noticing other doubtful counts, starting to report again, and a report's time are only tested.
 - The number of threads that the kernel counted on the whole machine is recovered exactly from two successive 1-minute figures, given our transcription of the kernel's arithmetic. The estimate across a short pause is only tested.
 
 **The columns**
