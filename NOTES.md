@@ -1,7 +1,7 @@
 # Notes
 
 ## Open questions
-1. Should a missed update count as idle? With 1,000 runnable threads on 4 cores, a sample took about 9 seconds, and a third of the service's load went to the remainder, with a note. The alternative is to repeat the last sample, which blames a service for what wasn't seen.
+1. Should a missed update count as idle? With 1,000 runnable threads on 4 cores, a sample took 9 seconds or more, and a third to two thirds of the service's load went to the remainder, with a note. The alternative is to repeat the last sample, which blames a service for what wasn't seen.
 2. Should the machine's "now" be estimated after a hold-up of up to 30 seconds? It keeps the reports coming when the program is short of CPU. But if the figures haven't yet changed while it watched, it can't tell how many updates it missed, and 40 threads have shown as 77. The alternative is to report only exact counts, and sometimes nothing.
 3. Should `unit:mysql` also pick a mysql.service inside a container or a user's session? It does, since any part of a process's control group can match. The alternative is to match only the host's own units.
 4. Should `pid:` keep a descendant that's orphaned, as a daemon that detaches is? Its load goes to the remainder, with no note.
