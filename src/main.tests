@@ -428,6 +428,166 @@ test "however it's paused, load from before the last 30s isn't shown as activity
   })
 }
 
+// A machine whose kernel keeps its own time, and a `whyload web` that started on it at `began`.
+// The kernel counts `threads` at each update.
+data Scene {
+  tool: HostProcess,
+  kernel: Kernel,
+  began: Moment,
+  next_update: Duration,
+  period: Duration,
+  threads: Size = 0,
+}
+
+fn Scene.new(first_update: Duration = 2s, period: Duration = 5s, load: Int = 0) -> Scene {
+  kernel = kernel_at(load)
+  set_process(1000, "web", "S")
+  began = Clock.now()
+  Scene { tool: start_command("web"), kernel, began, next_update: first_update, period }
+}
+
+// Times are from the program's start.
+fn Scene.run_until(edit self, time: Duration) {
+  while @next_update <= time {
+    wait(@began + @next_update - Clock.now())
+    @kernel.update(@threads)
+    @kernel.publish()
+    @next_update += @period
+  }
+
+  wait(@began + time - Clock.now())
+}
+
+fn Scene.make_web_busy(edit self) {
+  @threads = 40
+  set_process(1000, "web", "R".repeat(@threads))
+}
+
+fn Scene.stop_at(edit self, time: Duration) {
+  @run_until(time)
+  @tool.signal(:stop)
+}
+
+fn Scene.continue_at(edit self, time: Duration) {
+  @run_until(time)
+  @tool.signal(:cont)
+}
+
+// Web has 40 runnable threads from 1s, and the program is paused from 0.5s.
+fn paused_as_web_gets_busy() -> Scene {
+  var scene = Scene.new()
+  scene.stop_at(500ms)
+  scene.run_until(1s)
+  scene.make_web_busy()
+  scene
+}
+
+// Returns the notes of each report so far.
+fn notes(tool: HostProcess) -> List<List<Text>> {
+  var reports = List<List<Text>>()
+  for line in tool.stdout().lines() {
+    if line.contains("after watching") { reports.push([]) }
+    if line.strip_prefix("Note: ") is some(note) { reports[reports.size - 1].push(note) }
+  }
+
+  reports
+}
+
+const estimates_note =
+  "the watch was held up, so the machine's recent threads and the forecasts are estimates."
+
+fn missed_note(samples: Str) -> Text {
+  "the watch has missed {samples}, so any load then went to the remainder."
+}
+
+test "load that starts during a hold-up is counted at the next update" with scenarios {
+  on_machine(() => {
+    var scene = paused_as_web_gets_busy()
+    scene.continue_at(9s)
+    scene.run_until(11.9s)
+    expect machine_activity(scene.tool) == []
+
+    scene.run_until(13s)
+    expect row(scene.tool, "web runnable").starts_with("40.00 40.00 3.20 ")
+    expect row(scene.tool, "Machine's load").starts_with("40.00 40.00 8.86 ")
+    expect notes(scene.tool) == [[missed_note("2 samples")]]
+  })
+}
+
+test "figures are steady if the last update left them as they were" with scenarios {
+  on_machine(() => {
+    var scene = Scene.new()
+    scene.stop_at(11s)
+    scene.run_until(11.5s)
+    scene.make_web_busy()
+    scene.continue_at(19.5s)
+    scene.run_until(21.9s)
+    expect machine_activity(scene.tool) == ["0.00 0.00", "0.00 0.00"]
+
+    scene.run_until(23s)
+    expect machine_activity(scene.tool)[2..] == ["40.00 13.33"]
+    expect notes(scene.tool)[2] == [missed_note("2 samples")]
+  })
+}
+
+test "a count across a hold-up is called an estimate while it's in the last 30s" with scenarios {
+  on_machine(() => {
+    var scene = Scene.new()
+    scene.run_until(1s)
+    scene.make_web_busy()
+    scene.stop_at(8s)
+    scene.continue_at(18.5s)
+    scene.run_until(19s)
+    expect row(scene.tool, "Machine's load").starts_with("40.00 40.00 11.35 ")
+    expect notes(scene.tool).size == 3
+
+    // The next reports follow the updates at 22s, 27s, 32s, 37s and 42s.
+    scene.run_until(43s)
+    expect notes(scene.tool)[2..7].all(given => given == [missed_note("1 sample"), estimates_note])
+    expect notes(scene.tool)[7..] == [[missed_note("1 sample")]]
+  })
+}
+
+test "a pause of under 5 seconds isn't a hold-up" with scenarios {
+  on_machine(() => {
+    var scene = paused_as_web_gets_busy()
+    scene.continue_at(3.5s)
+    scene.run_until(4s)
+    expect machine_activity(scene.tool) == ["40.00 40.00"]
+    expect notes(scene.tool) == [[]]
+  })
+}
+
+test "a program that's held up from the start reports estimates" with scenarios {
+  on_machine(() => {
+    var scene = paused_as_web_gets_busy()
+    for reports, time in [8.2s, 16.2s, 24.2s, 32.2s] {
+      scene.continue_at(time)
+      scene.stop_at(time + 300ms)
+      expect notes(scene.tool).size == reports
+      expect reports == 0 or row(scene.tool, "web runnable").starts_with("40.00 ")
+    }
+
+    expect notes(scene.tool).all(given => given.last() == estimates_note)
+  })
+}
+
+test "a program that's never held up has nothing to note" with scenarios {
+  on_machine(() => {
+    var scene = Scene.new()
+    scene.run_until(1s)
+    scene.make_web_busy()
+    for (time, figure) in [(3s, "3.20"), (8s, "6.15"), (13s, "8.86")] {
+      scene.run_until(time)
+      expect row(scene.tool, "web runnable").starts_with("40.00 40.00 {figure} ")
+      expect row(scene.tool, "Machine's load").starts_with("40.00 40.00 {figure} ")
+    }
+
+    scene.run_until(60s)
+    expect notes(scene.tool).size == 12 and notes(scene.tool).all(given => given.is_empty())
+  })
+}
+
 test "the watch outlasts a process that's unreadable and then ends" with scenarios {
   on_machine(() => {
     var kernel = kernel_at(0)
