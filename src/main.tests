@@ -588,6 +588,59 @@ test "a program that's never held up has nothing to note" with scenarios {
   })
 }
 
+type Phase = Int where 1 <= it <= 50
+type Tick = Int where 1 <= it <= 10
+type Periods = Int where 0 <= it <= 7
+type Turns = List<Turn> where 1 <= it.size <= 4
+
+// A time of up to 40 seconds.
+data Length { periods: Periods, tenths: Phase }
+
+fn Length.duration(self) -> Duration { 5s * @periods + 100ms * @tenths }
+
+// The program runs and is then paused, and the machine's threads may change as the pause begins.
+data Turn { runs: Length, pause: Length, threads: u8? }
+
+test "however it's held up, an unchanging number of threads is shown, or called an estimate" (
+  phase: Phase,
+  tick: Tick,
+  load: u8,
+  threads: u8,
+  turns: Turns,
+) with scenarios {
+  set_time_limit(120s)
+  on_machine(() => {
+    var scene = Scene.new(first_update: 100ms * phase, period: 5s + 1ms * tick, load)
+    scene.threads = threads
+    var time = 0s, changes = List<(Moment, Size)>()
+    for turn in turns {
+      time += turn.runs.duration()
+      scene.stop_at(time)
+      if turn.threads is some(number) and number != scene.threads {
+        scene.threads = number
+        changes.push((Clock.now(), number))
+      }
+
+      time += turn.pause.duration()
+      scene.continue_at(time)
+    }
+
+    scene.run_until(time + 45s)
+    times = report_times(scene.tool)
+    given = notes(scene.tool)
+    for at, shown in machine_activity(scene.tool) {
+      // A report's time is cut down to a whole second, and an update can take half a second to see.
+      so_far = changes.filter(((moment, _)) => moment < times[at] + 1s)
+      (since, number) = so_far.last() else (Moment.epoch(), Size(threads))
+      if times[at] - since >= 30.5s and not given[at].has(estimates_note) {
+        expect shown == "{number}.00 {number}.00"
+      }
+    }
+
+    expect given.last() is some(latest) and not latest.has(estimates_note)
+  })
+}
+
 test "the watch outlasts a process that's unreadable and then ends" with scenarios {
   on_machine(() => {
     var kernel = kernel_at(0)
