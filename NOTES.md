@@ -2,12 +2,11 @@
 
 ## Open questions
 1. Should a missed update count as idle? With 1,000 runnable threads on 4 cores, a sample took 9 seconds or more, and a third to two thirds of the service's load went to the remainder, with a note. The alternative is to repeat the last sample, which blames a service for what wasn't seen.
-2. Should the machine's "now" be estimated after a hold-up of up to 30 seconds? It keeps the reports coming when the program is short of CPU. But if the figures haven't yet changed while it watched, it can't tell how many updates it missed, and 40 threads have shown as 77. The alternative is to report only exact counts, and sometimes nothing.
-3. Should `unit:mysql` also pick a mysql.service inside a container or a user's session? It does, since any part of a process's control group can match. The alternative is to match only the host's own units.
-4. Should `pid:` keep a descendant that's orphaned, as a daemon that detaches is? Its load goes to the remainder, with no note.
-5. Should a service whose processes all went to an earlier one get a note of its own? In `whyload '*' mysqld`, the note says that no process was found for mysqld, though it's running.
-6. Should a service's first busy sample on a steady machine wait for the kernel? It's timed by the clock, so it can come an update early. 40 new threads then add 3 too much to the service's 1-minute figure, and take it from the remainder, until that fades.
-7. Should threads that are frozen by the version 1 cgroup freezer be left out? They count as uninterruptible, as the rule below says. Telling them apart means reading /sys/fs/cgroup.
+2. Should `unit:mysql` also pick a mysql.service inside a container or a user's session? It does, since any part of a process's control group can match. The alternative is to match only the host's own units.
+3. Should `pid:` keep a descendant that's orphaned, as a daemon that detaches is? Its load goes to the remainder, with no note.
+4. Should a service whose processes all went to an earlier one get a note of its own? In `whyload '*' mysqld`, the note says that no process was found for mysqld, though it's running.
+5. Should a service's first busy sample on a steady machine wait for the kernel? It's timed by the clock, so it can come an update early. 40 new threads then add 3 too much to the service's 1-minute figure, and take it from the remainder, until that fades.
+6. Should threads that are frozen by the version 1 cgroup freezer be left out? They count as uninterruptible, as the rule below says. Telling them apart means reading /sys/fs/cgroup.
 
 ## Rules that must always hold
 1. The contributions, the unknown load and the signed remainder add up to the machine's displayed load, exactly, in hundredths.
@@ -18,14 +17,17 @@
 6. Load that's called fading memory does fade in "if nothing stops".
 7. "Now" and "last 30s" hold nothing from more than 30 seconds before the report's time, however the program was held up.
 8. Watching changes nothing on the machine, and a process that ends or can't be read doesn't end the watch.
+9. If the machine has had the same number of active threads for 30 seconds, or since watching began, its "now" and "last 30s" show that number, or the report says that they're estimates.
 
 ## Other rules
 - Threads are sampled once for each of the kernel's updates, just after it. While the figures don't change, updates are timed by the clock instead. A process that starts and ends between two samples is never seen.
 - A sample reads the newest processes and threads first, so that those that serve a single request are still there. One that ends before it's read goes to the remainder, as many do if they last only a millisecond or so.
 - "Last 30s" is the mean of the samples that were taken in that time, so it rests on fewer at the start and after a pause.
 - If the program is held up, as by Ctrl-Z or a full pipe, the services get nothing for the updates that it missed. That load goes to the remainder, and every later report says how many were missed.
-- After a hold-up of more than 30 seconds, or one that leaves the number of updates in doubt, nothing is sampled or reported until the next update.
-- After a shorter one, as on a machine that's short of CPU, the first sample stands for the latest update, though it's taken late. The machine's "now" is then an estimate across the gap, and the sample leaves "last 30s" when the start of the gap does.
+- A hold-up is more than 5 seconds between two readings of the figures, from the start of one to the end of the next. The figures are steady if they haven't changed since the start, or didn't change at the last update counted.
+- After a hold-up of more than 30 seconds, one during which steady figures changed, or one that otherwise leaves the number of updates in doubt, nothing is sampled or reported until the next update.
+- After any other, as on a machine that's short of CPU, the first sample stands for the latest update, though it's taken late. It leaves "last 30s" when the start of the gap does.
+- The machine's count is an estimate if its sample follows a hold-up, or it spans more than one update. While "last 30s" includes one, the report's last note says so.
 - A report's time is when its figures were read, even if it's printed later.
 - The notes on missing and unreadable processes are about the latest sample alone.
 - A service with no process is reported as idle, with a note, and is picked up when one appears. A `pid:` that doesn't exist at the start is refused.

@@ -7,7 +7,13 @@ import ./ledger { Count }
 
 // The threads that were active at one update, in each service and on the whole machine. After a
 // hold-up, the machine's number is an estimate across all the updates from `since` to this one.
-pub data Snapshot { since: Size, update: Size, counts: List<Count>, machine: Threads }
+pub data Snapshot {
+  since: Size,
+  update: Size,
+  counts: List<Count>,
+  machine: Threads,
+  is_estimate: Bool,
+}
 
 pub spec fn last_update(samples: [Snapshot]) -> Int { samples.last()?.update else 0 }
 

@@ -71,12 +71,13 @@ fn run(options: Options) {
     last Pulse.count_updates returned progress and progress.updates > 0
   }
 
-  claim before Watch.record(_, updates, load, counts) {
+  claim before Watch.record(_, updates, load, counts, is_estimate) {
     last read_load returned reading
       and load == reading.load
       and last Pulse.count_updates returned progress
       and updates == progress.updates
       and not progress.is_in_doubt
+      and is_estimate == progress.is_estimate
       and last sampler.sample returned sample
       and counts == sample.counts
       and sampler.sample.calls.size == Watch.record.calls.size + 1
@@ -113,7 +114,7 @@ fn run(options: Options) {
     invariant watch.updates == Pulse.count_updates.calls.sum(call => call.result?.updates else 0)
 
     reading = read_load()
-    Progress { updates, is_in_doubt } = pulse.count_updates(reading)
+    Progress { updates, is_in_doubt, is_estimate } = pulse.count_updates(reading)
     if updates == 0 { continue }
 
     // These figures don't tell what the machine is doing now, and the next update's will.
@@ -125,7 +126,7 @@ fn run(options: Options) {
     // A report has the time of its figures, since a sample can be held up for any length of time.
     read_at = Clock.now()
     sample = sampler.sample(roster)
-    watch.record(updates, reading.load, sample.counts)
+    watch.record(updates, reading.load, sample.counts, is_estimate)
     if 5s * (watch.updates - reported_at) < options.every { continue }
 
     time = local.format("%F %T %Z", read_at)

@@ -5,6 +5,9 @@ import ./average { Figures }
 // The kernel's period is five seconds and one tick, and a tick is 10 ms at most.
 const longest_period = 5010ms
 
+// Readings that are any further apart can have two updates between them. That's a hold-up.
+const longest_gap = 5s
+
 // How long to wait for a late update before deciding that it left the figures as they were.
 const patience = 500ms
 
@@ -15,16 +18,19 @@ pub data Reading { load: Figures, began: MonotonicTime, ended: MonotonicTime }
 // How many more updates are certain to have happened. After a hold-up the count can be one short,
 // and catch up later. `is_in_doubt` marks both, since those updates don't match the change in the
 // figures, and would give a wrong number of threads for the machine. It also marks a reading that
-// took so long that its figures may be out of date.
-pub data Progress { updates: Size, is_in_doubt: Bool }
+// took so long that its figures may be out of date, and a hold-up during which steady figures began
+// to change. `is_estimate` marks updates whose number of threads may be wrong even without that.
+pub data Progress { updates: Size, is_in_doubt: Bool, is_estimate: Bool = false }
 
 // The last update that was counted happened no later than `updated_by`. Every reading since
-// `steady_since` has shown `load`, and the latest began at `read_at`.
+// `steady_since` has shown `load`, and the latest began at `read_at`. `is_steady` is whether that
+// update left the figures as they were, or there's been none. Only the clock has then timed it.
 pub type Pulse {
   load: Figures,
   updated_by: MonotonicTime,
   steady_since: MonotonicTime,
   read_at: MonotonicTime,
+  is_steady: Bool = true,
 }
 
 pub fn Pulse.new(first: Reading) -> Pulse {
@@ -82,6 +88,7 @@ pub fn Pulse.count_updates(edit self, reading: Reading) -> Progress {
 
   elapsed = reading.began - @updated_by
   is_changed = reading.load != @load
+  is_held_up = reading.ended - @read_at > longest_gap
   updates = if is_changed {
     max(elapsed / longest_period, 1)
   } else {
@@ -91,6 +98,7 @@ pub fn Pulse.count_updates(edit self, reading: Reading) -> Progress {
   is_in_doubt = if is_changed {
     // `updated_by` is a little late, so an update that's nearly due may have been made already.
     (reading.ended + patience - @updated_by) / longest_period > updates
+      or (is_held_up and @is_steady)
   } else {
     reading.began - @steady_since < longest_period or reading.ended - reading.began > longest_period
   }
@@ -103,7 +111,8 @@ pub fn Pulse.count_updates(edit self, reading: Reading) -> Progress {
   }
 
   if is_changed { @steady_since = reading.ended }
+  if updates > 0 { @is_steady = not is_changed }
   @load = reading.load
   @read_at = reading.began
-  Progress { updates, is_in_doubt }
+  Progress { updates, is_in_doubt, is_estimate: is_held_up or updates > 1 }
 }

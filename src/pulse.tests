@@ -6,6 +6,10 @@ fn reading(changes: Size, time: Duration, taking: Duration = 0s) -> Reading {
   Reading { load: [Load.units(changes), 0, 0], began, ended: began + taking }
 }
 
+fn estimate(updates: Size) -> Progress {
+  Progress { updates, is_in_doubt: false, is_estimate: true }
+}
+
 test "a change is an update, however soon it comes" {
   var pulse = Pulse.new(reading(0, 0s))
   expect pulse.count_updates(reading(0, 100ms)).updates == 0
@@ -36,7 +40,8 @@ test "a count that may be one short is in doubt, and so is the update that catch
   // The kernel updates every 5 seconds from the start, and the program sees the first at 5.1s.
   var pulse = Pulse.new(reading(0, 100ms))
   expect pulse.count_updates(reading(1, 5.1s)) == Progress { updates: 1, is_in_doubt: false }
-  expect pulse.count_updates(reading(4, 20.05s)) == Progress { updates: 2, is_in_doubt: true }
+  expect pulse.count_updates(reading(4, 20.05s))
+    == Progress { updates: 2, is_in_doubt: true, is_estimate: true }
   expect pulse.count_updates(reading(4, 20.65s)) == Progress { updates: 1, is_in_doubt: true }
   expect pulse.count_updates(reading(5, 25.05s)) == Progress { updates: 1, is_in_doubt: false }
 }
@@ -57,9 +62,26 @@ test "a program that isn't held up has no doubt, whichever updates change the fi
 
 test "a program that's only slow has no doubt" {
   var pulse = Pulse.new(reading(0, 0s))
-  expect pulse.count_updates(reading(1, 8.5s)) == Progress { updates: 1, is_in_doubt: false }
-  expect pulse.count_updates(reading(3, 17s)) == Progress { updates: 2, is_in_doubt: false }
-  expect pulse.count_updates(reading(3, 25.5s)) == Progress { updates: 1, is_in_doubt: false }
+  expect pulse.count_updates(reading(1, 100ms)) == Progress { updates: 1, is_in_doubt: false }
+  expect pulse.count_updates(reading(2, 8.5s)) == estimate(1)
+  expect pulse.count_updates(reading(4, 17s)) == estimate(2)
+  expect pulse.count_updates(reading(4, 25.5s)) == estimate(1)
+}
+
+test "a hold-up is more than 5 seconds between readings, wherever in a reading it may have come" {
+  var pulse = Pulse.new(reading(0, 0s))
+  expect pulse.count_updates(reading(1, 100ms)).updates == 1
+  expect not pulse.count_updates(reading(2, 5.1s)).is_estimate
+  expect pulse.count_updates(reading(3, 10.101s)) == estimate(1)
+  expect pulse.count_updates(reading(4, 14s, taking: 2s)) == estimate(1)
+  expect pulse.count_updates(reading(5, 20.2s)) == estimate(1)
+}
+
+test "steady figures that change during a hold-up are in doubt" {
+  var pulse = Pulse.new(reading(0, 0s))
+  expect pulse.count_updates(reading(1, 8.5s)).is_in_doubt
+  expect pulse.count_updates(reading(1, 14s)) == estimate(1)
+  expect pulse.count_updates(reading(2, 22s)).is_in_doubt
 }
 
 // Each step waits for up to 25 seconds, and is followed by a reading.

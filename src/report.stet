@@ -123,6 +123,11 @@ fn blind_spots(labels: [Text], watch: Watch, sample: Sample) -> Text {
     notes.add("Note: the watch has missed {samples}, so any load then went to the remainder.\n")
   }
 
+  if watch.has_estimate() {
+    notes.add("Note: the watch was held up, so ")
+    notes.add("the machine's recent threads and the forecasts are estimates.\n")
+  }
+
   notes
 }
 

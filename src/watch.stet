@@ -134,23 +134,30 @@ pub fn Watch.skip(edit self, updates: Size, load: Figures) {
 }
 
 // Records that the kernel has made some updates, which left `load`, with counts for the last of
-// them.
-pub fn Watch.record(edit self, updates: Updates, load: Figures, counts: [Count]) {
+// them. `is_estimate` is whether the machine's number of threads for them may be wrong.
+pub fn Watch.record(
+  edit self,
+  updates: Updates,
+  load: Figures,
+  counts: [Count],
+  is_estimate: Bool = false,
+) {
   require counts.sum(count => count.runnable + count.uninterruptible) <= max_threads
   proved require counts.size == @service_count and updates <= recent_updates
 
   claim @load == load and @updates == old @updates + updates
   spec counted = census.threads_counted((old @load)[0], load[0], updates)
   claim @samples
-    == old @samples
-      + [Snapshot { since: old @updates + 1, update: @updates, counts, machine: counted }]
+    == old @samples + [
+      Snapshot { since: old @updates + 1, update: @updates, counts, machine: counted, is_estimate },
+    ]
 
   // The load from before watching never grows, whatever the kernel or the services do.
   claim every span: Span { @average(span).unknown <= (old self).average(span).unknown }
 
   update = @updates + updates
   machine = census.threads_counted(@load[0], load[0], updates)
-  latest = Snapshot { since: @updates + 1, update, counts, machine }
+  latest = Snapshot { since: @updates + 1, update, counts, machine, is_estimate }
   spec samples = @samples + [latest]
   spec before = @ledgers
   for at, edit ledger in @ledgers {
@@ -255,6 +262,13 @@ pub fn Watch.lately(self) -> Breakdown {
   column = activity(@recent)
   proof history.means_fit_in_a_figure(column, @recent)
   column
+}
+
+// Whether the machine's threads in `lately` rest on any estimate.
+pub fn Watch.has_estimate(self) -> Bool {
+  claim result == last_30s(@samples).any(snapshot => snapshot.is_estimate)
+
+  @recent.any(snapshot => snapshot.is_estimate)
 }
 
 pub fn Watch.memory(self, span: Span) -> Figure {
