@@ -588,6 +588,23 @@ test "a program that's never held up has nothing to note" with scenarios {
   })
 }
 
+test "a program whose every count of updates is in doubt still reports" with scenarios {
+  on_machine(() => {
+    // In the first, each spell includes an update that only catches up, and leaves the figures as
+    // they were. In the second, each comes just before one of the kernel's updates.
+    (first_stop, first_spell, length) = each((500ms, 9s, 2s), (3s, 11.7s, 250ms))
+    var scene = Scene.new()
+    scene.threads = 40
+    scene.stop_at(first_stop)
+    for spell in 0..6 {
+      scene.continue_at(first_spell + 10s * spell)
+      scene.stop_at(first_spell + 10s * spell + length)
+    }
+
+    expect notes(scene.tool).count(given => given.has(estimates_note)) >= 3
+  })
+}
+
 type Phase = Int where 1 <= it <= 50
 type Tick = Int where 1 <= it <= 10
 type Periods = Int where 0 <= it <= 7
