@@ -658,6 +658,35 @@ test "however it's held up, an unchanging number of threads is shown, or called 
   })
 }
 
+type HoldUp = Int where 51 <= it <= 200
+
+test "held up again and again, it reports in at least one of any two spells" (
+  phase: Phase,
+  tick: Tick,
+  threads: u8,
+  first_run: Length,
+  pause: HoldUp,
+  spell: Phase,
+) with scenarios {
+  set_time_limit(120s)
+  on_machine(() => {
+    var scene = Scene.new(first_update: 100ms * phase, period: 5s + 1ms * tick)
+    scene.threads = threads
+    var time = first_run.duration(), reports = List<Size>()
+    for _ in 0..8 {
+      scene.stop_at(time)
+      reports.push(notes(scene.tool).size)
+      time += 100ms * pause
+      scene.continue_at(time)
+
+      // A spell is long enough for a poll and a sample.
+      time += 100ms + 100ms * spell
+    }
+
+    for at in 2..reports.size { expect reports[at] > reports[at - 2] }
+  })
+}
+
 test "the watch outlasts a process that's unreadable and then ends" with scenarios {
   on_machine(() => {
     var kernel = kernel_at(0)
