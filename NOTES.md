@@ -18,6 +18,7 @@
 7. "Now" and "last 30s" hold nothing from more than 30 seconds before the report's time, however the program was held up.
 8. Watching changes nothing on the machine, and a process that ends or can't be read doesn't end the watch.
 9. If the machine has had the same number of active threads for 30 seconds, or since watching began, its "now" and "last 30s" show that number, or the report says that they're estimates.
+10. A program that's held up at every update still goes on reporting, so long as rule 7 lets it.
 
 ## Other rules
 - Threads are sampled once for each of the kernel's updates, just after it. While the figures don't change, updates are timed by the clock instead. A process that starts and ends between two samples is never seen.
@@ -26,7 +27,8 @@
 - If the program is held up, as by Ctrl-Z or a full pipe, the services get nothing for the updates that it missed. That load goes to the remainder, and every later report says how many were missed.
 - A hold-up is more than 5 seconds between two readings of the figures, from the start of one to the end of the next. The figures are steady if they haven't changed since the start, or didn't change at the last update counted.
 - After a hold-up of more than 30 seconds, one during which steady figures changed, or one that otherwise leaves the number of updates in doubt, nothing is sampled or reported until the next update.
-- After any other, as on a machine that's short of CPU, the first sample stands for the latest update, though it's taken late. It leaves "last 30s" when the start of the gap does.
+- It doesn't wait twice in a row for a doubtful count, as that could go on forever (rule 10). If the figures have changed again, in up to 30 seconds, it takes a sample, and the machine's count is an estimate.
+- After any other hold-up, as on a machine that's short of CPU, the first sample stands for the latest update, though it's taken late. It leaves "last 30s" when the start of the gap does.
 - The machine's count is an estimate if its sample follows a hold-up, or it spans more than one update. While "last 30s" includes one, the report's last note says so.
 - A report's time is when its figures were read, even if it's printed later.
 - The notes on missing and unreadable processes are about the latest sample alone.

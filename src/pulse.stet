@@ -1,6 +1,7 @@
 // Works out when the kernel updates its averages, so that ours can move at the same moments. If
 // they were out of step, a load of 40 could leave a remainder of 3 that meant nothing.
 import ./average { Figures }
+import ./watch { recent_updates }
 
 // The kernel's period is five seconds and one tick, and a tick is 10 ms at most.
 const longest_period = 5010ms
@@ -25,12 +26,14 @@ pub data Progress { updates: Size, is_in_doubt: Bool, is_estimate: Bool = false 
 // The last update that was counted happened no later than `updated_by`. Every reading since
 // `steady_since` has shown `load`, and the latest began at `read_at`. `is_steady` is whether that
 // update left the figures as they were, or there's been none. Only the clock has then timed it.
+// `is_waiting` is whether a change was in doubt, and so has every update been since.
 pub type Pulse {
   load: Figures,
   updated_by: MonotonicTime,
   steady_since: MonotonicTime,
   read_at: MonotonicTime,
   is_steady: Bool = true,
+  is_waiting: Bool = false,
 }
 
 pub fn Pulse.new(first: Reading) -> Pulse {
@@ -95,10 +98,14 @@ pub fn Pulse.count_updates(edit self, reading: Reading) -> Progress {
     max((elapsed - patience) / longest_period, 0)
   }
 
+  // `updated_by` is a little late, so an update that's nearly due may have been made already.
+  most_updates = (reading.ended + patience - @updated_by) / longest_period
+  may_be_short = is_changed and (most_updates > updates or (is_held_up and @is_steady))
+  is_estimate = is_held_up or updates > 1 or may_be_short
+
   is_in_doubt = if is_changed {
-    // `updated_by` is a little late, so an update that's nearly due may have been made already.
-    (reading.ended + patience - @updated_by) / longest_period > updates
-      or (is_held_up and @is_steady)
+    // A program that's held up every time would never report if it waited for a second change.
+    may_be_short and not (@is_waiting and most_updates <= recent_updates)
   } else {
     reading.began - @steady_since < longest_period or reading.ended - reading.began > longest_period
   }
@@ -111,8 +118,12 @@ pub fn Pulse.count_updates(edit self, reading: Reading) -> Progress {
   }
 
   if is_changed { @steady_since = reading.ended }
-  if updates > 0 { @is_steady = not is_changed }
+  if updates > 0 {
+    @is_steady = not is_changed
+    @is_waiting = is_in_doubt and (is_changed or @is_waiting)
+  }
+
   @load = reading.load
   @read_at = reading.began
-  Progress { updates, is_in_doubt, is_estimate: is_held_up or updates > 1 }
+  Progress { updates, is_in_doubt, is_estimate }
 }

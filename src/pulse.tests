@@ -84,6 +84,15 @@ test "steady figures that change during a hold-up are in doubt" {
   expect pulse.count_updates(reading(2, 22s)).is_in_doubt
 }
 
+test "a second change isn't waited out, unless it may span more than 30 seconds" {
+  var pulse = Pulse.new(reading(0, 0s))
+  expect pulse.count_updates(reading(1, 9s)).is_in_doubt
+  expect pulse.count_updates(reading(1, 11s)).is_in_doubt
+  time = each(44.5s, 44.6s)
+  expect pulse.count_updates(reading(2, time))
+    == Progress { updates: 6, is_in_doubt: time == 44.6s, is_estimate: true }
+}
+
 // Each step waits for up to 25 seconds, and is followed by a reading.
 test "it's never ahead of the kernel, or more than two updates behind" (
   phase: u8,
