@@ -605,6 +605,23 @@ test "a program whose every count of updates is in doubt still reports" with sce
   })
 }
 
+test "a count that's still one short doesn't pass an old sample off as recent" with scenarios {
+  on_machine(() => {
+    // The last idle sample is of the update at 7s. Five more are made during the hold-up, of which
+    // four are counted, and a short pause then hides both the one that would catch up and the next.
+    var scene = Scene.new()
+    scene.run_until(7.5s)
+    scene.threads = 40
+    scene.stop_at(11s)
+    scene.continue_at(34s)
+    scene.stop_at(34.5s)
+    scene.continue_at(38.5s)
+    scene.run_until(39s)
+    expect machine_activity(scene.tool) == ["0.00 0.00", "0.00 0.00", "40.00 20.00"]
+    expect notes(scene.tool)[2].has(estimates_note)
+  })
+}
+
 type Phase = Int where 1 <= it <= 50
 type Tick = Int where 1 <= it <= 10
 type Periods = Int where 0 <= it <= 7
