@@ -623,6 +623,7 @@ test "a count that's still one short doesn't pass an old sample off as recent" w
 }
 
 type Phase = Int where 1 <= it <= 50
+type Lead = Int where 0 <= it <= 50
 type Tick = Int where 1 <= it <= 10
 type Periods = Int where 0 <= it <= 7
 type Turns = List<Turn> where 1 <= it.size <= 4
@@ -632,46 +633,73 @@ data Length { periods: Periods, tenths: Phase }
 
 fn Length.duration(self) -> Duration { 5s * @periods + 100ms * @tenths }
 
-// The program runs and is then paused, and the machine's threads may change as the pause begins.
-data Turn { runs: Length, pause: Length, threads: u8? }
+// The program runs, the machine's threads may change, and the program is paused `lead` tenths of a
+// second later.
+data Turn { runs: Length, threads: u8?, lead: Lead, pause: Length }
+
+// `changes` has each number of threads that the machine had, and when it began to.
+fn expect_no_false_count(tool: HostProcess, changes: [(Moment, Size)]) {
+  times = report_times(tool)
+  given = notes(tool)
+  for at, shown in machine_activity(tool) {
+    // A report's time is cut down to a whole second, and an update can take half a second to see.
+    so_far = changes.filter(((moment, _)) => moment < times[at] + 1s)
+    (since, threads) = so_far[so_far.size - 1]
+    if times[at] - since >= 30.5s and not given[at].has(estimates_note) {
+      expect shown == "{threads}.00 {threads}.00"
+    }
+  }
+}
 
 test "however it's held up, an unchanging number of threads is shown, or called an estimate" (
   phase: Phase,
   tick: Tick,
   load: u8,
-  threads: u8,
+  first_threads: u8?,
   turns: Turns,
 ) with scenarios {
   set_time_limit(120s)
   on_machine(() => {
     var scene = Scene.new(first_update: 100ms * phase, period: 5s + 1ms * tick, load)
-    scene.threads = threads
-    var time = 0s, changes = List<(Moment, Size)>()
+    scene.threads = first_threads else load
+    var time = 0s
+    var changes: List<(Moment, Size)> = [(Moment.epoch(), scene.threads)]
     for turn in turns {
       time += turn.runs.duration()
-      scene.stop_at(time)
+      scene.run_until(time)
       if turn.threads is some(number) and number != scene.threads {
         scene.threads = number
         changes.push((Clock.now(), number))
       }
 
+      time += 100ms * turn.lead
+      scene.stop_at(time)
       time += turn.pause.duration()
       scene.continue_at(time)
     }
 
     scene.run_until(time + 45s)
-    times = report_times(scene.tool)
-    given = notes(scene.tool)
-    for at, shown in machine_activity(scene.tool) {
-      // A report's time is cut down to a whole second, and an update can take half a second to see.
-      so_far = changes.filter(((moment, _)) => moment < times[at] + 1s)
-      (since, number) = so_far.last() else (Moment.epoch(), Size(threads))
-      if times[at] - since >= 30.5s and not given[at].has(estimates_note) {
-        expect shown == "{number}.00 {number}.00"
-      }
-    }
+    expect_no_false_count(scene.tool, changes)
+    expect notes(scene.tool).last() is some(latest) and not latest.has(estimates_note)
+  })
+}
 
-    expect given.last() is some(latest) and not latest.has(estimates_note)
+// Drawn pauses seldom follow each other this closely.
+test "nor does a short pause straight after a hold-up give a false count" with scenarios {
+  set_time_limit(120s)
+  on_machine(() => {
+    first_update = each(1s, 2.5s, 4s)
+    var scene = Scene.new(first_update)
+    scene.run_until(first_update + 5.1s)
+    scene.threads = 40
+    busy_since = Clock.now()
+    scene.stop_at(11s)
+    time = 11s + 1s * each(6..=30)
+    scene.continue_at(time)
+    scene.stop_at(time + 300ms)
+    scene.continue_at(time + each(2.5s, 4.5s))
+    scene.run_until(50s)
+    expect_no_false_count(scene.tool, [(Moment.epoch(), 0), (busy_since, 40)])
   })
 }
 
