@@ -30,6 +30,7 @@
 - It doesn't wait twice in a row for a doubtful count, as that could go on forever (rule 10). If the figures have changed again, in up to 30 seconds, it takes a sample, and the machine's count is an estimate.
 - After any other hold-up, as on a machine that's short of CPU, the first sample stands for the latest update, though it's taken late. It leaves "last 30s" when the start of the gap does.
 - The machine's count is an estimate if its sample follows a hold-up, or it spans more than one update. While "last 30s" includes one, the report's last note says so.
+- It's also one if the update that was waited for is seen over half a second late, while the count of updates may still be one short. "Last 30s" could then hold a sample that's one update too old (rule 9).
 - A report's time is when its figures were read, even if it's printed later.
 - The notes on missing and unreadable processes are about the latest sample alone.
 - A service with no process is reported as idle, with a note, and is picked up when one appears. A `pid:` that doesn't exist at the start is refused.

@@ -92,15 +92,19 @@ pub fn Pulse.count_updates(edit self, reading: Reading) -> Progress {
   elapsed = reading.began - @updated_by
   is_changed = reading.load != @load
   is_held_up = reading.ended - @read_at > longest_gap
+  is_seen_at_once = reading.ended - @read_at <= patience
   updates = if is_changed {
     max(elapsed / longest_period, 1)
   } else {
     max((elapsed - patience) / longest_period, 0)
   }
 
+  // A count that a hold-up left short stays so, until it catches up or a change is seen at once.
+  is_out_of_step = if @is_steady { is_held_up } else { @is_waiting and not is_seen_at_once }
+
   // `updated_by` is a little late, so an update that's nearly due may have been made already.
   most_updates = (reading.ended + patience - @updated_by) / longest_period
-  may_be_short = is_changed and (most_updates > updates or (is_held_up and @is_steady))
+  may_be_short = is_changed and (most_updates > updates or is_out_of_step)
   is_estimate = is_held_up or updates > 1 or may_be_short
 
   is_in_doubt = if is_changed {
@@ -111,7 +115,7 @@ pub fn Pulse.count_updates(edit self, reading: Reading) -> Progress {
   }
 
   // A change between two close readings shows just when the kernel updates.
-  @updated_by = if is_changed and reading.ended - @read_at <= patience {
+  @updated_by = if is_changed and is_seen_at_once {
     reading.ended
   } else {
     min(@updated_by + longest_period * updates, reading.ended)
