@@ -226,6 +226,56 @@ test "it says what it couldn't see" with scenarios {
   })
 }
 
+test "a service whose processes went to an earlier one isn't said to be missing" with scenarios {
+  on_machine(() => {
+    var kernel = kernel_at(0)
+    set_process(2000, "mysqld", "DDDD")
+    tool = start_command("* mysqld nginx")
+    kernel.run(1, threads: 4)
+    expect row(tool, "* uninterruptible").starts_with("4.00 4.00 ")
+    expect row(tool, "mysqld uninterruptible") == "0.00 0.00 0.00 0.00 0.00"
+    expect notes(tool) == [
+      [
+        "every process that mysqld picks is counted under an earlier service.",
+        "no process was found for nginx.",
+      ],
+    ]
+  })
+}
+
+test "a service has no note while it has a process of its own" with scenarios {
+  on_machine(() => {
+    var kernel = kernel_at(0)
+    set_process(1000, "php-fpm", "R")
+    php8 = each(500, 2000)
+    set_process(php8, "php8", "S")
+    tool = start_command("php-fpm php*")
+    kernel.run(1, threads: 1)
+    set_process(php8, "php8", "")
+    kernel.run(1, threads: 1)
+    expect notes(tool)
+      == [[], ["every process that php* picks is counted under an earlier service."]]
+  })
+}
+
+test "a process whose units can't be read is still found by its name" with scenarios {
+  on_machine(() => {
+    var kernel = kernel_at(0)
+    set_process(2000, "mysqld", "DDDD")
+    scenarios.write_file("/proc/2000/cgroup", "0::/system.slice/mysql.service\n")
+    main_host().edit_disk((edit disk) => disk.denied.push("/proc/2000/cgroup"))
+    tool = start_command("mysqld unit:nginx")
+    kernel.run(1, threads: 4)
+    expect row(tool, "mysqld uninterruptible") == "0.00 0.00 0.00 0.00 0.00"
+    expect notes(tool) == [
+      [
+        "no process was found for unit:nginx.",
+        "1 process couldn't be read, so any load there is in the remainder.",
+      ],
+    ]
+  })
+}
+
 test "it catches up after being paused" with scenarios {
   on_machine(() => {
     var kernel = kernel_at(10)
