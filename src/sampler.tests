@@ -1,5 +1,7 @@
 import system { At, FakeDisk }
 import ./helpers { Fake, stat_line }
+import ./report
+import ./watch { Watch }
 
 with Fs, Disk, FileInfo, FileControl = FakeDisk.new()
 with Process = unix.FakeProcess.new()
@@ -75,6 +77,15 @@ data Drawn { name: Name, unit: Name, parent: Slot, threads: Letters, is_locked: 
 
 fn id_at(slot: Slot) -> Int { 1000 + 100 * slot }
 
+fn Drawn.install(self, slot: Slot) {
+  id = id_at(slot)
+  states = @threads.map(letter => letter.name.upper_ascii()).join("")
+  parent = if @parent < slot { id_at(@parent) } else { 1 }
+  Fake { id, name: @name.name, states, parent }.install(edit Fs.files)
+  Fs.files["/proc/{id}/cgroup"] = "0::/system.slice/{@unit.name}.service\n".bytes
+  if @is_locked { Fs.denied.push("/proc/{id}/task") }
+}
+
 fn Choice.argument(self) -> Text {
   match self {
     :name(name) => name.name
@@ -82,6 +93,14 @@ fn Choice.argument(self) -> Text {
     :family(slot) => "pid:{id_at(slot)}"
     :unit(unit) => "unit:{unit.name}"
   }
+}
+
+// The services are labeled s0, s1 and so on.
+fn arguments_for(chosen: Chosen) -> List<Text> {
+  List.filled_by(
+    chosen.size,
+    at => "s{at}=" + chosen[at].map(choice => choice.argument()).join(","),
+  )
 }
 
 fn Choice.picks(self, machine: [Drawn], slot: Slot) -> Bool {
@@ -104,29 +123,58 @@ test "it agrees with a plain count, however the picks overlap" (
   }
 
   for slot, drawn in machine {
-    id = id_at(slot)
-    states = drawn.threads.map(letter => letter.name.upper_ascii()).join("")
-    parent = if drawn.parent < slot { id_at(drawn.parent) } else { 1 }
-    Fake { id, name: drawn.name.name, states, parent }.install(edit Fs.files)
-    Fs.files["/proc/{id}/cgroup"] = "0::/system.slice/{drawn.unit.name}.service\n".bytes
-    if drawn.is_locked { Fs.denied.push("/proc/{id}/task") }
-
+    drawn.install(slot)
     owner =
       chosen.find_where(choices => choices.any(choice => choice.picks(machine, slot))) else continue
     expected.is_present[owner] = true
     if drawn.is_locked {
       expected.unreadable += 1
     } else {
-      expected.counts[owner].runnable += states.count("R")
-      expected.counts[owner].uninterruptible += states.count("D")
+      expected.counts[owner].runnable += drawn.threads.count(letter => letter is :r)
+      expected.counts[owner].uninterruptible += drawn.threads.count(letter => letter is :d)
     }
   }
 
-  arguments = List.filled_by(
-    chosen.size,
-    at => "s{at}=" + chosen[at].map(choice => choice.argument()).join(","),
-  )
-  expect sample_of(arguments) == expected
+  expect sample_of(arguments_for(chosen)) == expected
+}
+
+test "a report says that a service has no process just when it picks none" (
+  machine: [Drawn; 5],
+  has_hidden_unit: [Bool; 5],
+  chosen: Chosen,
+) {
+  for slot, drawn in machine {
+    drawn.install(slot)
+    if has_hidden_unit[slot] { Fs.denied.push("/proc/{id_at(slot)}/cgroup") }
+  }
+
+  var expected = List<Text>(), taken = Set<Int>()
+  for at, choices in chosen {
+    var picked = Set<Int>()
+    for slot, is_hidden in has_hidden_unit {
+      for choice in choices {
+        if choice.picks(machine, slot) and not (is_hidden and choice is :unit(_)) {
+          picked.add(slot)
+        }
+      }
+    }
+
+    if picked.is_empty() {
+      expected.push("Note: no process was found for s{at}.")
+    } else if taken.has_all(picked) {
+      expected.push("Note: every process that s{at} picks is counted under an earlier service.")
+    }
+
+    taken.add_all(picked)
+  }
+
+  seen = sample_of(arguments_for(chosen))
+  var watch = Watch.new(chosen.size, [0, 0, 0])
+  watch.record(1, [0, 0, 0], seen.counts)
+  labels = List.filled_by(chosen.size, at => "s{at}")
+  lines = report.render("now", labels, watch, seen, :one_minute).lines()
+  notes = lines.filter(line => line.starts_with("Note:") and not line.contains("couldn't be read"))
+  expect notes.join("\n") == expected.join("\n")
 }
 
 test "a process whose files make no sense is unreadable, and the others still count" {
