@@ -4,9 +4,8 @@
 1. Should a missed update count as idle? With 1,000 runnable threads on 4 cores, a sample took 9 seconds or more, and a third to two thirds of the service's load went to the remainder, with a note. The alternative is to repeat the last sample, which blames a service for what wasn't seen.
 2. Should `unit:mysql` also pick a mysql.service inside a container or a user's session? It does, since any part of a process's control group can match. The alternative is to match only the host's own units.
 3. Should `pid:` keep a descendant that's orphaned, as a daemon that detaches is? Its load goes to the remainder, with no note.
-4. Should a service whose processes all went to an earlier one get a note of its own? In `whyload '*' mysqld`, the note says that no process was found for mysqld, though it's running.
-5. Should a service's first busy sample on a steady machine wait for the kernel? It's timed by the clock, so it can come an update early. 40 new threads then add 3 too much to the service's 1-minute figure, and take it from the remainder, until that fades.
-6. Should threads that are frozen by the version 1 cgroup freezer be left out? They count as uninterruptible, as the rule below says. Telling them apart means reading /sys/fs/cgroup.
+4. Should a service's first busy sample on a steady machine wait for the kernel? It's timed by the clock, so it can come an update early. 40 new threads then add 3 too much to the service's 1-minute figure, and take it from the remainder, until that fades.
+5. Should threads that are frozen by the version 1 cgroup freezer be left out? They count as uninterruptible, as the rule below says. Telling them apart means reading /sys/fs/cgroup.
 
 ## Rules that must always hold
 1. The contributions, the unknown load and the signed remainder add up to the machine's displayed load, exactly, in hundredths.
@@ -19,6 +18,7 @@
 8. Watching changes nothing on the machine, and a process that ends or can't be read doesn't end the watch.
 9. If the machine has had the same number of active threads for 30 seconds, or since watching began, its "now" and "last 30s" show that number, or the report says that they're estimates.
 10. A program that's held up at every update still goes on reporting, so long as rule 7 lets it.
+11. A service is never said to have no process when it picks one that was read, other than whyload itself.
 
 ## Other rules
 - Threads are sampled once for each of the kernel's updates, just after it. While the figures don't change, updates are timed by the clock instead. A process that starts and ends between two samples is never seen.
@@ -32,7 +32,8 @@
 - The machine's count is an estimate if its sample follows a hold-up, or it spans more than one update. While "last 30s" includes one, the report's last note says so.
 - It's also one if the update that was waited for is seen over half a second late, while the count of updates may still be one short. "Last 30s" could then hold a sample that's one update too old (rule 9).
 - A report's time is when its figures were read, even if it's printed later.
-- The notes on missing and unreadable processes are about the latest sample alone.
+- The notes on a service's processes, and on unreadable ones, are about the latest sample alone.
+- If any service is picked by unit, a process whose control group can't be read counts as unreadable. The notes treat it as in no unit, so a service that picks it by name or `pid:` isn't called missing.
 - A service with no process is reported as idle, with a note, and is picked up when one appears. A `pid:` that doesn't exist at the start is refused.
 - A `pid:` doesn't carry over to a later process with the same id, and a descendant stops counting once it's orphaned.
 - The kernel keeps 15 bytes of a name, so longer names that start alike match the same processes.

@@ -25,7 +25,7 @@ Linux's load average is a fading average of the threads that are runnable or in 
 Here most of the load is the database waiting, and only a few threads want a CPU.
 
 ## Choosing services
-Each argument is one service, written `[LABEL=]PICK[,PICK...]`. A process belongs to the first service that picks it.
+Each argument is one service, written `[LABEL=]PICK[,PICK...]`. A process belongs to the first service that picks it. If a service has none of its own, a note says whether its processes are all counted under an earlier service, or none was found.
 
 | Pick | Processes |
 |-|-|

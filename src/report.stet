@@ -109,8 +109,14 @@ fn forecasts(labels: [Text], watch: Watch, span: Span) -> Text {
 fn blind_spots(labels: [Text], watch: Watch, sample: Sample) -> Text {
   var notes = ""
   for at, label in labels {
-    if sample.is_present[at] { continue }
-    notes.add("Note: no process was found for {printf.replace_control_chars(label)}.\n")
+    name = printf.replace_control_chars(label)
+    match sample.presence[at] {
+      :present => {}
+      :under_earlier => {
+        notes.add("Note: every process that {name} picks is counted under an earlier service.\n")
+      }
+      :missing => notes.add("Note: no process was found for {name}.\n")
+    }
   }
 
   if sample.unreadable > 0 {

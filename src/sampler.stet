@@ -5,9 +5,12 @@ import ./ledger { Count }
 import ./proc { Stat, State }
 import ./services { Processes, Roster, Service }
 
-// `counts` and `is_present` have an item for each service. `unreadable` is how many processes
+// Whether a service has a process of its own, or else picks any that went to an earlier service.
+pub type Presence = present | under_earlier | missing
+
+// `counts` and `presence` have an item for each service. `unreadable` is how many processes
 // couldn't be read, any of which may belong to a service.
-pub data Sample { counts: List<Count>, is_present: List<Bool>, unreadable: Size = 0 }
+pub data Sample { counts: List<Count>, presence: List<Presence>, unreadable: Size = 0 }
 
 fn add_threads(count: Count, states: [State]) -> Count {
   require max(count.runnable, count.uninterruptible) + states.size <= max_threads
@@ -85,8 +88,25 @@ fn read_processes() -> (Processes, Size) {
 
 pub fn enroll(take chosen: List<Service>) -> Roster { Roster.new(chosen, read_processes().0) }
 
+// Records that the process was found, for its owner and for each later service that picks it.
+fn mark_found(
+  edit presence: [Presence],
+  roster: Roster,
+  owner: Size,
+  process: Stat,
+  units: [Text],
+  processes: Processes,
+) {
+  presence[owner] = :present
+  for at in owner + 1..presence.size {
+    if presence[at] is :missing and roster.picks(at, process, units, processes) {
+      presence[at] = :under_earlier
+    }
+  }
+}
+
 fn Sample.add_process(edit self, roster: Roster, process: Stat, processes: Processes) {
-  claim @counts.size == (old @counts).size and @is_present.size == (old @is_present).size
+  claim @counts.size == (old @counts).size and @presence.size == (old @presence).size
 
   // It asks who owns the process, and reads its threads if anyone does.
   claim if succeeds {
@@ -126,9 +146,20 @@ fn Sample.add_process(edit self, roster: Roster, process: Stat, processes: Proce
   claim @counts.sum(count => count.uninterruptible)
     == (old @counts).sum(count => count.uninterruptible) + threads_read(:uninterruptible)
 
-  units: List<Text> = if roster.needs_units() { proc.units(process.id) } else { [] }
+  var units = List<Text>()
+  if roster.needs_units() {
+    units = proc.units(process.id) catch e {
+      // Its threads can't be given to anyone, but a service that picks it anyway isn't missing.
+      if roster.owner(process, [], processes) is some(first) {
+        mark_found(edit @presence, roster, first, process, [], processes)
+      }
+
+      fail e
+    }
+  }
+
   owner = roster.owner(process, units, processes) else return
-  @is_present[owner] = true
+  mark_found(edit @presence, roster, owner, process, units, processes)
   @counts[owner] = add_threads(@counts[owner], proc.thread_states(process.id))
 }
 
@@ -139,7 +170,7 @@ spec fn threads_read(wanted: State) -> Int {
 
 pub fn sample(roster: Roster) -> Sample {
   claim if succeeds {
-    result.counts.size == roster.services.size and result.is_present.size == roster.services.size
+    result.counts.size == roster.services.size and result.presence.size == roster.services.size
   }
 
   // Every process is considered, with this roster, apart from this program.
@@ -173,7 +204,7 @@ pub fn sample(roster: Roster) -> Sample {
   (processes, unreadable) = read_processes()
   var seen = Sample {
     counts: List.filled(roster.services.size, Count {}),
-    is_present: List.filled(roster.services.size, false),
+    presence: List.filled(roster.services.size, Presence.missing),
     unreadable,
   }
 

@@ -16,7 +16,7 @@ test "threads are added up across a service's processes" {
   run(400, "other", "RD")
   expect sample_of(["exams", "web", "mail"]) == Sample {
     counts: [Count { runnable: 2, uninterruptible: 3 }, Count {}, Count {}],
-    is_present: [true, true, false],
+    presence: [:present, :present, :missing],
   }
 }
 
@@ -36,7 +36,7 @@ test "a process that can't be read is reported, and the others still count" {
   run(200, "exams", "D")
   Fs.denied = [each("/proc/100/stat", "/proc/100/task", "/proc/100/task/100/stat")]
   expect sample_of(["exams"])
-    == Sample { counts: [Count { uninterruptible: 1 }], is_present: [true], unreadable: 1 }
+    == Sample { counts: [Count { uninterruptible: 1 }], presence: [:present], unreadable: 1 }
 }
 
 test "a process or a thread that ends during the sample is left out" {
@@ -46,7 +46,7 @@ test "a process or a thread that ends during the sample is left out" {
   Fs.files.swap_remove("/proc/200/task/201/stat")
   Fs.files["/proc/200/task/201/comm"] = []
   expect sample_of(["exams"])
-    == Sample { counts: [Count { uninterruptible: 1 }], is_present: [true] }
+    == Sample { counts: [Count { uninterruptible: 1 }], presence: [:present] }
 }
 
 test "a unit picks the processes inside it, whatever their names" {
@@ -119,14 +119,20 @@ test "it agrees with a plain count, however the picks overlap" (
 ) {
   var expected = Sample {
     counts: List.filled(chosen.size, Count {}),
-    is_present: List.filled(chosen.size, false),
+    presence: List.filled(chosen.size, Presence.missing),
   }
 
   for slot, drawn in machine {
     drawn.install(slot)
     owner =
       chosen.find_where(choices => choices.any(choice => choice.picks(machine, slot))) else continue
-    expected.is_present[owner] = true
+    expected.presence[owner] = :present
+    for at, choices in chosen {
+      if expected.presence[at] is :missing and choices.any(choice => choice.picks(machine, slot)) {
+        expected.presence[at] = :under_earlier
+      }
+    }
+
     if drawn.is_locked {
       expected.unreadable += 1
     } else {
@@ -182,7 +188,7 @@ test "a process whose files make no sense is unreadable, and the others still co
   run(200, "exams", "D")
   Fs.files[each("/proc/100/stat", "/proc/100/task/100/stat")] = each("", "100 (exams) R").bytes
   expect sample_of(["exams"])
-    == Sample { counts: [Count { uninterruptible: 1 }], is_present: [true], unreadable: 1 }
+    == Sample { counts: [Count { uninterruptible: 1 }], presence: [:present], unreadable: 1 }
 }
 
 // A /proc that goes on changing while it's read, with time counted in calls. The service "exams"

@@ -110,6 +110,11 @@ pub fn Roster.needs_units(self) -> Bool {
   @services.any(service => service.picks.any(pick => pick is :unit(_)))
 }
 
+// Whether the service at this position picks the process, even if an earlier one does too.
+pub fn Roster.picks(self, at: Size, process: Stat, units: [Text], processes: Processes) -> Bool {
+  @services[at].picks.any(pick => @is_picked(process, units, pick, processes))
+}
+
 // Returns the position of the first service that picks the process, so that none is counted twice.
 pub fn Roster.owner(self, process: Stat, units: [Text], processes: Processes) -> Size? {
   spec picks_it =
