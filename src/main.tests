@@ -82,6 +82,18 @@ test "it reports at each update, even on an idle machine" with scenarios {
   })
 }
 
+test "--every spaces all of the reports" with scenarios {
+  on_machine(() => {
+    var kernel = kernel_at(0)
+    set_process(1000, "web", "R")
+    tool = start_command("--every 15s --count 3 web")
+    kernel.run(9, threads: 1)
+    expect tool.wait_for_exit(1s) == 0
+    watched_for = tool.stdout().lines().filter_map(line => line.cut_text("after watching for ").1)
+    expect watched_for.join(" ") == "0m15s 0m30s 0m45s"
+  })
+}
+
 test "a service that restarts keeps its average" with scenarios {
   on_machine(() => {
     var kernel = kernel_at(0)
