@@ -650,6 +650,27 @@ test "a program that's never held up has nothing to note" with scenarios {
   })
 }
 
+// The case with 150ms holds the program to "about a tenth of a second".
+test "threads are sampled just after each update, wherever it starts between two" with scenarios {
+  set_time_limit(120s)
+  on_machine(() => {
+    var scene = Scene.new(first_update: 110ms * each(1..=45))
+    scene.threads = 3
+    request_time = each(250ms, 150ms)
+    for reports in 1..=6 {
+      update = scene.next_update
+      scene.run_until(update - 10ms)
+      set_process(1000, "web", "RRR")
+      scene.run_until(update + request_time)
+      set_process(1000, "web", "SSS")
+      scene.run_until(update + 1s)
+      expect notes(scene.tool).size == reports
+      expect row(scene.tool, "web runnable").starts_with("3.00 ")
+      expect row(scene.tool, "Remainder unexplained").starts_with("0.00 ")
+    }
+  })
+}
+
 test "a program whose every count of updates is in doubt still reports" with scenarios {
   on_machine(() => {
     // In the first, each spell includes an update that only catches up, and leaves the figures as
