@@ -1,12 +1,5 @@
 # Notes
 
-## Open questions
-1. Should a missed update count as idle? With 1,000 runnable threads on 4 cores, a sample took 9 seconds or more, and a third to two thirds of the service's load went to the remainder, with a note. The alternative is to repeat the last sample, which blames a service for what wasn't seen.
-2. Should `unit:mysql` also pick a mysql.service inside a container or a user's session? It does, since any part of a process's control group can match. The alternative is to match only the host's own units.
-3. Should `pid:` keep a descendant that's orphaned, as a daemon that detaches is? Its load goes to the remainder, with no note.
-4. Should a service's first busy sample on a steady machine wait for the kernel? It's timed by the clock, so it can come an update early. 40 new threads then add 3 too much to the service's 1-minute figure, and take it from the remainder, until that fades.
-5. Should threads that are frozen by the version 1 cgroup freezer be left out? They count as uninterruptible, as the rule below says. Telling them apart means reading /sys/fs/cgroup.
-
 ## Rules that must always hold
 1. The contributions, the unknown load and the signed remainder add up to the machine's displayed load, exactly, in hundredths.
 2. Load from before watching began only fades, and is never put down to a service.
@@ -24,7 +17,7 @@
 - Threads are sampled once for each of the kernel's updates, just after it. While the figures don't change, updates are timed by the clock instead. A process that starts and ends between two samples is never seen.
 - A sample reads the newest processes and threads first, so that those that serve a single request are still there. One that ends before it's read goes to the remainder, as many do if they last only a millisecond or so.
 - "Last 30s" is the mean of the samples that were taken in that time, so it rests on fewer at the start and after a pause.
-- If the program is held up, as by Ctrl-Z or a full pipe, the services get nothing for the updates that it missed. That load goes to the remainder, and every later report says how many were missed.
+- Once an update has been missed, as after Ctrl-Z or a full pipe, every later report says how many were.
 - A hold-up is more than 5 seconds between two readings of the figures, from the start of one to the end of the next. The figures are steady if they haven't changed since the start, or didn't change at the last update counted.
 - After a hold-up of more than 30 seconds, one during which steady figures changed, or one that otherwise leaves the number of updates in doubt, nothing is sampled or reported until the next update.
 - It doesn't wait twice in a row for a doubtful count, as that could go on forever (rule 10). If the figures have changed again, in up to 30 seconds, it takes a sample, and the machine's count is an estimate.
@@ -35,8 +28,7 @@
 - The notes on a service's processes, and on unreadable ones, are about the latest sample alone.
 - If any service is picked by unit, a process whose control group can't be read counts as unreadable. The notes treat it as in no unit, so a service that picks it by name or `pid:` isn't called missing.
 - A service with no process is reported as idle, with a note, and is picked up when one appears. A `pid:` that doesn't exist at the start is refused.
-- A `pid:` doesn't carry over to a later process with the same id, and a descendant stops counting once it's orphaned.
+- A `pid:` doesn't carry over to a later process with the same id.
 - The kernel keeps 15 bytes of a name, so longer names that start alike match the same processes.
 - The program never counts its own threads toward a service.
-- A thread frozen by the version 1 cgroup freezer shows as D, though the kernel doesn't count it. It gives its service a share and the remainder the opposite, and that share counts as ongoing activity.
 - In a container, the load is usually the host's, so processes outside the container are in the remainder.
