@@ -61,13 +61,15 @@ The proofs start from what was read out of /proc, and end at the numbers for a r
 **Sampling**
 - Only the states R and D count as load. In a sample, no process has its threads read twice, each thread that Linux lists for it is read once, and the services' counts add up to exactly the R and D threads that were read.
 - Every process that could be read is considered, apart from this program. Its threads are added to the first service that picks it, and to no other. Whether a pick matches a process is only tested, and so is that the finished counts stay in the services' order.
+- A sample never has a service as missing if it picks, by name or `pid:`, a process that was read, other than this program. The same for `unit:`, and which note is printed, are only tested.
 - A process that ends or can't be read doesn't make a sample fail. That short-lived processes and threads are read before they end is only tested.
 - The program writes no file, runs no other program, sends no signal and uses no network.
 
 **Keeping in step**
 - A change in the kernel's figures always counts as an update, and the count never gets ahead of a kernel that updates at a steady period of up to 5.01 seconds. How far it falls behind is only tested.
 - The watch starts from the kernel's figures, and is given every counted update, the latest figures, and each sample once.
-- If more than six updates are counted at once, as after a pause, or their number is in doubt, nothing is sampled or reported until a later update. Unchanged figures are only trusted if the kernel's latest update left them so. Noticing other doubtful counts, starting to report again, and a report's time are only tested.
+- If more than six updates are counted at once, as after a pause, or the program marks their number as in doubt, nothing is sampled or reported until a later update. Unchanged figures are only trusted if the kernel's latest update left them so. Which other counts are marked, starting to report again, and a report's time are only tested.
+- A sample that isn't marked as an estimate is of one update, and a kernel with a steady period of 5 to 5.01 seconds has made no more than one since the previous reading. The watch keeps the mark for just as long as "last 30s" includes that sample. Printing the note is only tested, and so is that an unchanging number of threads is either shown or called an estimate.
 - The number of threads that the kernel counted on the whole machine is recovered exactly from two successive 1-minute figures, given our transcription of the kernel's arithmetic. The estimate across a short pause is only tested.
 
 **The columns**

@@ -38,7 +38,7 @@ pub type Pulse {
 
 pub fn Pulse.new(first: Reading) -> Pulse {
   claim result.load == first.load and result.updated_by == first.ended
-  claim result.steady_since == first.ended
+  claim result.steady_since == first.ended and result.read_at == first.began
 
   Pulse {
     load: first.load,
@@ -70,7 +70,7 @@ spec fn Truth.explains(self, pulse: Pulse, reading: Reading) -> Bool {
 // A change in the figures shows an update. Those on a steady machine, or while this program wasn't
 // running, only show by the clock.
 pub fn Pulse.count_updates(edit self, reading: Reading) -> Progress {
-  claim @load == reading.load
+  claim @load == reading.load and @read_at == reading.began
   claim @steady_since == if reading.load == old @load { old @steady_since } else { reading.ended }
   claim reading.load == old @load or result.updates >= 1
 
@@ -86,6 +86,18 @@ pub fn Pulse.count_updates(edit self, reading: Reading) -> Progress {
   claim every truth: Truth {
     if truth.explains(old self, reading) and reading.load == old @load and not result.is_in_doubt {
       not truth.is_made_by(truth.made, @steady_since)
+    }
+  }
+
+  // A count that's neither in doubt nor an estimate is of one update, and the kernel made no other
+  // since the last reading. So the two figures are those that `census.recovers_the_count` needs.
+  claim every truth: Truth {
+    if truth.explains(old self, reading)
+        and truth.period >= 5_000_000
+        and not truth.is_made_by(truth.shown + 1, old @read_at)
+        and not result.is_in_doubt
+        and not result.is_estimate {
+      result.updates <= 1 and truth.made <= truth.shown + 1
     }
   }
 

@@ -97,6 +97,19 @@ fn mark_found(
   units: [Text],
   processes: Processes,
 ) {
+  require presence.size == roster.services.size and owner < presence.size
+
+  claim every at, was in old presence {
+    presence[at]
+      == if at == owner {
+        Presence.present
+      } else if at > owner and was is :missing and roster.picks(at, process, units, processes) {
+        Presence.under_earlier
+      } else {
+        was
+      }
+  }
+
   presence[owner] = :present
   for at in owner + 1..presence.size {
     if presence[at] is :missing and roster.picks(at, process, units, processes) {
@@ -146,6 +159,14 @@ fn Sample.add_process(edit self, roster: Roster, process: Stat, processes: Proce
   claim @counts.sum(count => count.uninterruptible)
     == (old @counts).sum(count => count.uninterruptible) + threads_read(:uninterruptible)
 
+  // A service that picks it by name or id isn't left missing, whatever else can't be read.
+  claim every at, was in old @presence {
+    if was is not :missing
+        or (at < roster.services.size and roster.picks(at, process, [], processes)) {
+      @presence[at] is not :missing
+    }
+  }
+
   var units = List<Text>()
   if roster.needs_units() {
     units = proc.units(process.id) catch e {
@@ -166,6 +187,13 @@ fn Sample.add_process(edit self, roster: Roster, process: Stat, processes: Proce
 // How many of the threads that have been read so far were in this state.
 spec fn threads_read(wanted: State) -> Int {
   proc.thread_states.calls.sum(call => (call.result else []).count(state => state == wanted))
+}
+
+// Whether no service that picks the process by name or id is missing.
+spec fn Sample.has_found(self, roster: Roster, process: Stat, processes: Processes) -> Bool {
+  every at in 0..roster.services.size {
+    not roster.picks(at, process, [], processes) or @presence.get(at) != Presence.missing
+  }
 }
 
 pub fn sample(roster: Roster) -> Sample {
@@ -198,6 +226,15 @@ pub fn sample(roster: Roster) -> Sample {
       and result.counts.sum(count => count.uninterruptible) == threads_read(:uninterruptible)
   }
 
+  // No service is missing if it picks, by name or id, a process that was read.
+  claim if succeeds {
+    any read_processes returned found {
+      every id, process in found.0 {
+        Process.pid returned id or result.has_found(roster, process, found.0)
+      }
+    }
+  }
+
   // No process can make it fail, by ending or by being unreadable.
   claim succeeds or proc.process_ids failed _
 
@@ -215,6 +252,10 @@ pub fn sample(roster: Roster) -> Sample {
 
     invariant every done, other in processes {
       _rest.has(done) or Process.pid returned done or Sample.add_process(process: other) called
+    }
+
+    invariant every done, other in processes {
+      _rest.has(done) or Process.pid returned done or seen.has_found(roster, other, processes)
     }
 
     invariant seen.counts.sum(count => count.runnable) == threads_read(:runnable)
