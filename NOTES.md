@@ -1,5 +1,9 @@
 # Notes
 
+## Open questions
+1. Is it right not to wait twice in a row? Waiting after every hold-up on steady figures can stop the reports for minutes, which rule 10 forbids. So the second time gives an estimate, with the note.
+2. Is the note enough when a hold-up leaves the count of updates one short? "Last 30s" can then reach back up to 35 seconds, which rule 9 allows with the note, but rule 7 doesn't. The alternative is to drop the oldest sample early, often needlessly.
+
 ## Rules that must always hold
 1. The contributions, the unknown load and the signed remainder add up to the machine's displayed load, exactly, in hundredths.
 2. Load from before watching began only fades, and is never put down to a service.
