@@ -26,7 +26,8 @@ pub data Progress { updates: Size, is_in_doubt: Bool, is_estimate: Bool = false 
 // The last update that was counted happened no later than `updated_by`. Every reading since
 // `steady_since` has shown `load`, and the latest began at `read_at`. `is_steady` is whether that
 // update left the figures as they were, or there's been none. Only the clock has then timed it.
-// `is_waiting` is whether a change was in doubt, and so has every update been since.
+// `is_waiting` is whether a change that spanned up to 30 seconds was in doubt, as has been every
+// update since.
 pub type Pulse {
   load: Figures,
   updated_by: MonotonicTime,
@@ -117,11 +118,12 @@ pub fn Pulse.count_updates(edit self, reading: Reading) -> Progress {
   // `updated_by` is a little late, so an update that's nearly due may have been made already.
   most_updates = (reading.ended + patience - @updated_by) / longest_period
   may_be_short = is_changed and (most_updates > updates or is_out_of_step)
+  is_recent = most_updates <= recent_updates
   is_estimate = is_held_up or updates > 1 or may_be_short
 
   is_in_doubt = if is_changed {
     // A program that's held up every time would never report if it waited for a second change.
-    may_be_short and not (@is_waiting and most_updates <= recent_updates)
+    may_be_short and not (@is_waiting and is_recent)
   } else {
     reading.began - @steady_since < longest_period or reading.ended - reading.began > longest_period
   }
@@ -136,7 +138,7 @@ pub fn Pulse.count_updates(edit self, reading: Reading) -> Progress {
   if is_changed { @steady_since = reading.ended }
   if updates > 0 {
     @is_steady = not is_changed
-    @is_waiting = is_in_doubt and (is_changed or @is_waiting)
+    @is_waiting = is_in_doubt and (@is_waiting or (is_changed and is_recent))
   }
 
   @load = reading.load

@@ -93,6 +93,13 @@ test "a second change isn't waited out, unless it may span more than 30 seconds"
     == Progress { updates: 6, is_in_doubt: time == 44.6s, is_estimate: true }
 }
 
+test "the first doubtful change after a long pause is still waited out" {
+  var pulse = Pulse.new(reading(0, 0s))
+  expect pulse.count_updates(reading(1, 75s)).is_in_doubt
+  expect pulse.count_updates(reading(2, 84.9s)).is_in_doubt
+  expect pulse.count_updates(reading(3, 94.9s)) == estimate(2)
+}
+
 // Each step waits for up to 25 seconds, and is followed by a reading.
 test "it's never ahead of the kernel, or more than two updates behind" (
   phase: u8,
