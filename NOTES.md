@@ -1,7 +1,7 @@
 # Notes
 
 ## Open questions
-1. Is it right not to wait twice in a row? Waiting after every hold-up on steady figures can stop the reports for minutes, which rule 10 forbids. So the second time gives an estimate, with the note.
+1. Is it right to wait at most twice in a row? Waiting after every hold-up on steady figures can stop the reports for minutes, which rule 10 forbids. So the third time gives an estimate, with the note.
 2. Is the note enough when a hold-up leaves the count of updates one short? "Last 30s" can then reach back up to 35 seconds, which rule 9 allows with the note, but rule 7 doesn't. The alternative is to drop the oldest sample early, often needlessly.
 
 ## Rules that must always hold
@@ -24,7 +24,7 @@
 - Once an update has been missed, as after Ctrl-Z or a full pipe, every later report says how many were.
 - A hold-up is more than 5 seconds between two readings of the figures, from the start of one to the end of the next. The figures are steady if they haven't changed since the start, or didn't change at the last update counted.
 - After a hold-up of more than 30 seconds, one during which steady figures changed, or one that otherwise leaves the number of updates in doubt, nothing is sampled or reported until the next update.
-- It doesn't wait twice in a row for a doubtful count, as that could go on forever (rule 10). If the figures have changed again, in up to 30 seconds, it takes a sample, and the machine's count is an estimate.
+- It waits at most twice in a row for a doubtful count, as that could go on forever (rule 10). The third time, unless the hold-up may have been over 30 seconds, it takes a sample, and the machine's count is an estimate.
 - After any other hold-up, as on a machine that's short of CPU, the first sample stands for the latest update, though it's taken late. It leaves "last 30s" when the start of the gap does.
 - The machine's count is an estimate if its sample follows a hold-up, or it spans more than one update. While "last 30s" includes one, the report's last note says so.
 - It's also one if the update that was waited for is seen over half a second late, while the count of updates may still be one short. "Last 30s" could then hold a sample that's one update too old (rule 9).

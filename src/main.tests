@@ -671,6 +671,21 @@ test "threads are sampled just after each update, wherever it starts between two
   })
 }
 
+test "two doubtful counts in a row are both waited out" with scenarios {
+  on_machine(() => {
+    // Each hold-up ends so soon after an update that it's counted one short.
+    var scene = Scene.new()
+    scene.threads = 40
+    scene.stop_at(3s)
+    scene.continue_at(12.005s)
+    scene.stop_at(16s)
+    scene.continue_at(22.005s)
+    scene.run_until(28s)
+    expect machine_activity(scene.tool) == ["40.00 40.00", "40.00 40.00"]
+    expect notes(scene.tool)[1] == [missed_note("4 samples")]
+  })
+}
+
 test "a program whose every count of updates is in doubt still reports" with scenarios {
   on_machine(() => {
     // In the first, each spell includes an update that only catches up, and leaves the figures as
@@ -679,7 +694,7 @@ test "a program whose every count of updates is in doubt still reports" with sce
     var scene = Scene.new()
     scene.threads = 40
     scene.stop_at(first_stop)
-    for spell in 0..6 {
+    for spell in 0..9 {
       scene.continue_at(first_spell + 10s * spell)
       scene.stop_at(first_spell + 10s * spell + length)
     }
@@ -788,7 +803,7 @@ test "nor does a short pause straight after a hold-up give a false count" with s
 
 type HoldUp = Int where 51 <= it <= 200
 
-test "held up again and again, it reports in at least one of any two spells" (
+test "held up again and again, it reports in at least one of any three spells" (
   phase: Phase,
   tick: Tick,
   threads: u8,
@@ -811,7 +826,7 @@ test "held up again and again, it reports in at least one of any two spells" (
       time += 100ms + 100ms * spell
     }
 
-    for at in 2..reports.size { expect reports[at] > reports[at - 2] }
+    for at in 3..reports.size { expect reports[at] > reports[at - 3] }
   })
 }
 

@@ -9,6 +9,10 @@ const longest_period = 5010ms
 // Readings that are any further apart can have two updates between them. That's a hold-up.
 const longest_gap = 5s
 
+// After this many doubtful changes in a row, the next is estimated. Otherwise a program that's held
+// up at every update might never report.
+const most_waits = 2
+
 // How long to wait for a late update before deciding that it left the figures as they were.
 const patience = 500ms
 
@@ -26,15 +30,14 @@ pub data Progress { updates: Size, is_in_doubt: Bool, is_estimate: Bool = false 
 // The last update that was counted happened no later than `updated_by`. Every reading since
 // `steady_since` has shown `load`, and the latest began at `read_at`. `is_steady` is whether that
 // update left the figures as they were, or there's been none. Only the clock has then timed it.
-// `is_waiting` is whether a change that spanned up to 30 seconds was in doubt, as has been every
-// update since.
+// `waits` counts the doubtful changes of up to 30 seconds since the last update that was trusted.
 pub type Pulse {
   load: Figures,
   updated_by: MonotonicTime,
   steady_since: MonotonicTime,
   read_at: MonotonicTime,
   is_steady: Bool = true,
-  is_waiting: Bool = false,
+  waits: Size = 0,
 }
 
 pub fn Pulse.new(first: Reading) -> Pulse {
@@ -112,18 +115,17 @@ pub fn Pulse.count_updates(edit self, reading: Reading) -> Progress {
     max((elapsed - patience) / longest_period, 0)
   }
 
-  // A count that a hold-up left short stays so, until it catches up or a change is seen at once.
-  is_out_of_step = if @is_steady { is_held_up } else { @is_waiting and not is_seen_at_once }
-
   // `updated_by` is a little late, so an update that's nearly due may have been made already.
   most_updates = (reading.ended + patience - @updated_by) / longest_period
-  may_be_short = is_changed and (most_updates > updates or is_out_of_step)
-  is_recent = most_updates <= recent_updates
-  is_estimate = is_held_up or updates > 1 or may_be_short
+  may_be_short = is_changed and (most_updates > updates or (is_held_up and @is_steady))
+  can_estimate = most_updates <= recent_updates
+
+  // A count that was left short stays so, until it catches up or a change is seen at once.
+  may_still_be_short = @waits > 0 and not @is_steady and is_changed and not is_seen_at_once
+  is_estimate = is_held_up or updates > 1 or may_be_short or may_still_be_short
 
   is_in_doubt = if is_changed {
-    // A program that's held up every time would never report if it waited for a second change.
-    may_be_short and not (@is_waiting and is_recent)
+    may_be_short and not (can_estimate and @waits >= most_waits)
   } else {
     reading.began - @steady_since < longest_period or reading.ended - reading.began > longest_period
   }
@@ -138,7 +140,7 @@ pub fn Pulse.count_updates(edit self, reading: Reading) -> Progress {
   if is_changed { @steady_since = reading.ended }
   if updates > 0 {
     @is_steady = not is_changed
-    @is_waiting = is_in_doubt and (@is_waiting or (is_changed and is_recent))
+    if not is_in_doubt { @waits = 0 } else if is_changed and can_estimate { @waits += 1 }
   }
 
   @load = reading.load

@@ -84,20 +84,24 @@ test "steady figures that change during a hold-up are in doubt" {
   expect pulse.count_updates(reading(2, 22s)).is_in_doubt
 }
 
-test "a second change isn't waited out, unless it may span more than 30 seconds" {
+test "a third change in a row isn't waited out, unless it may span more than 30 seconds" {
   var pulse = Pulse.new(reading(0, 0s))
-  expect pulse.count_updates(reading(1, 9s)).is_in_doubt
-  expect pulse.count_updates(reading(1, 11s)).is_in_doubt
-  time = each(44.5s, 44.6s)
-  expect pulse.count_updates(reading(2, time))
-    == Progress { updates: 6, is_in_doubt: time == 44.6s, is_estimate: true }
+  for (changes, time) in [(1, 9s), (1, 11s), (2, 19s), (2, 21s)] {
+    expect pulse.count_updates(reading(changes, time)).is_in_doubt
+  }
+
+  time = each(54.5s, 54.7s)
+  expect pulse.count_updates(reading(3, time))
+    == Progress { updates: 6, is_in_doubt: time == 54.7s, is_estimate: true }
 }
 
-test "the first doubtful change after a long pause is still waited out" {
+test "a long pause isn't one of the two waits" {
   var pulse = Pulse.new(reading(0, 0s))
-  expect pulse.count_updates(reading(1, 75s)).is_in_doubt
-  expect pulse.count_updates(reading(2, 84.9s)).is_in_doubt
-  expect pulse.count_updates(reading(3, 94.9s)) == estimate(2)
+  for (changes, time) in [(1, 75s), (2, 84.9s), (3, 94.9s)] {
+    expect pulse.count_updates(reading(changes, time)).is_in_doubt
+  }
+
+  expect pulse.count_updates(reading(4, 104.9s)) == estimate(2)
 }
 
 // Each step waits for up to 25 seconds, and is followed by a reading.
