@@ -1,9 +1,5 @@
 # Notes
 
-## Open questions
-1. Is it right to wait at most twice in a row? Waiting after every hold-up on steady figures can stop the reports for minutes, which rule 10 forbids. So the third time gives an estimate, with the note.
-2. Is the note enough when a hold-up leaves the count of updates one short? "Last 30s" can then reach back up to 35 seconds, which rule 9 allows with the note, but rule 7 doesn't. The alternative is to drop the oldest sample early, often needlessly.
-
 ## Rules that must always hold
 1. The contributions, the unknown load and the signed remainder add up to the machine's displayed load, exactly, in hundredths.
 2. Load from before watching began only fades, and is never put down to a service.
@@ -11,11 +7,14 @@
 4. A service's average rises and fades as the kernel's does, and never shows more threads than the service was seen to have.
 5. No forecast falls below what the services left running used in the last 30 seconds, unless the figure is already lower, and then it doesn't fall. None goes below zero, and stopping a service never looks worse than leaving it running.
 6. Load that's called fading memory does fade in "if nothing stops".
-7. "Now" and "last 30s" hold nothing from more than 30 seconds before the report's time, however the program was held up.
+7. "Now" and "last 30s" hold nothing from more than 30 seconds before the report's time, however the program was held up. The one exception is that "last 30s" may reach back 35 seconds, but only while the report has the note about estimates.
 8. Watching changes nothing on the machine, and a process that ends or can't be read doesn't end the watch.
 9. If the machine has had the same number of active threads for 30 seconds, or since watching began, its "now" and "last 30s" show that number, or the report says that they're estimates.
 10. A program that's held up at every update still goes on reporting, so long as rule 7 lets it.
 11. A service is never said to have no process when it picks one that was read, other than whyload itself.
+12. A summary's six times add up to its length, and each of its columns adds up to the machine's load, exactly.
+13. For the same watch, the summary is the same whatever `--every` is, and agrees with the reports of `--every 5s`.
+14. Memory doesn't grow with the length of the watch.
 
 ## Other rules
 - Threads are sampled once for each of the kernel's updates, just after it. While the figures don't change, updates are timed by the clock instead. A process that starts and ends between two samples is never seen.
@@ -36,3 +35,7 @@
 - The kernel keeps 15 bytes of a name, so longer names that start alike match the same processes.
 - The program never counts its own threads toward a service.
 - In a container, the load is usually the host's, so processes outside the container are in the remainder.
+- A report's verdict is the first of README.md's five that fits. It goes by the "last 30s" column and the 1-minute figure as displayed, whatever `--forecast` says, and equal isn't above.
+- The CPUs are those that /proc/stat lists at the start, unless `--cpus` is given. A mistake in a service, or a missing /proc, is reported ahead of CPUs that can't be counted.
+- With `--summary`, a watch that ends by `--count`, Ctrl-C, SIGTERM or SIGHUP prints one summary of every sample, and exits as it would have without. One that fails, or whose output is closed, prints none.
+- A summary ends at the last update that was sampled or known to be missed. A sample that a signal cuts short is left out, with any updates that were counted along with it.

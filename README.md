@@ -49,6 +49,7 @@ Samples can't settle the future. The ongoing activity errs high when work comes 
 If the program is held up for more than 5 seconds, as by Ctrl-Z or a shortage of CPU, the figures can't always tell how many updates it missed. It then either waits for the next update, or estimates the machine's threads, and a note says so for as long as "last 30s" includes the estimate. It waits at most twice in a row, unless it's held up for more than about 30 seconds at a time. **Such an estimate can be far off:** 40 threads can show as 24 or 69, and the remainder, the fading memory and the forecasts are then off too.
 
 ## Limits
+- After a hold-up, "last 30s" may reach back 35 seconds, but only while the report has the note about estimates.
 - A missed update gives the services nothing, so their load then goes to the remainder, as a third to two thirds of it did with 1,000 runnable threads on 4 cores.
 - `unit:` also matches a unit of that name inside a container or a user's session.
 - An orphan leaves its `pid:`, so a daemon that detaches should be picked by name or unit.
