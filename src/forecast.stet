@@ -28,7 +28,7 @@ pub spec fn heads_for(lately: Breakdown, stopped: Size?) -> Int {
 }
 
 // The activity that goes on if the service at position `stopped` stops, or if none does.
-fn activity_left(lately: Breakdown, stopped: Size?) -> Figure {
+pub fn activity_left(lately: Breakdown, stopped: Size?) -> Figure {
   proved require is_activity(lately) and can_stop(lately, stopped)
 
   claim result.units == heads_for(lately, stopped)
