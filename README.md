@@ -6,6 +6,7 @@ Linux's load average is a fading average of the threads that are runnable or in 
     out/whyload --every 1m --count 1 'exams=php*' mysqld
 
     2027-03-01 09:00:59 UTC, after watching for 1m00s
+    Verdict for 4 CPUs: waiting
 
     Service          Threads            now  last 30s  1 min  5 min  15 min
     exams            runnable          2.00      2.00   1.27   0.36    0.13
@@ -35,6 +36,19 @@ Each argument is one service, written `[LABEL=]PICK[,PICK...]`. A process belong
 | `unit:nginx` | those in that systemd service, or in another unit such as `unit:user.slice` |
 
 It reports every 5 seconds until Ctrl-C. `--every 1m` reports less often, `--count 3` stops after three reports, and `--forecast 5` or `15` forecasts that average in place of the 1-minute one. It exits with 2 for a mistake in the command line, and with 1 if it can't go on, as when there's no /proc.
+
+## The verdict
+The line under a report's heading says whether the load matters. It's for the CPUs that were online at the start, even if whyload is confined to fewer. `--cpus 8` gives the number instead, as you must if it can't be read.
+
+The verdict is the first of these that fits. It goes by the "last 30s" column and the 1-minute figure as they're displayed, whatever `--forecast` says. Equal isn't above.
+
+| Verdict | When | What it means |
+|-|-|-|
+| `short of CPU` | The services' runnable threads together are above the CPUs. | Work is queuing for a CPU. Add CPUs, or give the busiest service less to do. |
+| `unexplained` | Those plus a positive remainder are above the CPUs, or the column includes an estimate. | A shortage of CPU can't be ruled out. If it lasts, name more services, unless a note says that whyload was held up. |
+| `waiting` | The ongoing activity is above the CPUs. | There are enough CPUs, but threads are waiting, often for a disk. More CPUs won't help. |
+| `fading memory` | The 1-minute figure is above the CPUs. | The cause has passed, and the figure will fall by itself. |
+| `calm` | None of these. | There's nothing to do. |
 
 ## Reading a report
 - **now** and **last 30s** are plain numbers of threads. The other three columns are the figures that `uptime` shows. Each column adds up to the machine's load.

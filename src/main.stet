@@ -1,5 +1,6 @@
-// whyload [--every DURATION] [--count N] [--forecast MINUTES] SERVICE...
+// whyload [--every DURATION] [--count N] [--forecast MINUTES] [--cpus N] SERVICE...
 import cli
+import error
 import io
 import system
 import tasks
@@ -11,6 +12,7 @@ import ./pulse { Progress, Pulse, Reading }
 import ./report
 import ./sampler
 import ./services
+import ./verdict { Cpus }
 import ./watch { Watch, recent_updates }
 
 // Shows which services the machine's load averages come from. A SERVICE is [LABEL=]PICK[,PICK...],
@@ -21,6 +23,7 @@ data Options {
   every: Interval = 5s,   // how often to report, in steps of 5s
   count: ReportCount?,    // stop after this many reports
   forecast: Minutes = 1,  // which average to forecast: 1, 5 or 15
+  cpus: Cpus?,            // how many CPUs to judge the load by, in place of those that are online
 }
 
 Options is cli.Cli {
@@ -28,6 +31,7 @@ Options is cli.Cli {
   every as "--every DURATION"
   count as "--count N"
   forecast as "--forecast MINUTES"
+  cpus as "--cpus N"
 }
 
 type Arguments = List<Text> where it.size > 0
@@ -54,6 +58,12 @@ fn read_load() -> Reading {
   began = Clock.monotonic()
   load = proc.load()
   Reading { load, began, ended: Clock.monotonic() }
+}
+
+fn count_cpus() -> Cpus {
+  proc.online_cpus() catch e {
+    fail error.other("can't count the CPUs ({e}), so give their number with --cpus")
+  }
 }
 
 fn run(options: Options) {
@@ -93,7 +103,7 @@ fn run(options: Options) {
   }
 
   // A report is of the latest figures, and leaves out no update.
-  claim before report.render(_, _, watch, _, _) {
+  claim before report.render(_, _, watch, _, _, _) {
     last read_load returned reading
       and watch.load == reading.load
       and watch.updates == Pulse.count_updates.calls.sum(call => call.result?.updates else 0)
@@ -101,6 +111,7 @@ fn run(options: Options) {
 
   roster = sampler.enroll(services.parse(options.services))
   labels = roster.services.map(service => service.label)
+  cpus = options.cpus else count_cpus()
   local = zone.local(system.time_zone())
   forecast_span = Span.lasting(options.forecast) else panic("Minutes rules out any other number")
 
@@ -130,7 +141,7 @@ fn run(options: Options) {
     if 5s * (watch.updates - reported_at) < options.every { continue }
 
     time = local.format("%F %T %Z", read_at)
-    io.write_stdout(report.render(time, labels, watch, sample, forecast_span))
+    io.write_stdout(report.render(time, labels, watch, sample, forecast_span, cpus))
     reported_at = watch.updates
     reports += 1
   }

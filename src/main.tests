@@ -3,7 +3,12 @@ import time
 import server/scenarios { CommandResult, HostProcess, main_host, run_command, start_command, wait }
 import ./helpers { Fake, Kernel }
 
-fn on_machine(scene: fn()) { scenarios.run(main, autostart: false, scene) }
+fn on_machine(scene: fn()) {
+  scenarios.run(main, autostart: false, () => {
+    scenarios.write_file("/proc/stat", "cpu  4 0\ncpu0 1 0\ncpu1 1 0\ncpu2 1 0\ncpu3 1 0\nctxt 9\n")
+    scene()
+  })
+}
 
 fn set_process(id: Int, name: Str, states: Str) {
   main_host().edit_disk((edit disk) => Fake { id, name, states }.install(edit disk.files))
@@ -48,6 +53,7 @@ test "a minute of an exam" with scenarios {
     expect tool.wait_for_exit(1s) == 0
     expect tool.stdout() == report.legend + """
       2027-03-01 09:00:59 UTC, after watching for 1m00s
+      Verdict for 4 CPUs: waiting
 
       Service          Threads            now  last 30s  1 min  5 min  15 min
       exams            runnable          2.00      2.00   1.27   0.36    0.13
@@ -490,7 +496,7 @@ test "however it's paused, load from before the last 30s isn't shown as activity
   })
 }
 
-// A machine whose kernel keeps its own time, and a `whyload web` that started on it at `began`.
+// A machine whose kernel keeps its own time, and a whyload that started on it at `began`.
 // The kernel counts `threads` at each update.
 data Scene {
   tool: HostProcess,
@@ -501,11 +507,16 @@ data Scene {
   threads: Size = 0,
 }
 
-fn Scene.new(first_update: Duration = 2s, period: Duration = 5s, load: Int = 0) -> Scene {
+fn Scene.new(
+  first_update: Duration = 2s,
+  period: Duration = 5s,
+  load: Int = 0,
+  arguments: Str = "web",
+) -> Scene {
   kernel = kernel_at(load)
   set_process(1000, "web", "S")
   began = Clock.now()
-  Scene { tool: start_command("web"), kernel, began, next_update: first_update, period }
+  Scene { tool: start_command(arguments), kernel, began, next_update: first_update, period }
 }
 
 // Times are from the program's start.
@@ -851,12 +862,93 @@ test "the watch outlasts a process that's unreadable and then ends" with scenari
   })
 }
 
+// Gives web runnable threads and db uninterruptible ones. The kernel counts `unnamed` more.
+fn Scene.set_threads(edit self, web: Size, db: Size, unnamed: Int = 0) {
+  set_process(1000, "web", "S" + "R".repeat(web))
+  set_process(2000, "db", "S" + "D".repeat(db))
+  @threads = web + db + unnamed
+}
+
+fn verdicts(tool: HostProcess) -> List<Text> {
+  tool.stdout().lines().filter_map(line => line.strip_prefix("Verdict for ")).map(rest => "{rest}")
+}
+
+test "the first report's verdict" with scenarios {
+  on_machine(() => {
+    (web, db, unnamed, expected) = each(
+      (5, 0, 0, "short of CPU"),
+      (5, 0, -3, "short of CPU"),
+      (4, 0, 0, "calm"),
+      (4, 1, 0, "waiting"),
+      (3, 0, 2, "unexplained"),
+      (3, 6, 1, "waiting"),
+      (3, 3, -4, "waiting"),
+    )
+
+    var scene = Scene.new(arguments: "web db")
+    scene.set_threads(web, db, unnamed)
+    scene.run_until(3s)
+    expect verdicts(scene.tool) == ["4 CPUs: {expected}"]
+  })
+}
+
+test "a verdict goes by the 1-minute figure, whatever is forecast" with scenarios {
+  on_machine(() => {
+    // The 1-minute figure falls to 3.68, and the others stay above 4.
+    var scene = Scene.new(load: 5, arguments: "web --forecast {each(1, 5, 15)}")
+    scene.run_until(18s)
+    expect verdicts(scene.tool)
+      == ["4 CPUs: fading memory", "4 CPUs: fading memory", "4 CPUs: calm", "4 CPUs: calm"]
+  })
+}
+
+test "--cpus gives the number for the verdict, even if none can be read" with scenarios {
+  on_machine(() => {
+    if each(false, true) {
+      main_host().edit_disk((edit disk) => disk.denied.push("/proc/stat"))
+    }
+
+    (cpus, expected) = each((5, "5 CPUs: calm"), (1, "1 CPU: short of CPU"))
+    var scene = Scene.new(arguments: "web db --cpus {cpus}")
+    scene.set_threads(5, 0)
+    scene.run_until(3s)
+    expect verdicts(scene.tool) == [expected]
+  })
+}
+
+test "the CPUs are those that were online at the start" with scenarios {
+  on_machine(() => {
+    scenarios.write_file("/proc/stat", "cpu  2 0\ncpu0 1 0\ncpu12 1 0\nintr 5 0\n")
+    var scene = Scene.new()
+    scene.run_until(1s)
+    scenarios.write_file("/proc/stat", "cpu  2 0\ncpu0 1 0\nintr 5 0\n")
+    scene.run_until(6s)
+    expect verdicts(scene.tool) == ["2 CPUs: calm"]
+  })
+}
+
+test "if the CPUs can't be counted, it exits with 1 and suggests --cpus" with scenarios {
+  on_machine(() => {
+    _ = kernel_at(0)
+    scenarios.write_file("/proc/stat", "cpu  4 0\n")
+    expect run_command("web") == CommandResult {
+      exit_code: 1,
+      stderr: "whyload: can't count the CPUs (\"/proc/stat\": it isn't in the form that Linux writes), so give their number with --cpus\n",
+    }
+
+    main_host().edit_disk((edit disk) => disk.denied.push("/proc/stat"))
+    result = run_command("web")
+    expect result.exit_code == 1 and result.stdout == "" and result.stderr.ends_with(" --cpus\n")
+  })
+}
+
 test "mistakes in the command line exit with 2" with scenarios {
   on_machine(() => {
     _ = kernel_at(0)
     expect run_command(
       each("", "a --every 7s", "a --every 0s", "a --count 0", "a --forecast 2", "a a")
     ).exit_code == 2
+    expect run_command("a --cpus {each("0", "1.5", "-1")}").exit_code == 2
     expect run_command("pid:9") == CommandResult {
       exit_code: 2,
       stderr: "whyload: \"pid:9\": there's no process with that id, or it can't be read\n",
@@ -865,7 +957,7 @@ test "mistakes in the command line exit with 2" with scenarios {
 }
 
 test "a machine with no /proc exits with 1" with scenarios {
-  on_machine(() => {
+  scenarios.run(main, autostart: false, () => {
     expect run_command("web")
       == CommandResult { exit_code: 1, stderr: "whyload: \"/proc\": no such file or folder\n" }
   })

@@ -2,6 +2,7 @@
 // since those block while the process is stuck on a disk, which is just when this tool is needed.
 import io
 import ./average { Figure, Figures, Load, max_threads }
+import ./verdict { Cpus }
 
 // `resting` is every state that isn't load: asleep, idle, stopped, traced, parked or dead.
 pub type State = runnable | uninterruptible | resting
@@ -68,6 +69,14 @@ fn read_loadavg() -> Text { despite_pauses(() => io.read_text("/proc/loadavg")) 
 
 pub fn load() -> Figures {
   parse_load(read_loadavg()) else fail Unrecognized { path: "/proc/loadavg" }
+}
+
+// /proc/stat has a line such as "cpu3 ..." for each CPU that's online, even if this program may not
+// run on it. The line for plain "cpu" is their total.
+pub fn online_cpus() -> Cpus {
+  lines = despite_pauses(() => io.read_text("/proc/stat")).lines()
+  count = lines.count(line => line.strip_prefix("cpu")?.get(0)?.is_digit() else false)
+  Cpus.of(count) else fail Unrecognized { path: "/proc/stat" }
 }
 
 // The id that Linux last gave to a process or a thread.

@@ -5,6 +5,7 @@ import ./average { Figure, Load, Span }
 import ./breakdown { Breakdown }
 import ./forecast
 import ./sampler { Sample }
+import ./verdict { Cpus }
 import ./watch { Watch }
 
 pub const legend = """
@@ -14,6 +15,14 @@ pub const legend = """
   last 30s, plus that column's remainder if it's positive. Fading memory is how
   far a figure is above that activity. Forecasts head for it, less the threads
   of the service that stops.
+
+  A report's verdict is the first of these that fits:
+  - short of CPU: your services want more CPUs than there are, so work queues.
+  - unexplained: threads outside your services may be using up the CPUs, or the
+    machine's count is an estimate. If it lasts, name more services.
+  - waiting: only waiting threads take the load above the CPUs. Check the disks.
+  - fading memory: the 1 min figure is above the CPUs, but its cause has passed.
+  - calm: neither the activity nor the 1 min figure is above the CPUs.
 
 
   """
@@ -143,12 +152,14 @@ pub fn render(
   watch: Watch,
   sample: Sample,
   forecast_span: Span,
+  cpus: Cpus,
 ) -> Text {
   proved require watch.is_sampled() and labels.size == watch.service_count
 
   seconds = watch.updates * 5
+  heading = "{time}, after watching for {seconds / 60}m{(seconds % 60).zero_pad(2)}s"
   sections: List<Text> = [
-    "{time}, after watching for {seconds / 60}m{(seconds % 60).zero_pad(2)}s\n",
+    "{heading}\nVerdict for {cpus.with_noun("CPU")}: {watch.verdict(cpus).label}\n",
     contributions(labels, watch),
     forecasts(labels, watch, forecast_span),
     blind_spots(labels, watch, sample),

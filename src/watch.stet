@@ -8,6 +8,7 @@ import ./history {
   threads_in,
 }
 import ./ledger { Account, Count, Ledger }
+import ./verdict { Cpus, Verdict, judge }
 
 // "Lately" is this many updates, or 30 seconds. A single sample of a busy server is too erratic to
 // say where its load is heading.
@@ -277,6 +278,12 @@ pub fn Watch.memory(self, span: Span) -> Figure {
   claim result.units == max(@load[Int(span)].units - forecast.heads_for(@lately(), none), 0)
 
   forecast.memory(@load[Int(span)], @lately())
+}
+
+pub fn Watch.verdict(self, cpus: Cpus) -> Verdict {
+  proved require @is_sampled()
+
+  judge(@lately(), @has_estimate(), @average(:one_minute).total, cpus)
 }
 
 spec fn Watch.saw_at_most(self, service: Int, kind: Kind, most: Int) -> Bool {
