@@ -46,6 +46,9 @@ pub fn rounded(level: Level) -> Figure {
   Load.units((level + one_hundredth / 2) / one_hundredth)
 }
 
+// The mean of `count` numbers of threads that add up to `total`.
+pub fn mean_level(total: Size, count: Size) -> Level { Level(i128(total) * one_thread / count) }
+
 // Returns the level after one update. Like the kernel, it rounds toward the target, so that a
 // steady target is reached in the end.
 pub fn step(level: Level, target: Level, span: Span) -> Level {

@@ -1,5 +1,5 @@
 // All that's known after some time spent watching.
-import ./average { Figure, Figures, Level, Span, max_threads, one_thread, rounded, stepped }
+import ./average { Figure, Figures, Level, Span, max_threads, mean_level, rounded, stepped }
 import ./breakdown { Breakdown }
 import ./census { Updates }
 import ./forecast
@@ -215,7 +215,7 @@ pub fn Watch.average(self, span: Span) -> Breakdown {
 fn mean(snapshots: [Snapshot], threads: fn(Snapshot) -> Int) -> Level {
   claim is_mean(rounded(result), snapshots.sum(threads), snapshots.size)
 
-  snapshots.sum(threads) * one_thread / snapshots.size
+  mean_level(snapshots.sum(threads), snapshots.size)
 }
 
 // The plain mean of some samples, in which nothing from earlier lingers.
@@ -238,6 +238,12 @@ fn activity(snapshots: [Snapshot]) -> Breakdown {
   }
 
   Breakdown.new(accounts, 0, rounded(mean(snapshots, snapshot => snapshot.machine)))
+}
+
+pub fn Watch.latest(self) -> read Snapshot {
+  proved require @is_sampled()
+
+  @recent[@recent.size - 1]
 }
 
 pub fn Watch.now(self) -> Breakdown {
