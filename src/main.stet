@@ -1,4 +1,4 @@
-// whyload [--every DURATION] [--count N] [--forecast MINUTES] [--cpus N] SERVICE...
+// whyload [--every DURATION] [--count N] [--forecast MINUTES] [--cpus N] [--summary] SERVICE...
 import cli
 import error
 import io
@@ -11,7 +11,8 @@ import ./proc
 import ./pulse { Progress, Pulse, Reading }
 import ./report
 import ./sampler
-import ./services
+import ./services { Roster }
+import ./summary { Summary }
 import ./verdict { Cpus }
 import ./watch { Watch, recent_updates }
 
@@ -24,6 +25,7 @@ data Options {
   count: ReportCount?,    // stop after this many reports
   forecast: Minutes = 1,  // which average to forecast: 1, 5 or 15
   cpus: Cpus?,            // how many CPUs to judge the load by, in place of those that are online
+  summary: Bool,          // sum up the whole watch when it ends
 }
 
 Options is cli.Cli {
@@ -66,7 +68,7 @@ fn count_cpus() -> Cpus {
   }
 }
 
-fn run(options: Options) {
+fn keep_watch(options: Options, roster: Roster, edit summary: Summary) {
   // There's one watch, and it starts from the kernel's figures.
   claim before Watch.new(_, load) {
     Watch.new never called and last read_load returned first and load == first.load
@@ -109,9 +111,7 @@ fn run(options: Options) {
       and watch.updates == Pulse.count_updates.calls.sum(call => call.result?.updates else 0)
   }
 
-  roster = sampler.enroll(services.parse(options.services))
-  labels = roster.services.map(service => service.label)
-  cpus = options.cpus else count_cpus()
+  labels = roster.labels()
   local = zone.local(system.time_zone())
   forecast_span = Span.lasting(options.forecast) else panic("Minutes rules out any other number")
 
@@ -131,19 +131,29 @@ fn run(options: Options) {
     // These figures don't tell what the machine is doing now, and the next update's will.
     if is_in_doubt or updates > recent_updates {
       watch.skip(updates, reading.load)
+      summary.skip(updates)
       continue
     }
 
     // A report has the time of its figures, since a sample can be held up for any length of time.
-    read_at = Clock.now()
+    time = local.format("%F %T %Z", Clock.now())
     sample = sampler.sample(roster)
     watch.record(updates, reading.load, sample.counts, is_estimate)
+    summary.record(watch, sample, time)
     if 5s * (watch.updates - reported_at) < options.every { continue }
 
-    time = local.format("%F %T %Z", read_at)
-    io.write_stdout(report.render(time, labels, watch, sample, forecast_span, cpus))
+    io.write_stdout(report.render(time, labels, watch, sample, forecast_span, summary.cpus))
     reported_at = watch.updates
     reports += 1
+  }
+}
+
+fn run(options: Options) {
+  roster = sampler.enroll(services.parse(options.services))
+  var summary = Summary.new(roster.services.size, options.cpus else count_cpus())
+  keep_watch(options, roster, edit summary)
+  if options.summary {
+    io.write_stdout(report.render_summary(roster.labels(), summary))
   }
 }
 

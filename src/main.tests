@@ -36,10 +36,12 @@ fn kernel_at(load: Int) -> Kernel {
 }
 
 // Returns the words on the last line that starts with `label`, leaving out the label.
-fn row(tool: HostProcess, label: Str) -> Text {
-  lines = tool.stdout().lines().map(line => line.words().list().join(" "))
+fn row_in(text: Str, label: Str) -> Text {
+  lines = text.lines().map(line => line.words().list().join(" "))
   lines.last_where(line => line.starts_with(label))?.trim_prefix("{label} ") else "no such row"
 }
+
+fn row(tool: HostProcess, label: Str) -> Text { row_in(tool.stdout(), label) }
 
 test "a minute of an exam" with scenarios {
   on_machine(() => {
@@ -939,6 +941,145 @@ test "if the CPUs can't be counted, it exits with 1 and suggests --cpus" with sc
     main_host().edit_disk((edit disk) => disk.denied.push("/proc/stat"))
     result = run_command("web")
     expect result.exit_code == 1 and result.stdout == "" and result.stderr.ends_with(" --cpus\n")
+  })
+}
+
+// Returns all that was printed from the start of the summary on.
+fn summary_of(tool: HostProcess) -> Text {
+  (_, some(rest)) = tool.stdout().cut_text("\nSummary") else return ""
+  "Summary{rest}"
+}
+
+fn summary_row(tool: HostProcess, label: Str) -> Text { row_in(summary_of(tool), label) }
+
+fn watch_an_exam(arguments: Str) -> HostProcess {
+  var scene = Scene.new(arguments: "{arguments} web db")
+  for (until, web, db, unnamed) in [
+    (15s, 2, 0, 1),
+    (45s, 2, 12, 1),
+    (60s, 20, 0, 1),
+    (180s, 1, 0, 0),
+  ] {
+    scene.set_threads(web, db, unnamed)
+    scene.run_until(until)
+  }
+
+  expect scene.tool.wait_for_exit(1s) == 0
+  scene.tool
+}
+
+test "an exam has a verdict in each report, and no summary unless it's asked for" with scenarios {
+  on_machine(() => {
+    is_asked_for = each(true, false)
+    tool = watch_an_exam("--every 1m --count 3" + if is_asked_for { " --summary" } else { "" })
+    expect verdicts(tool) == ["4 CPUs: short of CPU", "4 CPUs: fading memory", "4 CPUs: calm"]
+    expect tool.stdout().count("Summary") == if is_asked_for { 1 } else { 0 }
+  })
+}
+
+test "an exam's summary is the same however it's reported" with scenarios {
+  on_machine(() => {
+    reports = each("--every 1m --count 3", "--every 5s --count 36")
+    expect summary_of(watch_an_exam("--summary {reports} --forecast {each(1, 15)}")) == """
+      Summary of 3m00s on 4 CPUs
+
+      Service          Threads           mean   peak
+      web              runnable          2.83   5.25
+      web              uninterruptible   0.00   0.00
+      db               runnable          0.00   0.00
+      db               uninterruptible   2.00   3.68
+      Before watching  unknown           0.00   0.00
+      Remainder        unexplained      +0.34  +0.64
+      Machine's load                     5.17   9.57
+
+      The 1 min figure peaked at 2027-03-01 09:00:57 UTC.
+
+      Verdict         time  longest  from
+      short of CPU   0m40s    0m40s  2027-03-01 09:00:47 UTC
+      unexplained    0m00s
+      waiting        0m30s    0m30s  2027-03-01 09:00:17 UTC
+      fading memory  0m35s    0m35s  2027-03-01 09:01:27 UTC
+      calm           1m15s    1m00s  2027-03-01 09:02:02 UTC
+      missed         0m00s
+
+      """
+  })
+}
+
+test "a summary puts none of the earlier load down to a service" with scenarios {
+  on_machine(() => {
+    var scene = Scene.new(load: 20, arguments: "--summary --count 24 web")
+    scene.run_until(120s)
+    expect scene.tool.wait_for_exit(1s) == 0
+    expect summary_row(scene.tool, "web runnable") == "0.00 0.00"
+    expect summary_row(scene.tool, "Before watching unknown") == "0.00 18.40"
+    expect summary_row(scene.tool, "Machine's load") == "0.00 18.40"
+    expect summary_row(scene.tool, "The 1 min figure peaked at") == "2027-03-01 09:00:02 UTC."
+    expect summary_row(scene.tool, "fading memory") == "1m35s 1m35s 2027-03-01 09:00:02 UTC"
+    expect summary_row(scene.tool, "calm") == "0m25s 0m25s 2027-03-01 09:01:37 UTC"
+  })
+}
+
+test "the peak of figures that never change is the first sample" with scenarios {
+  on_machine(() => {
+    var scene = Scene.new(load: 3, arguments: "--summary --count 3 web")
+    scene.set_threads(3, 0)
+    scene.run_until(20s)
+    expect scene.tool.wait_for_exit(1s) == 0
+    expect summary_row(scene.tool, "web runnable") == "3.00 0.24"
+    expect summary_row(scene.tool, "Before watching unknown") == "0.00 2.76"
+    expect summary_row(scene.tool, "Machine's load") == "3.00 3.00"
+    expect summary_row(scene.tool, "calm") == "0m15s 0m15s 2027-03-01 09:00:05 UTC"
+  })
+}
+
+test "a summary's notes are about the whole watch, and come in order" with scenarios {
+  on_machine(() => {
+    // All of twin's processes are web's, and db only has one at first.
+    var scene = Scene.new(arguments: "--summary --count 5 --cpus 1 nginx web twin=web db")
+    scene.set_threads(1, 1)
+    scene.run_until(3s)
+    set_process(2000, "db", "")
+    for id in [3000, 4000] {
+      set_process(id, "mail", "S")
+      main_host().edit_disk((edit disk) => disk.denied.push("/proc/{id}/stat"))
+    }
+
+    scene.stop_at(8s)
+    scene.continue_at(18.5s)
+    scene.run_until(23s)
+    main_host().edit_disk((edit disk) => disk.denied.clear())
+    scene.run_until(28s)
+    expect scene.tool.wait_for_exit(1s) == 0
+    expect summary_of(scene.tool).starts_with("Summary of 0m30s on 1 CPU\n")
+    expect summary_of(scene.tool).ends_with("""
+      missed         0m05s
+
+      Note: no process was ever counted for nginx.
+      Note: no process was ever counted for twin.
+      Note: the machine's threads were estimated in 1 sample.
+      Note: some processes couldn't be read in 3 samples.
+
+      """)
+  })
+}
+
+test "a watch that fails, or whose output is closed, has no summary" with scenarios {
+  on_machine(() => {
+    var scene = Scene.new(arguments: "--summary web")
+    scene.set_threads(1, 0)
+    scene.run_until(3s)
+    if each(true, false) {
+      scenarios.write_file("/proc/loadavg", "")
+      expect scene.tool.wait_for_exit(1s) == 1
+    } else {
+      scene.tool.close_output()
+      scene.run_until(8s)
+      expect scene.tool.wait_for_exit(1s) == 141
+      expect scene.tool.stderr() == ""
+    }
+
+    expect verdicts(scene.tool).size == 1 and summary_of(scene.tool) == ""
   })
 }
 

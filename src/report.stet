@@ -5,7 +5,8 @@ import ./average { Figure, Load, Span }
 import ./breakdown { Breakdown }
 import ./forecast
 import ./sampler { Sample }
-import ./verdict { Cpus }
+import ./summary { Summary }
+import ./verdict { Cpus, Verdict }
 import ./watch { Watch }
 
 pub const legend = """
@@ -31,9 +32,30 @@ fn signed(load: Load) -> Text {
   if load > 0 { "+{load}" } else { load.text() }
 }
 
+fn length(updates: Size) -> Text {
+  seconds = updates * 5
+  "{seconds / 60}m{(seconds % 60).zero_pad(2)}s"
+}
+
 fn row(label: Str, state: Str, columns: [Breakdown], cell: fn(Breakdown) -> Text) -> List<Text> {
   var cells: List<Text> = [label, state]
   cells + columns.map(cell)
+}
+
+// The rows that add up to the machine's load, and then that load.
+fn breakdown_rows(labels: [Text], columns: [Breakdown]) -> List<List<Text>> {
+  var rows = List<List<Text>>()
+  for at, label in labels {
+    rows.push(row(label, "runnable", columns, column => column.shares[at].runnable.text()))
+    rows.push(
+      row(label, "uninterruptible", columns, column => column.shares[at].uninterruptible.text())
+    )
+  }
+
+  rows.push(row("Before watching", "unknown", columns, column => column.unknown.text()))
+  rows.push(row("Remainder", "unexplained", columns, column => signed(column.remainder)))
+  rows.push(row("Machine's load", "", columns, column => column.total.text()))
+  rows
 }
 
 fn contributions(labels: [Text], watch: Watch) -> Text {
@@ -49,16 +71,7 @@ fn contributions(labels: [Text], watch: Watch) -> Text {
   }
 
   var rows: List<List<Text>> = [headings]
-  for at, label in labels {
-    rows.push(row(label, "runnable", columns, column => column.shares[at].runnable.text()))
-    rows.push(
-      row(label, "uninterruptible", columns, column => column.shares[at].uninterruptible.text())
-    )
-  }
-
-  rows.push(row("Before watching", "unknown", columns, column => column.unknown.text()))
-  rows.push(row("Remainder", "unexplained", columns, column => signed(column.remainder)))
-  rows.push(row("Machine's load", "", columns, column => column.total.text()))
+  rows.append(breakdown_rows(labels, columns))
   rows.push(memory)
   unicode.format_table(rows, [:left, :left, :right, :right, :right, :right, :right])
 }
@@ -156,8 +169,7 @@ pub fn render(
 ) -> Text {
   proved require watch.is_sampled() and labels.size == watch.service_count
 
-  seconds = watch.updates * 5
-  heading = "{time}, after watching for {seconds / 60}m{(seconds % 60).zero_pad(2)}s"
+  heading = "{time}, after watching for {length(watch.updates)}"
   sections: List<Text> = [
     "{heading}\nVerdict for {cpus.with_noun("CPU")}: {watch.verdict(cpus).label}\n",
     contributions(labels, watch),
@@ -166,4 +178,55 @@ pub fn render(
   ]
 
   sections.filter(section => not section.is_empty()).join("\n") + "\n"
+}
+
+fn verdict_times(summary: Summary) -> Text {
+  var rows: List<List<Text>> = [["Verdict", "time", "longest", "from"]]
+  for verdict in Verdict.all {
+    tally = summary.tallies[Int(verdict)]
+    var cells: List<Text> = [verdict.label, length(tally.samples)]
+    if tally.samples > 0 {
+      cells.append([length(tally.longest.samples), tally.longest.from])
+    }
+
+    rows.push(cells)
+  }
+
+  rows.push(["missed", length(summary.missed)])
+  unicode.format_table(rows, [:left, :right, :right, :left])
+}
+
+fn summary_notes(labels: [Text], summary: Summary) -> Text {
+  var notes = ""
+  for at, label in labels {
+    if summary.totals[at].was_present { continue }
+    notes.add("Note: no process was ever counted for {printf.replace_control_chars(label)}.\n")
+  }
+
+  if summary.estimated > 0 {
+    samples = summary.estimated.with_noun("sample")
+    notes.add("Note: the machine's threads were estimated in {samples}.\n")
+  }
+
+  if summary.incomplete > 0 {
+    samples = summary.incomplete.with_noun("sample")
+    notes.add("Note: some processes couldn't be read in {samples}.\n")
+  }
+
+  notes
+}
+
+pub fn render_summary(labels: [Text], summary: Summary) -> Text {
+  peak = summary.peak else return "Summary: no sample was taken.\n"
+  var rows: List<List<Text>> = [["Service", "Threads", "mean", "peak"]]
+  rows.append(breakdown_rows(labels, [summary.mean(), peak.column]))
+  sections: List<Text> = [
+    "Summary of {length(summary.updates)} on {summary.cpus.with_noun("CPU")}\n",
+    unicode.format_table(rows, [:left, :left, :right, :right]),
+    "The 1 min figure peaked at {peak.time}.\n",
+    verdict_times(summary),
+    summary_notes(labels, summary),
+  ]
+
+  sections.filter(section => not section.is_empty()).join("\n")
 }
