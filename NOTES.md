@@ -38,4 +38,5 @@
 - A report's verdict is the first of README.md's five that fits. It goes by the "last 30s" column and the 1-minute figure as displayed, whatever `--forecast` says, and equal isn't above.
 - The CPUs are those that /proc/stat lists at the start, unless `--cpus` is given. A mistake in a service, or a missing /proc, is reported ahead of CPUs that can't be counted.
 - With `--summary`, a watch that ends by `--count`, Ctrl-C, SIGTERM or SIGHUP prints one summary of every sample, and exits as it would have without. One that fails, or whose output is closed, prints none.
-- A summary ends at the last update that was sampled or known to be missed. A sample that a signal cuts short is left out, with any updates that were counted along with it.
+- A sample that a signal cuts short is dropped. The updates since the last sample are then missed, as when `kill` follows Ctrl-Z, unless there's just one, which was about to be sampled and is left out of the summary.
+- With `--summary`, a signal waits up to 10 seconds for the output to be read, and then ends the program without the rest. A second Ctrl-C ends it at once.

@@ -2,6 +2,7 @@
 import cli
 import error
 import io
+import sockets
 import system
 import tasks
 import unix
@@ -10,7 +11,7 @@ import ./average { Span }
 import ./proc
 import ./pulse { Progress, Pulse, Reading }
 import ./report
-import ./sampler
+import ./sampler { Sample }
 import ./services { Roster }
 import ./summary { Summary }
 import ./verdict { Cpus }
@@ -45,6 +46,9 @@ type Minutes = Int where Span.lasting(it) is not none, "has to be 1, 5 or 15"
 // kernel they're seen. That also keeps the work of sampling out of the kernel's count.
 const poll_interval = 100ms
 
+// How long a signal waits for the summary, before it ends the program anyway.
+const grace = 10s
+
 // What a shell shows for SIGPIPE. A reader such as `head` is free to leave.
 const closed_pipe_code: u8 = 141
 
@@ -58,9 +62,12 @@ fn read_load() -> Reading {
   claim if succeeds { proc.load returned result.load }
 
   began = Clock.monotonic()
-  load = proc.load()
+  load = tasks.uncanceled(forever, () => proc.load())
   Reading { load, began, ended: Clock.monotonic() }
 }
+
+// A signal doesn't cut this short, so the summary follows the whole of the last sample's report.
+fn print_whole(text: Str) { tasks.uncanceled(forever, () => io.write_stdout(text)) }
 
 fn count_cpus() -> Cpus {
   proc.online_cpus() catch e {
@@ -68,7 +75,17 @@ fn count_cpus() -> Cpus {
   }
 }
 
-fn keep_watch(options: Options, roster: Roster, edit summary: Summary) {
+// Returns none after a signal, since no more processes can then be read, and some may be left out.
+fn whole_sample(roster: Roster) -> Sample? {
+  sample = sampler.sample(roster) catch e {
+    if tasks.is_canceled() { return none }
+    fail e
+  }
+
+  if tasks.is_canceled() { none } else { sample }
+}
+
+fn run(options: Options) {
   // There's one watch, and it starts from the kernel's figures.
   claim before Watch.new(_, load) {
     Watch.new never called and last read_load returned first and load == first.load
@@ -111,15 +128,25 @@ fn keep_watch(options: Options, roster: Roster, edit summary: Summary) {
       and watch.updates == Pulse.count_updates.calls.sum(call => call.result?.updates else 0)
   }
 
-  labels = roster.labels()
-  local = zone.local(system.time_zone())
+  // A read that a signal cut short would be reported as a failure.
+  (roster, local, cpus) = tasks.uncanceled(
+    forever,
+    () => (
+      sampler.enroll(services.parse(options.services)),
+      zone.local(system.time_zone()),
+      options.cpus else count_cpus(),
+    ),
+  )
+
+  labels = roster.services.map(service => service.label)
   forecast_span = Span.lasting(options.forecast) else panic("Minutes rules out any other number")
 
   first = read_load()
-  io.write_stdout(report.legend)
+  print_whole(report.legend)
 
   var pulse = Pulse.new(first), watch = Watch.new(labels.size, first.load)
-  var reports = 0, reported_at = 0
+  var summary = Summary.new(labels.size, cpus)
+  var reports = 0, reported_at = 0, unsampled = 0
   while reports != options.count and tasks.sleep(poll_interval) is :woke {
     invariant sampler.sample.calls.size == Watch.record.calls.size
     invariant watch.updates == Pulse.count_updates.calls.sum(call => call.result?.updates else 0)
@@ -137,28 +164,33 @@ fn keep_watch(options: Options, roster: Roster, edit summary: Summary) {
 
     // A report has the time of its figures, since a sample can be held up for any length of time.
     time = local.format("%F %T %Z", Clock.now())
-    sample = sampler.sample(roster)
+    sample = whole_sample(roster) else {
+      unsampled = updates
+      break
+    }
+
     watch.record(updates, reading.load, sample.counts, is_estimate)
     summary.record(watch, sample, time)
     if 5s * (watch.updates - reported_at) < options.every { continue }
 
-    io.write_stdout(report.render(time, labels, watch, sample, forecast_span, summary.cpus))
+    print_whole(report.render(time, labels, watch, sample, forecast_span, cpus))
     reported_at = watch.updates
     reports += 1
   }
-}
 
-fn run(options: Options) {
-  roster = sampler.enroll(services.parse(options.services))
-  var summary = Summary.new(roster.services.size, options.cpus else count_cpus())
-  keep_watch(options, roster, edit summary)
-  if options.summary {
-    io.write_stdout(report.render_summary(roster.labels(), summary))
+  if not options.summary { return }
+
+  // A signal may have ended a long pause, as `kill` does after Ctrl-Z. But if there's been just one
+  // update, it was about to be sampled, and so wasn't missed.
+  if reports != options.count {
+    unsampled += pulse.count_updates(read_load()).updates
+    if unsampled > 1 { summary.skip(unsampled) }
   }
+
+  print_whole(report.render_summary(labels, summary))
 }
 
-fn main() -> u8 {
-  options = cli.read<Options>("whyload") catch e { return cli.report(e) }
+fn exit_code_of(options: Options) -> u8 {
   run(options) catch e {
     return match e {
       services.BadService(_) => io.report(2, "whyload: {e}")
@@ -168,4 +200,13 @@ fn main() -> u8 {
   }
 
   0
+}
+
+fn main() -> u8 {
+  options = cli.read<Options>("whyload") catch e { return cli.report(e) }
+  if not options.summary { return exit_code_of(options) }
+
+  (code, received) = sockets.until_signal([:int, :term, :hup], grace, () => exit_code_of(options))
+  if received is some(signal) { Signals.exit_with_signal(signal) }
+  code
 }

@@ -1,5 +1,6 @@
 // These tests run the real main on a simulated machine, where the test plays the kernel.
 import time
+import unix { SignalKind }
 import server/scenarios { CommandResult, HostProcess, main_host, run_command, start_command, wait }
 import ./helpers { Fake, Kernel }
 
@@ -1061,6 +1062,179 @@ test "a summary's notes are about the whole watch, and come in order" with scena
       Note: some processes couldn't be read in 3 samples.
 
       """)
+  })
+}
+
+test "a signal gives a summary at once, and then ends the program" with scenarios {
+  on_machine(() => {
+    (signal, exit_code) = each((SignalKind.int, 130), (SignalKind.term, 143), (SignalKind.hup, 129))
+    var scene = Scene.new(arguments: "--summary --every 1m web db nginx")
+    scene.set_threads(2, 6)
+    scene.run_until(19s)
+    scene.tool.signal(signal)
+    expect scene.tool.wait_for_exit(50ms) == exit_code
+    expect scene.tool.stderr() == ""
+    expect scene.tool.stdout() == report.legend + """
+      Summary of 0m20s on 4 CPUs
+
+      Service          Threads          mean  peak
+      web              runnable         2.00  0.57
+      web              uninterruptible  0.00  0.00
+      db               runnable         0.00  0.00
+      db               uninterruptible  6.00  1.70
+      nginx            runnable         0.00  0.00
+      nginx            uninterruptible  0.00  0.00
+      Before watching  unknown          0.00  0.00
+      Remainder        unexplained      0.00  0.00
+      Machine's load                    8.00  2.27
+
+      The 1 min figure peaked at 2027-03-01 09:00:17 UTC.
+
+      Verdict         time  longest  from
+      short of CPU   0m00s
+      unexplained    0m00s
+      waiting        0m20s    0m20s  2027-03-01 09:00:02 UTC
+      fading memory  0m00s
+      calm           0m00s
+      missed         0m00s
+
+      Note: no process was ever counted for nginx.
+
+      """
+  })
+}
+
+test "without --summary, a signal gives none" with scenarios {
+  on_machine(() => {
+    (signal, exit_code) = each((SignalKind.int, 130), (SignalKind.term, 143), (SignalKind.hup, 129))
+    var scene = Scene.new(arguments: "--every 1m web db nginx")
+    scene.set_threads(2, 6)
+    scene.run_until(each(1s, 19s))
+    scene.tool.signal(signal)
+    expect scene.tool.wait_for_exit(50ms) == exit_code
+    expect scene.tool.stdout() == report.legend
+  })
+}
+
+// The early times fall in each read at the start.
+test "a signal before the first sample says that there was none" with scenarios {
+  on_machine(() => {
+    var scene = Scene.new(arguments: "--summary --every 1m web=pid:1000 db nginx")
+    scene.run_until(if each(true, false) { 1s } else { 1ms * each(1..30) })
+    scene.tool.signal(:int)
+    expect scene.tool.wait_for_exit(100ms) == 130
+    expect scene.tool.stderr() == ""
+    expect scene.tool.stdout().trim_prefix(report.legend) == "Summary: no sample was taken.\n"
+  })
+}
+
+// Between them, these offsets fall in every read of a poll and of a sample.
+test "a sample that a signal cuts short is left out of the summary" with scenarios {
+  on_machine(() => {
+    var scene = Scene.new(arguments: "--summary web db")
+    scene.set_threads(2, 6)
+    scene.run_until(7s + 1ms * each(0..170))
+    scene.tool.signal(:term)
+    expect scene.tool.wait_for_exit(50ms) == 143
+    expect scene.tool.stderr() == ""
+
+    reports = verdicts(scene.tool).size
+    expect summary_of(scene.tool).starts_with("Summary of 0m{(5 * reports).zero_pad(2)}s ")
+    expect summary_row(scene.tool, "web runnable").starts_with("2.00 ")
+    expect summary_row(scene.tool, "db uninterruptible").starts_with("6.00 ")
+    expect not scene.tool.stdout().contains("Note:")
+  })
+}
+
+test "a signal that closes the output too still ends the program" with scenarios {
+  on_machine(() => {
+    var scene = Scene.new(arguments: "--summary web")
+    scene.run_until(6s)
+    scene.tool.close_output()
+    scene.tool.signal(:int)
+    expect scene.tool.wait_for_exit(50ms) == 130
+    expect scene.tool.stderr() == ""
+  })
+}
+
+// The threads are there from 1s, the program is paused from 8s to 18.5s, and Ctrl-C comes at 24s.
+fn watch_with_a_pause(service: Str, web: Size, db: Size) -> HostProcess {
+  var scene = Scene.new(arguments: "--summary {service}")
+  scene.run_until(1s)
+  scene.set_threads(web, db)
+  scene.stop_at(8s)
+  scene.continue_at(18.5s)
+  scene.run_until(24s)
+  scene.tool.signal(:int)
+  expect scene.tool.wait_for_exit(50ms) == 130
+  scene.tool
+}
+
+test "a summary has the time that a pause missed, and notes the estimate" with scenarios {
+  on_machine(() => {
+    expect summary_of(watch_with_a_pause("db", web: 0, db: 40)) == """
+      Summary of 0m25s on 4 CPUs
+
+      Service          Threads           mean   peak
+      db               runnable          0.00   0.00
+      db               uninterruptible  40.00  10.94
+      Before watching  unknown           0.00   0.00
+      Remainder        unexplained       0.00  +2.71
+      Machine's load                    40.00  13.65
+
+      The 1 min figure peaked at 2027-03-01 09:00:22 UTC.
+
+      Verdict         time  longest  from
+      short of CPU   0m00s
+      unexplained    0m10s    0m10s  2027-03-01 09:00:18 UTC
+      waiting        0m10s    0m10s  2027-03-01 09:00:02 UTC
+      fading memory  0m00s
+      calm           0m00s
+      missed         0m05s
+
+      Note: the machine's threads were estimated in 1 sample.
+
+      """
+  })
+}
+
+test "a missed sample breaks a spell" with scenarios {
+  on_machine(() => {
+    tool = watch_with_a_pause("web", web: 40, db: 0)
+    expect summary_row(tool, "short of CPU") == "0m20s 0m10s 2027-03-01 09:00:02 UTC"
+  })
+}
+
+test "updates that were missed after the last sample are in the summary" with scenarios {
+  on_machine(() => {
+    var scene = Scene.new(arguments: "--summary web")
+    scene.set_threads(5, 0)
+    scene.stop_at(3s)
+    scene.continue_at(59s)
+    scene.run_until(60s)
+    scene.tool.signal(:int)
+    expect scene.tool.wait_for_exit(50ms) == 130
+    expect summary_of(scene.tool).starts_with("Summary of 1m00s ")
+    expect summary_row(scene.tool, "short of CPU") == "0m05s 0m05s 2027-03-01 09:00:02 UTC"
+    expect summary_row(scene.tool, "missed") == "0m55s"
+  })
+}
+
+// The offsets fall in every read of the poll and the sample that follow the update at 7s.
+test "so are those of a pause that the signal ends" with scenarios {
+  on_machine(() => {
+    var scene = Scene.new(arguments: "--summary web")
+    scene.set_threads(5, 0)
+    scene.stop_at(7s + 2ms * each(0..70))
+    scene.run_until(59s)
+    scene.tool.signal(:term)
+    scene.tool.signal(:cont)
+    expect scene.tool.wait_for_exit(100ms) == 143
+
+    seconds = 5 * verdicts(scene.tool).size
+    expect summary_of(scene.tool).starts_with("Summary of 1m00s ")
+    expect summary_row(scene.tool, "short of CPU").starts_with("0m{seconds.zero_pad(2)}s ")
+    expect summary_row(scene.tool, "missed") == "0m{60 - seconds}s"
   })
 }
 

@@ -80,8 +80,6 @@ pub fn Roster.new(take services: List<Service>, processes: Processes) -> Roster 
   Roster { services, start_times }
 }
 
-pub fn Roster.labels(self) -> List<Text> { @services.map(service => service.label) }
-
 fn Roster.is_in_family(self, process: Stat, head: Int, processes: Processes) -> Bool {
   // Processes are read one at a time, so if ids are reused meanwhile, parents could form a loop.
   var id = process.id
