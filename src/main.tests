@@ -1,4 +1,5 @@
 // These tests run the real main on a simulated machine, where the test plays the kernel.
+import sim
 import time
 import unix { SignalKind }
 import server/scenarios { CommandResult, HostProcess, main_host, run_command, start_command, wait }
@@ -796,6 +797,42 @@ test "however it's held up, an unchanging number of threads is shown, or called 
   })
 }
 
+test "however it's held up, last 30s reaches back 35 seconds at most, and then with the note" (
+  phase: Phase,
+  tick: Tick,
+  turns: Turns,
+) with scenarios {
+  set_time_limit(120s)
+  on_machine(() => {
+    // Web is busy only at first, so any sample from then shows in its mean.
+    var scene = Scene.new(first_update: 100ms * phase, period: 5s + 1ms * tick)
+    scene.make_web_busy()
+    var time = 0s, idle_since: Moment? = none
+    for turn in turns {
+      time += turn.runs.duration()
+      scene.run_until(time)
+      set_process(1000, "web", "S")
+      idle_since = idle_since else Clock.now()
+      scene.threads = turn.threads else scene.threads
+      time += 100ms * turn.lead
+      scene.stop_at(time)
+      time += turn.pause.duration()
+      scene.continue_at(time)
+    }
+
+    scene.run_until(time + 45s)
+    rows = scene.tool.stdout().lines().filter(line => line.starts_with("web "))
+    given = notes(scene.tool)
+    for at, moment in report_times(scene.tool) {
+      // An update can take half a second to see.
+      reach = if given[at].has(estimates_note) { 35.5s } else { 30.5s }
+      if idle_since is some(since) and moment - since >= reach {
+        expect rows[2 * at].words().list()[2..4] == ["0.00", "0.00"]
+      }
+    }
+  })
+}
+
 // Drawn pauses seldom follow each other this closely.
 test "nor does a short pause straight after a hold-up give a false count" with scenarios {
   set_time_limit(120s)
@@ -1235,6 +1272,144 @@ test "so are those of a pause that the signal ends" with scenarios {
     expect summary_of(scene.tool).starts_with("Summary of 1m00s ")
     expect summary_row(scene.tool, "short of CPU").starts_with("0m{seconds.zero_pad(2)}s ")
     expect summary_row(scene.tool, "missed") == "0m{60 - seconds}s"
+  })
+}
+
+// One report, as a user reads it. Its cells are in hundredths, with a row for each of web's and
+// db's states, and then for the unknown load, the remainder and the machine.
+data Printed { time: Text, seconds: Int, verdict: Text, rows: List<List<Int>>, has_estimate: Bool }
+
+fn seconds_in(length: Str) -> Int {
+  (minutes, some(seconds)) = length.trim_suffix("s").cut('m') else panic("{length}")
+  60 * (minutes.to_int() else panic("{length}")) + (seconds.to_int() else panic("{length}"))
+}
+
+fn cells_of(rows: [Str], columns: Size) -> List<List<Int>> {
+  rows.map(line => {
+    words = line.words().list()
+    words.last_items(columns).map(word => word.replace(".", "").to_int() else panic("{word}"))
+  })
+}
+
+fn printed_reports(tool: HostProcess) -> List<Printed> {
+  lines = tool.stdout().lines()
+  given = notes(tool)
+  var reports = List<Printed>()
+  for at, line in lines {
+    (time, some(length)) = line.cut_text(", after watching for ") else continue
+    reports.push(Printed {
+      time,
+      seconds: seconds_in(length),
+      verdict: lines[at + 1].trim_prefix("Verdict for 4 CPUs: "),
+      rows: cells_of(lines[at + 4..at + 11], 5),
+      has_estimate: given[reports.size].has(estimates_note),
+    })
+  }
+
+  reports
+}
+
+fn Printed.expected_verdict(self) -> Text {
+  [web_runs, web_waits, db_runs, db_waits, _, remainder, _] =
+    @rows.map(cells => cells[1]) else panic("a report has seven rows")
+  fits = [
+    web_runs + db_runs > 400,
+    web_runs + db_runs + max(remainder, 0) > 400 or @has_estimate,
+    web_runs + web_waits + db_runs + db_waits + max(remainder, 0) > 400,
+    @rows[6][2] > 400,
+  ]
+
+  verdict_names[fits.find(true) else 4]
+}
+
+const verdict_names: List<Text> = [
+  "short of CPU", "unexplained", "waiting", "fading memory", "calm",
+]
+
+fn expect_sums_up(summary: Str, reports: [Printed]) {
+  lines = summary.lines()
+  rows = cells_of(lines[3..10], 2)
+  for column in 0..2 {
+    expect rows[..6].sum(cells => cells[column]) == rows[6][column]
+  }
+
+  for at in [0, 1, 2, 3, 4, 6] {
+    total = reports.sum(report => report.rows[at][0])
+    expect rows[at][0] == (2 * total + reports.size) / (2 * reports.size)
+  }
+
+  highest = reports.map(report => report.rows[6][2]).max()
+  peak = reports.first_where(report => report.rows[6][2] == highest) else panic("no report")
+  expect rows.map(cells => cells[1]) == peak.rows.map(cells => cells[2])
+  expect lines[11] == "The 1 min figure peaked at {peak.time}."
+
+  for name in verdict_names {
+    own = reports.filter(report => report.verdict == name)
+    cells = row_in(summary, name).words().list().map(word => "{word}")
+    expect seconds_in(cells[0]) == 5 * own.size
+
+    // Each spell is given by the positions of its first and last reports.
+    var longest = 0, from = ""
+    for first in 0..own.size {
+      for last in first..own.size {
+        seconds = 5 * (last - first + 1)
+        if own[last].seconds - own[first].seconds + 5 == seconds and seconds > longest {
+          longest = seconds
+          from = own[first].time
+        }
+      }
+    }
+
+    expect own.is_empty() or (seconds_in(cells[1]), cells[2..].join(" ")) == (longest, from)
+  }
+
+  length = seconds_in(lines[0].words().list()[2])
+  expect length == reports[reports.size - 1].seconds
+  expect seconds_in(row_in(summary, "missed")) == length - 5 * reports.size
+}
+
+type Handful = Int where 0 <= it <= 6
+type Stages = List<Stage> where 1 <= it.size <= 4
+
+// The threads change, and the program runs for a while, and may then be paused.
+data Stage { web: Handful, db: Handful, counted: Handful?, runs: Length, pause: Length? }
+
+test "however it's held up, the summary agrees with the reports, whatever --every is" (
+  phase: Phase,
+  load: Handful,
+  stages: Stages,
+  every_steps: Tick,
+) with scenarios {
+  set_time_limit(120s)
+
+  // If reads and writes take no time, two programs that start together have the same watch.
+  sim.set_max_delay(0ms)
+  on_machine(() => {
+    var scene =
+      Scene.new(first_update: 100ms * phase - 30ms, load: load, arguments: "--summary web db")
+    other = start_command("--summary --every {5 * every_steps + 5}s --forecast 15 web db")
+    var time = 50ms
+    for stage in stages {
+      scene.set_threads(stage.web, stage.db)
+      if stage.counted is some(counted) { scene.threads = 2 * counted }
+      time += stage.runs.duration()
+      scene.run_until(time)
+      pause = stage.pause else continue
+      other.signal(:stop)
+      scene.stop_at(time)
+      time += pause.duration()
+      scene.continue_at(time)
+      other.signal(:cont)
+    }
+
+    scene.run_until(time + 16s)
+    for tool in [scene.tool, other] { tool.signal(:int) }
+    for tool in [scene.tool, other] { expect tool.wait_for_exit(1s) == 130 }
+
+    reports = printed_reports(scene.tool)
+    for report in reports { expect report.verdict == report.expected_verdict() }
+    expect_sums_up(summary_of(scene.tool), reports)
+    expect summary_of(other) == summary_of(scene.tool)
   })
 }
 
