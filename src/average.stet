@@ -47,7 +47,12 @@ pub fn rounded(level: Level) -> Figure {
 }
 
 // The mean of `count` numbers of threads that add up to `total`.
-pub fn mean_level(total: Size, count: Size) -> Level { Level(i128(total) * one_thread / count) }
+pub fn mean_level(total: Size, count: Size) -> Level {
+  // It's displayed as the nearest hundredth.
+  claim 2 * (rounded(result).units * count - 100 * total).abs() <= count
+
+  Level(i128(total) * one_thread / count)
+}
 
 // Returns the level after one update. Like the kernel, it rounds toward the target, so that a
 // steady target is reached in the end.

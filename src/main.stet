@@ -128,6 +128,22 @@ fn run(options: Options) {
       and watch.updates == Pulse.count_updates.calls.sum(call => call.result?.updates else 0)
   }
 
+  // The summary is given each sample in turn, whether or not that's reported.
+  claim before Summary.record(summary, watch, _, _) {
+    watch.samples.size == Watch.record.calls.size
+      and watch.samples == summary.snapshots + [watch.latest()]
+  }
+
+  // It's printed once, with every sample. It leaves out no update, apart from one that a signal
+  // came too soon after.
+  claim before report.render_summary(_, summary) {
+    report.render_summary never called
+      and summary.snapshots.size == Watch.record.calls.size
+      and 0
+        <= Pulse.count_updates.calls.sum(call => call.result?.updates else 0) - summary.updates
+        <= 1
+  }
+
   // A read that a signal cut short would be reported as a failure.
   (roster, local, cpus) = tasks.uncanceled(
     forever,
@@ -150,6 +166,8 @@ fn run(options: Options) {
   while reports != options.count and tasks.sleep(poll_interval) is :woke {
     invariant sampler.sample.calls.size == Watch.record.calls.size
     invariant watch.updates == Pulse.count_updates.calls.sum(call => call.result?.updates else 0)
+    invariant summary.updates == watch.updates and summary.snapshots == watch.samples
+    invariant summary.snapshots.size == Watch.record.calls.size and unsampled == 0
 
     reading = read_load()
     Progress { updates, is_in_doubt, is_estimate } = pulse.count_updates(reading)

@@ -1,6 +1,7 @@
 // Adds up a whole watch as it goes, in memory that doesn't grow with its length.
 import ./average { mean_level, rounded }
 import ./breakdown { Breakdown }
+import ./history { Snapshot, shows_mean, threads_in }
 import ./ledger { Account }
 import ./sampler { Sample }
 import ./verdict { Cpus, Verdict }
@@ -27,8 +28,12 @@ fn Tally.add(edit self, update: Size, time: Str) {
   if @latest.samples > @longest.samples { @longest = @latest }
 }
 
+// What the report of one sample would have said.
+pub data Entry { time: Text, column: Breakdown, verdict: Verdict }
+
 // `totals` has an item for each service, and `tallies` for each Verdict. `estimated` and
 // `incomplete` count the samples with an estimate, and with a process that couldn't be read.
+// For proofs, `snapshots` and `entries` have an item for every sample.
 pub type Summary {
   pub readonly cpus: Cpus,
   pub readonly totals: List<Total>,
@@ -40,9 +45,36 @@ pub type Summary {
   pub readonly incomplete: Size = 0,
   samples: Size = 0,
   machine_total: Size = 0,
+  pub readonly snapshots: ProofOnly<List<Snapshot>> = proof_only([]),
+  entries: ProofOnly<List<Entry>> = proof_only([]),
+}
+  claim @snapshots.size == @samples and @entries.size == @samples and @tallies.size == 5
+  // The six times add up to the length, and each sample is under its own verdict.
+  claim @tallies.sum(tally => tally.samples) + @missed == @updates
+  claim @missed == @updates - @samples
+  claim every at, tally in @tallies {
+    tally.samples == @entries.count(entry => Int(entry.verdict) == at)
+  }
+  claim @machine_total == @snapshots.sum(snapshot => snapshot.machine)
+  claim every service, total in @totals {
+    total.runnable == threads_in(@snapshots, service, :runnable)
+      and total.uninterruptible == threads_in(@snapshots, service, :uninterruptible)
+  }
+  claim if @peak is some(peak) { is_peak(peak, @entries) } else { @samples == 0 }
+  claim every method { @cpus == old @cpus and @totals.size == (old @totals).size }
+
+// Whether it's the first entry with the highest figure.
+spec fn is_peak(peak: Peak, entries: [Entry]) -> Bool {
+  entries.first_where(entry => entry.column.total >= peak.column.total) is some(first)
+    and first.time == peak.time
+    and first.column == peak.column
+    and every entry in entries { entry.column.total <= peak.column.total }
 }
 
 pub fn Summary.new(service_count: Size, cpus: Cpus) -> Summary {
+  claim result.cpus == cpus and result.totals.size == service_count
+  claim result.updates == 0 and result.snapshots.is_empty()
+
   Summary {
     cpus,
     totals: List.filled(service_count, Total {}),
@@ -52,6 +84,8 @@ pub fn Summary.new(service_count: Size, cpus: Cpus) -> Summary {
 
 // Records that the kernel has made some updates that have no sample.
 pub fn Summary.skip(edit self, updates: Size) {
+  claim @updates == old @updates + updates and @snapshots == old @snapshots
+
   @updates += updates
   @missed += updates
 }
@@ -59,6 +93,11 @@ pub fn Summary.skip(edit self, updates: Size) {
 // Records the sample that the watch has just been given, which a report would give this time.
 pub fn Summary.record(edit self, watch: Watch, sample: Sample, time: Str) {
   proved require watch.is_sampled() and watch.updates > @updates
+  proved require watch.service_count == @totals.size
+
+  spec entry = Entry { time, column: watch.average(:one_minute), verdict: watch.verdict(old @cpus) }
+  claim @entries == old @entries + [entry]
+  claim @snapshots == old @snapshots + [watch.latest()] and @updates == watch.updates
 
   latest = watch.latest()
   for at, edit total in @totals {
@@ -77,11 +116,15 @@ pub fn Summary.record(edit self, watch: Watch, sample: Sample, time: Str) {
   @samples += 1
   @missed += watch.updates - @updates - 1
   @updates = watch.updates
+  @snapshots = proof_only(@snapshots + [latest])
+  @entries = proof_only(@entries + [entry])
 }
 
 // The plain mean of all the samples.
 pub fn Summary.mean(self) -> Breakdown {
   proved require @peak is not none
+
+  claim result.shares.size == @totals.size and shows_mean(result, @snapshots)
 
   accounts = @totals.map(total => Account {
     runnable: mean_level(total.runnable, @samples),

@@ -16,9 +16,39 @@ pub table Verdict | label: Str {
 // Any number of CPUs can be given, so it's not turned into hundredths, which could overflow.
 fn is_above(threads: Load, cpus: Cpus) -> Bool { threads.units.ceil_div(100) > cpus }
 
+// The verdict that's called for, in hundredths of a thread.
+pub spec fn called_for(lately: Breakdown, has_estimate: Bool, load: Figure, cpus: Int) -> Verdict {
+  runnable = lately.shares.sum(share => share.runnable.units)
+  if runnable > 100 * cpus {
+    :short_of_cpu
+  } else if runnable + max(lately.remainder.units, 0) > 100 * cpus or has_estimate {
+    :unexplained
+  } else if forecast.heads_for(lately, none) > 100 * cpus {
+    :waiting
+  } else if load.units > 100 * cpus {
+    :fading_memory
+  } else {
+    :calm
+  }
+}
+
 // `lately` is the "last 30s" column, and `load` is the 1-minute figure.
 pub fn judge(lately: Breakdown, has_estimate: Bool, load: Figure, cpus: Cpus) -> Verdict {
   proved require forecast.is_activity(lately)
+
+  claim result == called_for(lately, has_estimate, load, cpus)
+
+  // The CPUs are never cleared on a guess, or while more of the machine's threads than there are
+  // CPUs may be runnable, since they weren't seen waiting.
+  spec seen_waiting = lately.shares.sum(share => share.uninterruptible.units)
+  claim if has_estimate or lately.total.units - seen_waiting > 100 * cpus {
+    result is :short_of_cpu | :unexplained
+  }
+
+  // Nobody is told to relax about a load that won't settle within the CPUs.
+  claim if result is :fading_memory | :calm {
+    lately.total.units <= 100 * cpus and (load - forecast.memory(load, lately)).units <= 100 * cpus
+  }
 
   runnable = Load.units(lately.shares.sum(share => share.runnable.units))
   if is_above(runnable, cpus) { return :short_of_cpu }

@@ -8,7 +8,7 @@ import ./history {
   threads_in,
 }
 import ./ledger { Account, Count, Ledger }
-import ./verdict { Cpus, Verdict, judge }
+import ./verdict { Cpus, Verdict, called_for, judge }
 
 // "Lately" is this many updates, or 30 seconds. A single sample of a busy server is too erratic to
 // say where its load is heading.
@@ -24,7 +24,7 @@ pub type Watch {
   pub readonly missed: Size = 0,
   pub readonly service_count: ProofOnly<Size>,
   first_load: ProofOnly<Figures>,
-  samples: ProofOnly<List<Snapshot>> = proof_only([]),
+  pub readonly samples: ProofOnly<List<Snapshot>> = proof_only([]),
 }
   claim @updates >= last_update(@samples) and @missed == @updates - @samples.size
   claim every snapshot in @samples { snapshot.is_possible(@service_count) }
@@ -243,6 +243,9 @@ fn activity(snapshots: [Snapshot]) -> Breakdown {
 pub fn Watch.latest(self) -> read Snapshot {
   proved require @is_sampled()
 
+  claim @samples.last() == result
+  claim result.update == @updates and result.counts.size == @service_count
+
   @recent[@recent.size - 1]
 }
 
@@ -288,6 +291,9 @@ pub fn Watch.memory(self, span: Span) -> Figure {
 
 pub fn Watch.verdict(self, cpus: Cpus) -> Verdict {
   proved require @is_sampled()
+
+  spec has_estimate = last_30s(@samples).any(snapshot => snapshot.is_estimate)
+  claim result == called_for(@lately(), has_estimate, @load[0], cpus)
 
   judge(@lately(), @has_estimate(), @average(:one_minute).total, cpus)
 }
