@@ -1,6 +1,6 @@
 # whyload: what the load average means
 
-Linux's load average is a fading average of the threads that are runnable or in an uninterruptible wait, often for a disk. `whyload` samples the services that you name, keeps the same kind of average for each service and state, and shows who contributed, how much is only a fading memory, and how the figure would fall if one service stopped. It only reads, and needs no root unless /proc hides other users' processes.
+Linux's load average is a fading average of the threads that are runnable or in an uninterruptible wait, often for a disk. `whyload` samples the services that you name, keeps the same kind of average for each service and state, and shows who contributed, how much is only a fading memory, and how the figure would fall if one service stopped. Each report says whether the load matters, and `--summary` sums up a whole watch. It only reads, and needs no root unless /proc hides other users' processes.
 
     stet release -o out/whyload
     out/whyload --every 1m --count 1 'exams=php*' mysqld
@@ -62,6 +62,37 @@ Samples can't settle the future. The ongoing activity errs high when work comes 
 
 If the program is held up for more than 5 seconds, as by Ctrl-Z or a shortage of CPU, the figures can't always tell how many updates it missed. It then either waits for the next update, or estimates the machine's threads, and a note says so for as long as "last 30s" includes the estimate. It waits at most twice in a row, unless it's held up for more than about 30 seconds at a time. **Such an estimate can be far off:** 40 threads can show as 24 or 69, and the remainder, the fading memory and the forecasts are then off too.
 
+## The summary
+With `--summary`, one summary follows the reports when the watch ends by `--count`, Ctrl-C, SIGTERM or SIGHUP. The exit status is the same as without it. It covers every sample, whatever `--every` is.
+
+    Summary of 3m00s on 4 CPUs
+
+    Service          Threads           mean   peak
+    web              runnable          2.83   5.25
+    web              uninterruptible   0.00   0.00
+    db               runnable          0.00   0.00
+    db               uninterruptible   2.00   3.68
+    Before watching  unknown           0.00   0.00
+    Remainder        unexplained      +0.34  +0.64
+    Machine's load                     5.17   9.57
+
+    The 1 min figure peaked at 2027-03-01 09:00:57 UTC.
+
+    Verdict         time  longest  from
+    short of CPU   0m40s    0m40s  2027-03-01 09:00:47 UTC
+    unexplained    0m00s
+    waiting        0m30s    0m30s  2027-03-01 09:00:17 UTC
+    fading memory  0m35s    0m35s  2027-03-01 09:01:27 UTC
+    calm           1m15s    1m00s  2027-03-01 09:02:02 UTC
+    missed         0m00s
+
+- **mean** is the plain mean of all the samples, and **peak** is the "1 min" column at the first sample where the machine's figure was highest.
+- **time** is 5 seconds for each sample with that verdict, or for each one that was missed. The six add up to the summary's length.
+- **longest** is the verdict's longest unbroken spell, the earliest on a tie, and **from** is when it began. A missed sample breaks a spell.
+- **Notes** name each service that never had a process of its own, and count the samples that had an estimate, or a process that couldn't be read.
+
+If there was no sample, it says just that. A watch that fails, or whose output is closed, has no summary. Ctrl-C goes to a whole pipeline, so to keep a copy, use `| tee -i exam.log` or `> exam.log`.
+
 ## Limits
 - After a hold-up, "last 30s" may reach back 35 seconds, but only while the report has the note about estimates.
 - A missed update gives the services nothing, so their load then goes to the remainder, as a third to two thirds of it did with 1,000 runnable threads on 4 cores.
@@ -78,11 +109,11 @@ The proofs start from what was read out of /proc, and end at the numbers for a r
 - Every process that could be read is considered, apart from this program. Its threads are added to the first service that picks it, and to no other. Whether a pick matches a process is only tested, and so is that the finished counts stay in the services' order.
 - A sample never has a service as missing if it picks, by name or `pid:`, a process that was read, other than this program. The same for `unit:`, and which note is printed, are only tested.
 - A process that ends or can't be read doesn't make a sample fail. That short-lived processes and threads are read before they end is only tested.
-- The program writes no file, runs no other program, sends no signal and uses no network.
+- The program writes no file, runs no other program, sends no signal to another process and uses no network.
 
 **Keeping in step**
 - A change in the kernel's figures always counts as an update, and the count never gets ahead of a kernel that updates at a steady period of up to 5.01 seconds. How far it falls behind is only tested.
-- The watch starts from the kernel's figures, and is given every counted update, the latest figures, and each sample once.
+- The watch starts from the kernel's figures. Up to each report, it's been given every counted update, the latest figures, and each sample once.
 - If more than six updates are counted at once, as after a pause, or the program marks their number as in doubt, nothing is sampled or reported until a later update. Unchanged figures are only trusted if the kernel's latest update left them so. Which other counts are marked, starting to report again, and a report's time are only tested.
 - A sample that isn't marked as an estimate is of one update, and a kernel with a steady period of 5 to 5.01 seconds has made no more than one since the previous reading. The watch keeps the mark for just as long as "last 30s" includes that sample. Printing the note is only tested, and so is that an unchanging number of threads is either shown or called an estimate.
 - The number of threads that the kernel counted on the whole machine is recovered exactly from two successive 1-minute figures, given our transcription of the kernel's arithmetic. The estimate across a short pause is only tested.
@@ -100,7 +131,18 @@ The proofs start from what was read out of /proc, and end at the numbers for a r
 - It never falls below what the services left running used in the last 30 seconds, unless the figure is already lower, and then it doesn't fall. Stopping a service never gives a higher forecast than stopping nothing.
 - Fading memory is exactly how far a figure is above the ongoing activity, or zero. If there is any, "if nothing stops" fades just that much by the kernel's formula, and keeps the rest of the figure.
 
+**Verdicts**
+- A verdict is the first of the five that fits the "last 30s" column and the 1-minute figure. Counting the CPUs, and that the reports and the summary are given that number, are only tested.
+- It's `short of CPU` or `unexplained` whenever the column includes an estimate, or the machine's threads less those seen waiting are above the CPUs.
+- It's only `fading memory` or `calm` if the machine's threads in that column, and the 1-minute figure less its fading memory, are both within the CPUs.
+
+**The summary**
+- At most one is printed. It's been given every sample that the watch was, reported or not, and its length leaves out at most one counted update.
+- Its six times add up to its length. Each sample is under its own verdict, and every other update is missed. Both of its columns add up to the machine's load, exactly.
+- Its means are those of all the samples, to the nearest hundredth. Its peak is the "1 min" column at the earliest sample with the highest figure.
+- The longest spells, the times of day, the notes, and what happens at a signal are only tested. So is that the printed summary agrees with the printed reports, whatever `--every` is.
+
 ## What's only tested, or checked at run time
-Whole reports are tested against a model of the kernel, and the choice of processes against a plain count on generated machines. test/real_load.py puts real running, sleeping and uninterruptible threads in front of the built program. Picking by systemd unit, and processes that can't be read, are tested only on a simulated /proc. The notes on what the watch couldn't see are only tested.
+Whole reports are tested against a model of the kernel, and the choice of processes against a plain count on generated machines. test/real_load.py puts real running, sleeping and uninterruptible threads in front of the built program, and test/real_signals.py sends it real signals. That memory doesn't grow with the length of the watch was only measured by hand. Picking by systemd unit, and processes that can't be read, are tested only on a simulated /proc. The notes on what the watch couldn't see are only tested.
 
 Apart from the forecasts and the fading memory, the program isn't proved never to crash. It checks at run time that a sample has no more threads than Linux allows (4,194,304), and stops if one does. It's also denied every file but /proc and the time zone's, and can't write any.
