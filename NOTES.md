@@ -1,5 +1,8 @@
 # Notes
 
+## Open question
+- Are two "Other services" rows right for the load that `--top` leaves out? The ticket asks for only the N busiest, but their rows alone wouldn't add up to the machine's load (rule 1, and SPEC.md) once another service has any. So in just those reports, the rest are added together in two rows, one for each state. Putting them in the remainder would call known load unexplained, and the table would no longer agree with the verdict.
+
 ## Rules that must always hold
 1. The contributions, the unknown load and the signed remainder add up to the machine's displayed load, exactly, in hundredths.
 2. Load from before watching began only fades, and is never put down to a service.
@@ -15,6 +18,8 @@
 12. A summary's six times add up to its length, and each of its columns adds up to the machine's load, exactly.
 13. For the same watch, the summary is the same whatever `--every` is, and agrees with the reports of `--every 5s`.
 14. Memory doesn't grow with the length of the watch.
+15. A service that `--top` shows has the same figures and forecasts as it would without `--top`.
+16. The verdict and the summary are the same with `--top` as without it.
 
 ## Other rules
 - Threads are sampled once for each of the kernel's updates, just after it. While the figures don't change, updates are timed by the clock instead. A process that starts and ends between two samples is never seen.
@@ -40,3 +45,5 @@
 - With `--summary`, a watch that ends by `--count`, Ctrl-C, SIGTERM or SIGHUP prints one summary of every sample, and exits as it would have without. One that fails, or whose output is closed, prints none.
 - A sample that a signal cuts short is dropped. The updates since the last sample are then missed, as when `kill` follows Ctrl-Z, unless there's just one, which was about to be sampled and is left out of the summary.
 - With `--summary`, a signal waits up to 10 seconds for the output to be read, and then ends the program without the rest. A second Ctrl-C ends it at once.
+- With `--top N`, each report shows the N services whose two "1 min" figures, as displayed, add up to the most, whatever `--forecast` says. They come busiest first, and on a tie in the order that they were named. The notes are still about every service, in that named order.
+- "Other services" is the sum of the displayed figures of the services that are left out, so the remainder is the same as without `--top`. Its two rows appear together, if any of their ten figures isn't 0.00, and it has no forecast.
