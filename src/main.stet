@@ -1,4 +1,5 @@
-// whyload [--every DURATION] [--count N] [--forecast MINUTES] [--cpus N] [--summary] SERVICE...
+// whyload [--every DURATION] [--count N] [--forecast MINUTES] [--cpus N] [--top N] [--summary]
+//   SERVICE...
 import cli
 import error
 import io
@@ -12,6 +13,7 @@ import ./proc
 import ./pulse { Progress, Pulse, Reading }
 import ./report
 import ./sampler { Sample }
+import ./selection { Top }
 import ./services { Roster }
 import ./summary { Summary }
 import ./verdict { Cpus }
@@ -26,6 +28,7 @@ data Options {
   count: ReportCount?,    // stop after this many reports
   forecast: Minutes = 1,  // which average to forecast: 1, 5 or 15
   cpus: Cpus?,            // how many CPUs to judge the load by, in place of those that are online
+  top: Top?,              // show only this many services in each report, busiest first
   summary: Bool,          // sum up the whole watch when it ends
 }
 
@@ -35,6 +38,7 @@ Options is cli.Cli {
   count as "--count N"
   forecast as "--forecast MINUTES"
   cpus as "--cpus N"
+  top as "--top N"
 }
 
 type Arguments = List<Text> where it.size > 0
@@ -122,7 +126,7 @@ fn run(options: Options) {
   }
 
   // A report is of the latest figures, and leaves out no update.
-  claim before report.render(_, _, watch, _, _, _) {
+  claim before report.render(_, _, watch, _, _, _, _) {
     last read_load returned reading
       and watch.load == reading.load
       and watch.updates == Pulse.count_updates.calls.sum(call => call.result?.updates else 0)
@@ -191,7 +195,7 @@ fn run(options: Options) {
     summary.record(watch, sample, time)
     if 5s * (watch.updates - reported_at) < options.every { continue }
 
-    print_whole(report.render(time, labels, watch, sample, forecast_span, cpus))
+    print_whole(report.render(time, labels, watch, sample, forecast_span, cpus, options.top))
     reported_at = watch.updates
     reports += 1
   }

@@ -5,6 +5,7 @@ import ./average { Figure, Load, Span }
 import ./breakdown { Breakdown }
 import ./forecast
 import ./sampler { Sample }
+import ./selection { Selection, Top }
 import ./summary { Summary }
 import ./verdict { Cpus, Verdict }
 import ./watch { Watch }
@@ -42,23 +43,36 @@ fn row(label: Str, state: Str, columns: [Breakdown], cell: fn(Breakdown) -> Text
   cells + columns.map(cell)
 }
 
+// The services that aren't shown share two rows, unless the columns add up without them.
+fn other_rows(selection: Selection, columns: [Breakdown]) -> List<List<Text>> {
+  if not columns.any(column => selection.hides_load(column)) { return [] }
+
+  label = "Other services"
+  [
+    row(label, "runnable", columns, part => selection.others(part).runnable.text()),
+    row(label, "uninterruptible", columns, part => selection.others(part).uninterruptible.text()),
+  ]
+}
+
 // The rows that add up to the machine's load, and then that load.
-fn breakdown_rows(labels: [Text], columns: [Breakdown]) -> List<List<Text>> {
+fn breakdown_rows(labels: [Text], selection: Selection, columns: [Breakdown]) -> List<List<Text>> {
   var rows = List<List<Text>>()
-  for at, label in labels {
+  for at in selection.shown {
+    label = labels[at]
     rows.push(row(label, "runnable", columns, column => column.shares[at].runnable.text()))
     rows.push(
       row(label, "uninterruptible", columns, column => column.shares[at].uninterruptible.text())
     )
   }
 
+  rows.append(other_rows(selection, columns))
   rows.push(row("Before watching", "unknown", columns, column => column.unknown.text()))
   rows.push(row("Remainder", "unexplained", columns, column => signed(column.remainder)))
   rows.push(row("Machine's load", "", columns, column => column.total.text()))
   rows
 }
 
-fn contributions(labels: [Text], watch: Watch) -> Text {
+fn contributions(labels: [Text], selection: Selection, watch: Watch) -> Text {
   proved require watch.is_sampled() and labels.size == watch.service_count
 
   var headings: List<Text> = ["Service", "Threads", "now", "last 30s"]
@@ -71,7 +85,7 @@ fn contributions(labels: [Text], watch: Watch) -> Text {
   }
 
   var rows: List<List<Text>> = [headings]
-  rows.append(breakdown_rows(labels, columns))
+  rows.append(breakdown_rows(labels, selection, columns))
   rows.push(memory)
   unicode.format_table(rows, [:left, :left, :right, :right, :right, :right, :right])
 }
@@ -105,7 +119,7 @@ fn forecast_row(
   )
 }
 
-fn forecasts(labels: [Text], watch: Watch, span: Span) -> Text {
+fn forecasts(labels: [Text], selection: Selection, watch: Watch, span: Span) -> Text {
   proved require watch.is_sampled() and labels.size == watch.service_count
 
   // Every forecast starts from the chosen figure and the "last 30s" column.
@@ -120,8 +134,8 @@ fn forecasts(labels: [Text], watch: Watch, span: Span) -> Text {
     forecast_row("if nothing stops", load, lately, none, span),
   ]
 
-  for at, label in labels {
-    rows.push(forecast_row("if {label} stops", load, lately, at, span))
+  for at in selection.shown {
+    rows.push(forecast_row("if {labels[at]} stops", load, lately, at, span))
   }
 
   unicode.format_table(rows, [:left, :right, :right, :right, :right, :right, :right])
@@ -166,14 +180,20 @@ pub fn render(
   sample: Sample,
   forecast_span: Span,
   cpus: Cpus,
+  top: Top?,
 ) -> Text {
   proved require watch.is_sampled() and labels.size == watch.service_count
+
+  selection = match top {
+    some(count) => Selection.busiest(watch.average(:one_minute), count)
+    none => Selection.everything(labels.size)
+  }
 
   heading = "{time}, after watching for {length(watch.updates)}"
   sections: List<Text> = [
     "{heading}\nVerdict for {cpus.with_noun("CPU")}: {watch.verdict(cpus).label}\n",
-    contributions(labels, watch),
-    forecasts(labels, watch, forecast_span),
+    contributions(labels, selection, watch),
+    forecasts(labels, selection, watch, forecast_span),
     blind_spots(labels, watch, sample),
   ]
 
@@ -219,7 +239,8 @@ fn summary_notes(labels: [Text], summary: Summary) -> Text {
 pub fn render_summary(labels: [Text], summary: Summary) -> Text {
   peak = summary.peak else return "Summary: no sample was taken.\n"
   var rows: List<List<Text>> = [["Service", "Threads", "mean", "peak"]]
-  rows.append(breakdown_rows(labels, [summary.mean(), peak.column]))
+  every_service = Selection.everything(labels.size)
+  rows.append(breakdown_rows(labels, every_service, [summary.mean(), peak.column]))
   sections: List<Text> = [
     "Summary of {length(summary.updates)} on {summary.cpus.with_noun("CPU")}\n",
     unicode.format_table(rows, [:left, :left, :right, :right]),

@@ -19,7 +19,9 @@ test "each printed column adds up to the machine's load" (
   var watch = Watch.new(2, start)
   for (load, a, b) in [first] + rest.first_items(10) {
     watch.record(1, load, [Count { runnable: a, uninterruptible: b }, Count { runnable: b }])
-    rows = contributions(["a", "b"], watch).lines()[1..8].map(line => numbers(line, 5))
+    rows = contributions(["a", "b"], Selection.everything(2), watch)
+      .lines()[1..8]
+      .map(line => numbers(line, 5))
     for column in 0..5 {
       expect rows[..6].sum(cells => cells[column]) == rows[6][column]
     }
@@ -55,7 +57,7 @@ test "the printed forecasts and memory follow from the printed last 30s" (
     watch.record(1, kernel.figures(), counts)
   }
 
-  lines = contributions(labels, watch).lines()
+  lines = contributions(labels, Selection.everything(3), watch).lines()
   lately = lines[1..9].map(line => numbers(line, 4)[0])
   used = [lately[0] + lately[1], lately[2] + lately[3], lately[4] + lately[5]]
   ongoing = used.sum() + max(lately[7], 0)
@@ -63,7 +65,9 @@ test "the printed forecasts and memory follow from the printed last 30s" (
   expect numbers(lines[10], 3) == figures.map(figure => max(figure - ongoing, 0))
 
   load = figures[Int(span)]
-  rows = forecasts(labels, watch, span).lines()[1..].map(line => numbers(line, 6))
+  rows = forecasts(labels, Selection.everything(3), watch, span)
+    .lines()[1..]
+    .map(line => numbers(line, 6))
   for at, stopped in [0, used[0], used[1], used[2]] {
     expect rows[at].all(cell => cell >= min(load, used.sum() - stopped))
     expect_heads_for(rows[at], load, ongoing - stopped, span)

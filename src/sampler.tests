@@ -178,7 +178,7 @@ test "a report says that a service has no process just when it picks none" (
   var watch = Watch.new(chosen.size, [0, 0, 0])
   watch.record(1, [0, 0, 0], seen.counts)
   labels = List.filled_by(chosen.size, at => "s{at}")
-  lines = report.render("now", labels, watch, seen, :one_minute, 4).lines()
+  lines = report.render("now", labels, watch, seen, :one_minute, 4, none).lines()
   notes = lines.filter(line => line.starts_with("Note:") and not line.contains("couldn't be read"))
   expect notes.join("\n") == expected.join("\n")
 }
