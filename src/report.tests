@@ -73,3 +73,72 @@ test "the printed forecasts and memory follow from the printed last 30s" (
     expect_heads_for(rows[at], load, ongoing - stopped, span)
   }
 }
+
+type Couple = Int where 0 <= it <= 2
+type FewServices = Int where 1 <= it <= 5
+
+// After some updates that were missed, four services are seen. They have so few threads that they
+// often tie, and a long gap leaves load in the slower averages alone.
+data Look { missed: u8?, counted: u8, seen: [(Couple, Couple)?; 4] }
+
+// Returns a report's sections, with their lines' padding removed.
+fn sections_of(report: Str) -> List<List<Text>> {
+  sections = report.trim_end().split_text("\n\n").list()
+  sections.map(section => section.lines().map(line => line.words().list().join(" ")))
+}
+
+// Works out what --top should print, from the report of four services that's printed without it.
+fn cut_down(whole: [List<Text>], top: Size) -> List<List<Text>> {
+  [heading, table_rows, forecast_rows, notes] = whole else panic("a report has four sections")
+  var left: List<Size> = [0, 1, 2, 3]
+  var rows: List<Text> = [table_rows[0]], stops = copy forecast_rows[..2]
+  while not left.is_empty() and stops.size - 2 < top {
+    loads = left.map(at => table_rows[1 + 2 * at..3 + 2 * at].sum(line => numbers(line, 3)[0]))
+    busiest = left.remove(loads.find_where(load => load == loads.max()) else panic("none is left"))
+    rows.extend(table_rows[1 + 2 * busiest..3 + 2 * busiest])
+    stops.push(forecast_rows[2 + busiest])
+  }
+
+  var others = List<Text>(), hidden_load = 0
+  for offset, state in ["runnable", "uninterruptible"] {
+    var line = "Other services {state}"
+    for column in 0..5 {
+      sum = left.sum(at => numbers(table_rows[1 + 2 * at + offset], 5)[column])
+      line.add(" {sum / 100}.{(sum % 100).zero_pad(2)}")
+      hidden_load += sum
+    }
+
+    others.push(line)
+  }
+
+  if hidden_load > 0 { rows.append(others) }
+  rows.extend(table_rows[9..])
+  [heading, rows, stops, notes]
+}
+
+test "--top prints the busiest services' own lines, keeps the rest of a report, and adds up" (
+  looks: List<Look>,
+  top: FewServices,
+  span: Span,
+) {
+  labels: List<Text> = ["a", "b", "c", "d"]
+  var kernel = Kernel {}
+  var watch = Watch.new(4, kernel.figures())
+  for look in looks.first_items(8) {
+    watch.skip(look.missed else 0, kernel.figures())
+    kernel.update(look.counted)
+    counts =
+      look.seen.map(seen => Count { runnable: seen?.0 else 0, uninterruptible: seen?.1 else 0 })
+    watch.record(1, kernel.figures(), counts)
+
+    sample = Sample { counts, presence: [:missing, :present, :under_earlier, :missing] }
+    whole = sections_of(render("now", labels, watch, sample, span, 4, none))
+    printed = sections_of(render("now", labels, watch, sample, span, 4, top))
+    expect printed == cut_down(whole, top)
+
+    rows = printed[1][1..printed[1].size - 1].map(line => numbers(line, 5))
+    for column in 0..5 {
+      expect rows[..rows.size - 1].sum(cells => cells[column]) == rows[rows.size - 1][column]
+    }
+  }
+}
