@@ -45,6 +45,8 @@ fn row(label: Str, state: Str, columns: [Breakdown], cell: fn(Breakdown) -> Text
 
 // The services that aren't shown share two rows, unless the columns add up without them.
 fn other_rows(selection: Selection, columns: [Breakdown]) -> List<List<Text>> {
+  proved require every column in columns { selection.is_of(column.shares.size) }
+
   if not columns.any(column => selection.hides_load(column)) { return [] }
 
   label = "Other services"
@@ -56,6 +58,8 @@ fn other_rows(selection: Selection, columns: [Breakdown]) -> List<List<Text>> {
 
 // The rows that add up to the machine's load, and then that load.
 fn breakdown_rows(labels: [Text], selection: Selection, columns: [Breakdown]) -> List<List<Text>> {
+  proved require every column in columns { selection.is_of(column.shares.size) }
+
   var rows = List<List<Text>>()
   for at in selection.shown {
     label = labels[at]
@@ -74,6 +78,7 @@ fn breakdown_rows(labels: [Text], selection: Selection, columns: [Breakdown]) ->
 
 fn contributions(labels: [Text], selection: Selection, watch: Watch) -> Text {
   proved require watch.is_sampled() and labels.size == watch.service_count
+  proved require selection.is_of(labels.size)
 
   var headings: List<Text> = ["Service", "Threads", "now", "last 30s"]
   var columns: List<Breakdown> = [watch.now(), watch.lately()]
@@ -121,6 +126,7 @@ fn forecast_row(
 
 fn forecasts(labels: [Text], selection: Selection, watch: Watch, span: Span) -> Text {
   proved require watch.is_sampled() and labels.size == watch.service_count
+  proved require selection.is_of(labels.size)
 
   // Every forecast starts from the chosen figure and the "last 30s" column.
   claim before forecast.figure_after(from, activity, _, fading_as, _) {
@@ -184,6 +190,11 @@ pub fn render(
 ) -> Text {
   proved require watch.is_sampled() and labels.size == watch.service_count
 
+  // The busiest go by the "1 min" column, whatever is forecast.
+  claim before Selection.busiest(column, count) {
+    column == watch.average(:one_minute) and top == count
+  }
+
   selection = match top {
     some(count) => Selection.busiest(watch.average(:one_minute), count)
     none => Selection.everything(labels.size)
@@ -237,6 +248,8 @@ fn summary_notes(labels: [Text], summary: Summary) -> Text {
 }
 
 pub fn render_summary(labels: [Text], summary: Summary) -> Text {
+  proved require labels.size == summary.totals.size
+
   peak = summary.peak else return "Summary: no sample was taken.\n"
   var rows: List<List<Text>> = [["Service", "Threads", "mean", "peak"]]
   every_service = Selection.everything(labels.size)

@@ -61,6 +61,7 @@ pub type Summary {
       and total.uninterruptible == threads_in(@snapshots, service, :uninterruptible)
   }
   claim if @peak is some(peak) { is_peak(peak, @entries) } else { @samples == 0 }
+  claim if @peak is some(peak) { peak.column.shares.size == @totals.size }
   claim every method { @cpus == old @cpus and @totals.size == (old @totals).size }
 
 // Whether it's the first entry with the highest figure.
