@@ -46,4 +46,5 @@
 - A sample that a signal cuts short is dropped. The updates since the last sample are then missed, as when `kill` follows Ctrl-Z, unless there's just one, which was about to be sampled and is left out of the summary.
 - With `--summary`, a signal waits up to 10 seconds for the output to be read, and then ends the program without the rest. A second Ctrl-C ends it at once.
 - With `--top N`, each report shows the N services whose two "1 min" figures, as displayed, add up to the most, whatever `--forecast` says. They come busiest first, and on a tie in the order that they were named. The notes are still about every service, in that named order.
+- Like `--count` and `--cpus`, `--top` exits with 2 for a number that doesn't fit in 63 bits.
 - "Other services" is the sum of the displayed figures of the services that are left out, so the remainder is the same as without `--top`. Its two rows appear together, if any of their ten figures isn't 0.00, and it has no forecast.

@@ -37,6 +37,14 @@ Each argument is one service, written `[LABEL=]PICK[,PICK...]`. A process belong
 
 It reports every 5 seconds until Ctrl-C. `--every 1m` reports less often, `--count 3` stops after three reports, and `--forecast 5` or `15` forecasts that average in place of the 1-minute one. It exits with 2 for a mistake in the command line, and with 1 if it can't go on, as when there's no /proc.
 
+## Showing only the busiest
+With `--top 3`, each report shows only the three busiest services, busiest first, both in its first table and in its forecasts. The number is a whole one, at least 1. If you named no more services than that, all are shown, still busiest first.
+
+- **Busiest** goes by the "1 min" column as it's displayed, with a service's two figures added together, whatever `--forecast` says. On a tie, the one that you named first comes first.
+- Each report chooses afresh. Every service is watched all along, so one that's shown has the same figures and forecasts as without `--top`.
+- If the services that are left out have any load, in any column, two **Other services** rows give their total in each state, so that the columns still add up. A service that has only just become busy can be there, until its "1 min" figures catch up.
+- The verdict, the notes and the summary are the same as without `--top`, and cover every service.
+
 ## The verdict
 The line under a report's heading says whether the load matters. It's for the CPUs that were online at the start, even if whyload is confined to fewer. `--cpus 8` gives the number instead, as you must if it can't be read.
 
@@ -124,6 +132,11 @@ The proofs start from what was read out of /proc, and end at the numbers for a r
 - A service's averages start at zero, and come from its own samples alone. A sample stands for one update, and a missed update gives it nothing. No average shows more threads than the service was seen to have in that state.
 - Each update follows the kernel's formula, to within a millionth of a thread. That its three constants are exactly the kernel's is only tested.
 - "Now" is the latest sample. "Last 30s" is the mean of the samples that rest only on the last six updates, to the nearest hundredth. Neither has any load from before watching.
+
+**The busiest services**
+- `--top N` chooses N services, or all if there are fewer, by the "1 min" column. They're in order, busiest first and then as named, and none that's left out is ahead of one that's chosen.
+- In each column, the chosen services, the other services' total, the unknown load and the remainder add up to the machine's load exactly. A column is only found not to need that total if it adds up without it.
+- That the report prints this choice, and splits the others' total into the right states, is only tested. So is that `--top` changes no figure, forecast, verdict, note or summary.
 
 **Forecasts and fading memory**
 - Both are worked out from the figure in question and the "last 30s" column, which always has what they need, so that neither calculation can crash. That each row gets the right service, and each heading the right time, is only tested.
