@@ -1,0 +1,47 @@
+# Reviews
+
+## 2027-01-09, at 5730b37
+One bug was found. Everything here was seen in the built program, on a real kernel with 4 CPUs.
+
+### Bug: a pause during a sample puts later load in an earlier report, with no note
+**Input.** Db has 6 uninterruptible threads, web only sleeps, and crowd has 20,000 sleeping threads, so that a sample is long enough to hit. Web and db were started before crowd. Run `whyload --summary --count 3 web db crowd`.
+
+1. At 13:40:43, send it SIGSTOP while it's taking its second sample. (`syscr` in its /proc/PID/io is then climbing fast.)
+2. Db ends during the pause. At 13:41:28, web starts 20 runnable threads.
+3. At 13:41:43, send SIGCONT.
+
+**Right answer.** A report dated 13:40:43 has web at 0.00, db at 6.00 and the verdict `waiting`. Failing that, there's no such report, or it has a note. NOTES.md says that threads are sampled just after the update, and README.md that after a hold-up of over 5 seconds the program either waits for the next update or says that it's estimating.
+
+**What it did.** It printed this, with no note at all:
+
+    2027-01-09 13:40:43 UTC, after watching for 0m10s
+    Verdict for 4 CPUs: short of CPU
+
+    Service          Threads             now  last 30s  1 min  5 min  15 min
+    web              runnable          20.00     10.00   1.60   0.33    0.11
+    ...
+    db               uninterruptible    0.00      3.00   0.44   0.10    0.03
+    ...
+    Remainder        unexplained      -14.00     -7.00  -1.12  -0.23   -0.08
+    Machine's load                      6.00      6.00  13.74  91.90   78.84
+
+So web is blamed 45 seconds before it did anything, and "last 30s" is the mean of two looks that were 65 seconds apart. The summary also had `short of CPU` from 13:40:43, and no note. The next report noted 12 missed samples, but nothing about this one.
+
+Ctrl-Z seldom lands in a sample, which takes a few tenths of a second even here. But overload stretches a sample too. With 1,000 runnable php processes and 1,000 idle ones, php was killed at 13:49:15, and the report dated 13:49:13 showed it with 0.00 now and a remainder of +1000.00. The next two verdicts were `unexplained`, with no note about estimates.
+
+### For the owner to decide
+- **A wrong pick goes unnoticed if another of the service's picks matches.** With 1 waiting thread in nginx and 5 in php-fpm, `'web=nginx, php-fpm'` (with a space), `web=nginx,phpfpm` and `web=pid:123,456` (where 456 is taken as a name) each gave web 1.00 and the remainder +5.00. The verdict was `unexplained`, with no note. Should a pick that matches nothing have one?
+- **`--top` can hide the service that the verdict is about.** Db had 20 waiting threads for 40 seconds and ended, and then web started 16 runnable ones. `--top 1 web db` said `short of CPU` and showed only db, while web was an unnamed part of "Other services". That's the ticket's rule, and README.md mentions it.
+- **A service that's confined to fewer CPUs isn't called short of them.** Three runnable threads pinned to one CPU got `fading memory`, "its cause has passed", though two were always queuing. README.md only speaks of whyload itself being confined.
+- **Names that share their first 15 bytes match the same processes.** `exam-service-world`, which didn't exist, was given the load of `exam-service-worker`, with no note. Only NOTES.md says so.
+
+Three limits in README.md showed up as it describes them. With 1,000 runnable processes, 8 of 12 samples were missed. Estimates after a pause gave 21 to 27 threads for a machine that had 20 or 29. An orphan's 5 threads moved from its `pid:` to the remainder.
+
+### Tried, and found right
+- Odd values for each option, 13 settings of TZ, a full or closed output, appending to a file, `nohup`, 8 file descriptors, and one whyload piped into another.
+- Process names with brackets, a line break, Hindi, over 15 bytes, or bytes that aren't UTF-8 (which only a prefix can pick), and a process whose first thread has ended.
+- 20,000 sleeping threads and 3,000 idle processes, among thousands of short-lived ones a second. No process was called unreadable, and the waiting threads were exact.
+- 100 and 400 runnable processes, with no sample missed. SIGTERM still gave the summary within 4 seconds with 3,000 of them, or with 100 at `nice -n 19`.
+- 17 watches side by side for 200 seconds. Twelve were paused at random for 1 to 37 seconds, and one had a reader that stalled for 130. Every report's columns added up, and the machine's "now" matched an unpaused watch's unless it was called an estimate. The summary was the same with `--top 1` and with `--every 1m`.
+
+Not tried: `unit:` with real units, hidden processes, the cgroup freezer and a suspended machine.
