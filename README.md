@@ -110,20 +110,22 @@ If there was no sample, it says just that. A watch that fails, or whose output i
 - Threads that are frozen by the version 1 cgroup freezer count as uninterruptible, and as ongoing activity, though the kernel leaves them out.
 
 ## What's proved
-The proofs start from what was read out of /proc, and end at the numbers for a report. Parsing those files and printing the numbers are only tested.
+The proofs start from what was read out of /proc, and end at the numbers for a report. These are only tested: listing the processes and threads, reading and parsing the right files, acting on the options, and printing each report when it's due, with every number in its place.
 
 **Sampling**
-- Only the states R and D count as load. In a sample, no process has its threads read twice, each thread that Linux lists for it is read once, and the services' counts add up to exactly the R and D threads that were read.
-- Every process that could be read is considered, apart from this program. Its threads are added to the first service that picks it, and to no other. Whether a pick matches a process is only tested, and so is that the finished counts stay in the services' order.
-- A sample never has a service as missing if it picks, by name or `pid:`, a process that was read, other than this program. The same for `unit:`, and which note is printed, are only tested.
+- Only the states R and D count as load. In a sample, no process has its threads read twice, each thread that was found for it is read once, and the services' counts add up to exactly the R and D threads that were read.
+- Every process that could be read is considered, apart from this program. Its threads are added to the first service that picks it, and to no other. Whether a pick matches a process is only tested, and so is keeping each count with its service until the sample is finished.
+- A service is never marked as missing if it picks, by name or `pid:`, a process that was read, other than this program. The same for `unit:`, and which note is printed, are only tested.
 - A process that ends or can't be read doesn't make a sample fail. That short-lived processes and threads are read before they end is only tested.
 - The program writes no file, runs no other program, sends no signal to another process and uses no network.
 
 **Keeping in step**
+
+These rules are about the kernel's updates and the machine's total. Nothing is proved about how soon after an update the services' threads are read. If the program is held up during a sample, a report can show their later states, with no note (see REVIEWS.md).
 - A change in the kernel's figures always counts as an update, and the count never gets ahead of a kernel that updates at a steady period of up to 5.01 seconds. How far it falls behind is only tested.
-- The watch starts from the kernel's figures. Up to each report, it's been given every counted update, the latest figures, and each sample once.
-- If more than six updates are counted at once, as after a pause, or the program marks their number as in doubt, nothing is sampled or reported until a later update. Unchanged figures are only trusted if the kernel's latest update left them so. Which other counts are marked, starting to report again, and a report's time are only tested.
-- A sample that isn't marked as an estimate is of one update, and a kernel with a steady period of 5 to 5.01 seconds has made no more than one since the previous reading. The watch keeps the mark for just as long as "last 30s" includes that sample. Printing the note is only tested, and so is that an unchanging number of threads is either shown or called an estimate.
+- The watch starts from the kernel's figures. Each report has the latest figures that were read, and takes in every counted update and each sample once.
+- If more than six updates are counted at once, as after a pause, or the program doubts how many there were, nothing is reported until a later update. Unchanged figures are only trusted if the kernel's latest update left them so. When else it doubts a count, and a report's time, are only tested.
+- Unless the machine's number of threads is marked as an estimate, it comes from two readings that are at most one update apart, if the kernel updates steadily every 5 to 5.01 seconds. The mark stays for just as long as "last 30s" includes that estimate. Printing the note is only tested, and so is that an unchanging number of threads is either shown or called an estimate.
 - The number of threads that the kernel counted on the whole machine is recovered exactly from two successive 1-minute figures, given our transcription of the kernel's arithmetic. The estimate across a short pause is only tested.
 
 **The columns**
@@ -131,16 +133,16 @@ The proofs start from what was read out of /proc, and end at the numbers for a r
 - "Before watching" is the load at the start, faded once for each update. It never grows.
 - A service's averages start at zero, and come from its own samples alone. A sample stands for one update, and a missed update gives it nothing. No average shows more threads than the service was seen to have in that state.
 - Each update follows the kernel's formula, to within a millionth of a thread. That its three constants are exactly the kernel's is only tested.
-- "Now" is the latest sample. "Last 30s" is the mean of the samples that rest only on the last six updates, to the nearest hundredth. Neither has any load from before watching.
+- "Now" is the latest sample. "Last 30s" is the mean of the samples from the last six updates, to the nearest hundredth, leaving out any estimate that reaches further back. Neither has any load from before watching.
 
 **The busiest services**
 - `--top N` chooses N services, or all if there are fewer, by the "1 min" column. They're in order, busiest first and then as named, and none that's left out is ahead of one that's chosen.
-- In each column, the chosen services, the other services' total, the unknown load and the remainder add up to the machine's load exactly. A column is only found not to need that total if it adds up without it.
-- That the report prints this choice, and splits the others' total into the right states, is only tested. So is that `--top` changes no figure, forecast, verdict, note or summary.
+- In each column, the chosen services, the other services' total, the unknown load and the remainder add up to the machine's load exactly.
+- That the report prints this choice, with the "Other services" rows whenever they're needed and the right total for each state, is only tested. So is that `--top` changes no figure, forecast, verdict, note or summary.
 
 **Forecasts and fading memory**
-- Both are worked out from the figure in question and the "last 30s" column, which always has what they need, so that neither calculation can crash. That each row gets the right service, and each heading the right time, is only tested.
-- A forecast is exactly what that formula makes of the present figure, as it heads for the ongoing activity less the stopped service's threads. Rising or falling, it never overshoots, and covers 62% to 64% of the way in the average's own 1, 5 or 15 minutes, give or take a hundredth.
+- Both are worked out from one of the kernel's figures and the "last 30s" column, and neither calculation can crash. That it's the figure that `--forecast` names, and that each row gets the right service and each heading the right time, is only tested.
+- A forecast is exactly what the kernel's formula makes of the present figure, as it heads for the ongoing activity less the stopped service's threads. Rising or falling, it never overshoots, and covers 62% to 64% of the way in the average's own 1, 5 or 15 minutes, give or take a hundredth.
 - It never falls below what the services left running used in the last 30 seconds, unless the figure is already lower, and then it doesn't fall. Stopping a service never gives a higher forecast than stopping nothing.
 - Fading memory is exactly how far a figure is above the ongoing activity, or zero. If there is any, "if nothing stops" fades just that much by the kernel's formula, and keeps the rest of the figure.
 
@@ -150,12 +152,12 @@ The proofs start from what was read out of /proc, and end at the numbers for a r
 - It's only `fading memory` or `calm` if the machine's threads in that column, and the 1-minute figure less its fading memory, are both within the CPUs.
 
 **The summary**
-- At most one is printed. It's been given every sample that the watch was, reported or not, and its length leaves out at most one counted update.
-- Its six times add up to its length. Each sample is under its own verdict, and every other update is missed. Both of its columns add up to the machine's load, exactly.
+- At most one is printed. It covers every sample, reported or not, and its length leaves out at most one counted update.
+- Its six times add up to its length. Each sample is under its own verdict, and each update with no sample is under "missed". Both of its columns add up to the machine's load, exactly.
 - Its means are those of all the samples, to the nearest hundredth. Its peak is the "1 min" column at the earliest sample with the highest figure.
 - The longest spells, the times of day, the notes, and what happens at a signal are only tested. So is that the printed summary agrees with the printed reports, whatever `--every` is.
 
 ## What's only tested, or checked at run time
 Whole reports are tested against a model of the kernel, and the choice of processes against a plain count on generated machines. test/real_load.py puts real running, sleeping and uninterruptible threads in front of the built program, and test/real_signals.py sends it real signals. That memory doesn't grow with the length of the watch was only measured by hand. Picking by systemd unit, and processes that can't be read, are tested only on a simulated /proc. The notes on what the watch couldn't see are only tested.
 
-Apart from the forecasts and the fading memory, the program isn't proved never to crash. It checks at run time that a sample has no more threads than Linux allows (4,194,304), and stops if one does. It's also denied every file but /proc and the time zone's, and can't write any.
+Apart from the forecasts and the fading memory, the program isn't proved never to crash. It checks each sample at run time, and stops if there are more threads than Linux allows (4,194,304). It's also denied every file but /proc and the time zone's, and can't write any.
