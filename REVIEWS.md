@@ -45,3 +45,73 @@ Three limits in README.md showed up as it describes them. With 1,000 runnable pr
 - 17 watches side by side for 200 seconds. Twelve were paused at random for 1 to 37 seconds, and one had a reader that stalled for 130. Every report's columns added up, and the machine's "now" matched an unpaused watch's unless it was called an estimate. The summary was the same with `--top 1` and with `--every 1m`.
 
 Not tried: `unit:` with real units, hidden processes, the cgroup freezer and a suspended machine.
+
+## 2027-01-09, at 3a3017e
+One new bug was found, in the built program, on a real kernel with 4 CPUs. The code hasn't changed since the review above, so its bug and its questions are still open.
+
+### Bug: a machine that's over half idle is called `short of CPU` for a whole watch
+**Input.** One job keeps a CPU busy: `yes > /dev/null`. Web has 1,000 threads, each of which works for 20 µs about every 25 ms. Build it from this with `gcc -O1 -pthread web.c -o web`:
+
+    #include <pthread.h>
+    #include <stdlib.h>
+    #include <time.h>
+    #include <unistd.h>
+    long us(void) {
+      struct timespec t;
+      clock_gettime(CLOCK_THREAD_CPUTIME_ID, &t);
+      return t.tv_sec * 1000000 + t.tv_nsec / 1000;
+    }
+    void *serve(void *id) {
+      for (unsigned seed = (long)id;; usleep(12500 + rand_r(&seed) % 25000))
+        for (long end = us() + 20; us() < end;) {}
+    }
+    int main(void) {
+      pthread_t t;
+      for (long i = 0; i < 1000; i++) pthread_create(&t, 0, serve, (void *)i);
+      sleep(200);
+    }
+
+Start both, and run `whyload --summary --count 36 web yes`.
+
+**Right answer.** Web has about 1.2 runnable threads, and the verdict is `calm`, at least in most reports. Over those three minutes:
+- Web's /proc/PID/task/\*/schedstat gave a mean of 0.97 threads running and 0.26 queuing.
+- /proc/stat had the CPUs 55% idle.
+- The kernel counted a mean of 2.42 threads on the whole machine, and its 1-minute figure stayed between 1.71 and 2.71.
+
+**What it did.** It gave web six times its load. All 36 reports said `short of CPU`, for which README.md's advice is "Add CPUs", and none had a note. The last one forecast that the steady figure of 2.66 would reach 9.45 in five minutes. The summary had:
+
+    web              runnable          7.33   7.21
+    yes              runnable          1.00   0.95
+    Remainder        unexplained      -5.91  -5.56
+    Machine's load                     2.42   2.71
+    ...
+    short of CPU   3m00s    3m00s  2027-01-09 14:30:26 UTC
+
+README.md warns that short bursts make the forecasts too high, but it has no such warning for a service's own figures or the verdict. And the error doesn't average out: a server that feels fine is the case that SPEC.md is about.
+
+It happened in every run with this load, also in a release build and at `nice -n 19`. These variants had the busy threads inside web, and most ran for a minute:
+
+| Load | True mean (schedstat) | whyload's mean | `short of CPU` |
+|-|-|-|-|
+| as above | 2.24 | 8.11 | 36 of 36 |
+| the same, with web and whyload both on CPUs 0 to 2 | 2.63 | 16.00 | 12 of 12 |
+| the same, with web on CPUs 0 to 2 and whyload on CPU 3 | 2.56 | 2.92 | 3 of 12 |
+| the same, unpinned, with no busy thread | 1.10 | 0.67 | 0 of 12 |
+| 2 busy threads, and 2,000 that work for 100 µs every 300 ms | 3.01 | 5.17 | 12 of 12 |
+| 1 busy thread, and 1,000 that work for 1 ms every 700 ms | 2.81 | 2.33 | 0 of 12 |
+
+So the excess depends on whether whyload shares CPUs with the threads that it's counting.
+
+### For the owner to decide
+- **A service that has died looks idle until its parent reaps it.** With its only process a zombie from before the watch began, a service had rows of 0.00, and no note in the report or the summary. Should a zombie count as the service's process?
+- **`| tee -i exam.log` loses the summary when the terminal closes,** as when an SSH connection drops, since the hangup ends `tee` too. The log had the reports and no summary. `> exam.log` kept it. README.md offers the two alike, for Ctrl-C, so should it recommend the second for a long exam?
+
+### Tried, and found right
+- Ending `--summary` by `timeout` with each of the three signals, by two signals together, and at five points inside a sample of 8,000 processes.
+- In a real terminal: Ctrl-C, Ctrl-S for 70 seconds, `stty tostop`, a hangup, and Ctrl-Z followed by `bg`, `kill` or a hangup. Output to a socket, and to a full nonblocking pipe.
+- 90 reports of a changing load with `--forecast 5`. A separate script recomputed the services' averages, "last 30s", the verdicts, the forecasts and the summary's spells from the "now" column, and checked the totals against /proc/loadavg. All agreed, and memory stayed at 2.4 MB.
+- A `pid:` whose id really was given to a new, busy process. Kernel threads, by name and by `pid:2`. The clocks going back during a watch.
+- Twelve threads doing synchronous writes to a real disk, which were `waiting` in 26 of 28 reports. A thread or a process for each 3 ms request. Waiting threads in a process that starts thousands of others a second.
+- Errors, and a stall of 20 seconds, injected by strace into the reading of one process. The watch went on, with notes.
+
+Still not tried, since this machine's rules or setup don't allow it: `unit:` with real units, a /proc that hides processes, the cgroup freezer, CPU quotas and a suspended machine.
