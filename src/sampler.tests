@@ -287,3 +287,89 @@ test "what a sample finds doesn't depend on how much is idle, or on where the id
     expect seen.unreadable == 0
   }
 }
+
+// A machine on which this program shares a CPU with the service "exams", with time counted in
+// microseconds. Left alone, the service's threads would have one runnable on average. But any that
+// wakes while this program is running has to queue until this program sleeps.
+type Crowd = Int where 50 <= it <= 1500
+type WakesPerMs = Int where 0 <= it <= 10
+type ReadTime = Int where 3 <= it <= 30
+
+// `chance` adds up how likely each thread that's read is to be runnable, and one is shown so
+// whenever that reaches a whole thread. A sleep ends with `queue_time` spent waiting for the CPU.
+type SharedCpu {
+  form: Form,
+  threads: Size,
+  wakes_per_ms: Size,
+  read_time: Size,
+  machine_runnable: Size = 2,
+  queue_time: Size = 0,
+  now: Size = 0,
+  running_since: Size = 0,
+  time_asleep: Size = 0,
+  chance: Size = 0,
+}
+
+fn SharedCpu.next_state(edit self) -> Text {
+  @chance += 1000 + @wakes_per_ms * (@now - @running_since)
+  if @chance < 1000 * @threads { return "S" }
+  @chance -= 1000 * @threads
+  "R"
+}
+
+SharedCpu is Fs {
+  fn read(edit self, at: At, _max_bytes: Int) -> Fs.read {
+    @now += @read_time
+    contents = match names_below_proc(at) {
+      ["loadavg"] => "0.00 0.00 0.00 {@machine_runnable}/400 {lowest_id + @threads}\n"
+      [_, "cgroup"] => "0::/system.slice/exams.service\n"
+      [id, "stat"] => stat_line(id.to_int() else panic("{id}"), "exams", "S")
+      [_, "task", id, "stat"] => stat_line(id.to_int() else panic("{id}"), "exams", @next_state())
+      else => return :failed(:missing)
+    }
+
+    :ok(contents.bytes)
+  }
+
+  fn list(edit self, at: At) -> Fs.list {
+    names: List<Text> = match (@form, names_below_proc(at)) {
+      (:threads, []) => ["{lowest_id}"]
+      (:processes, [id, "task"]) => [id]
+      else => List.filled_by(@threads, offset => "{lowest_id + offset}")
+    }
+
+    @now += @read_time + names.size
+    :ok(names)
+  }
+
+  forward begin, write, list_with_stat, stat_path, prefetch, mkdir, mkdir_above, rename, remove
+}
+
+SharedCpu is Clock {
+  fn now(self) -> Moment { Moment.epoch() + 1us * @now }
+  fn monotonic(self) -> MonotonicTime { MonotonicTime.distant_past() + 1us * @now }
+  fn monotonic_micros(self) -> Int { @now }
+}
+
+SharedCpu is Timer {
+  fn sleep(edit self, time: Duration) -> Timer.sleep {
+    @time_asleep += time.micros() + @queue_time
+    @now += time.micros() + @queue_time
+    @running_since = @now
+    :woke
+  }
+
+  forward block_core
+}
+
+test "a service isn't given the threads that only queue because they're being read" (
+  form: Form,
+  threads: Crowd,
+  wakes_per_ms: WakesPerMs,
+  read_time: ReadTime,
+) {
+  roster = Roster.new(services.parse([each("exams", "unit:exams")]), Processes())
+  with Fs, Clock, Timer = SharedCpu { form, threads, wakes_per_ms, read_time } {
+    expect 1 <= sample(roster).counts[0].runnable <= 2
+  }
+}
