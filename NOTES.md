@@ -24,6 +24,7 @@
 ## Other rules
 - Threads are sampled once for each of the kernel's updates, just after it. While the figures don't change, updates are timed by the clock instead. A process that starts and ends between two samples is never seen.
 - A sample reads the newest processes and threads first, so that those that serve a single request are still there. One that ends before it's read goes to the remainder, as many do if they last only a millisecond or so.
+- A sample sleeps for 50 µs after about every 50 µs of reading threads, but not between listing a process's threads and reading its eight newest. It doesn't sleep if over 100 threads are runnable as it begins, after its first second, or once a sleep has taken over 50 ms.
 - "Last 30s" is the mean of the samples that were taken in that time, so it rests on fewer at the start and after a pause.
 - Once an update has been missed, as after Ctrl-Z or a full pipe, every later report says how many were.
 - A hold-up is more than 5 seconds between two readings of the figures, from the start of one to the end of the next. The figures are steady if they haven't changed since the start, or didn't change at the last update counted.

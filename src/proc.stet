@@ -2,6 +2,7 @@
 // since those block while the process is stuck on a disk, which is just when this tool is needed.
 import io
 import ./average { Figure, Figures, Load, max_threads }
+import ./pace { Pace }
 import ./verdict { Cpus }
 
 // `resting` is every state that isn't load: asleep, idle, stopped, traced, parked or dead.
@@ -79,6 +80,12 @@ pub fn online_cpus() -> Cpus {
   Cpus.of(count) else fail Unrecognized { path: "/proc/stat" }
 }
 
+// How many threads on the whole machine are runnable at this moment.
+pub fn runnable_threads() -> Int {
+  read_loadavg().words().get(3)?.cut('/').0.to_int()
+    else fail Unrecognized { path: "/proc/loadavg" }
+}
+
 // The id that Linux last gave to a process or a thread.
 fn last_id() -> Int {
   read_loadavg().words().get(4)?.to_int() else fail Unrecognized { path: "/proc/loadavg" }
@@ -119,9 +126,13 @@ fn thread_ids(id: Int) -> List<Int> {
 
 fn thread_state(id: Int, thread: Int) -> State? { read_stat("/proc/{id}/task/{thread}")?.state }
 
+// This many of a process's newest threads are read straight after the listing. Any that serves a
+// single request could end during a rest.
+const urgent_threads = 8
+
 // Returns the state of each thread that's still there. The process's own stat file only has the
 // state of its first thread.
-pub fn thread_states(id: Int) -> List<State> {
+pub fn thread_states(id: Int, edit pace: Pace) -> List<State> {
   // Each thread that's listed is read once, and gives one state unless it has ended.
   claim if succeeds {
     result == thread_state.calls.filter_map(call => call.result else none)
@@ -135,12 +146,14 @@ pub fn thread_states(id: Int) -> List<State> {
     }
   }
 
+  pace.give_way()
   threads = thread_ids(id)
   var states = List<State>()
   for at, thread in threads {
     invariant thread_state.calls.size == at
     invariant every done in threads[..at] { thread_state(id, done) called }
 
+    if at >= urgent_threads { pace.give_way() }
     if thread_state(id, thread) is some(state) { states.push(state) }
   }
 

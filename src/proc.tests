@@ -24,6 +24,11 @@ test "the three figures are read exactly" {
   expect load() == [112.07, 0.10, 0.00]
 }
 
+test "the runnable threads are read from beside the figures" {
+  Fs.files["/proc/loadavg"] = "112.07 0.10 0.00 41/153 1926\n".bytes
+  expect runnable_threads() == 41
+}
+
 test "impossible figures are refused" {
   Fs.files["/proc/loadavg"] =
     each("", "1.00 2.00", "-1.00 0 0", "4194304.01 0 0", "4294967295.00 0 0", "a b c").bytes
@@ -40,7 +45,8 @@ test "each thread has its own state, even if the first has ended" {
   Fake { id: 10, name: "exams", states: "ZRDSITtXP" }.install(edit Fs.files)
   Fs.files["/proc/uptime"] = []
   expect process_ids() == [10]
-  oldest_first = thread_states(10).reversed()
+  var pace = Pace.new(1)
+  oldest_first = thread_states(10, edit pace).reversed()
   expect oldest_first[..3] == [:resting, :runnable, :uninterruptible]
   expect oldest_first[3..] == List.filled(6, State.resting)
 }
@@ -53,7 +59,8 @@ test "the newest threads come first, even after the ids have wrapped around" {
 
 test "a process that has ended isn't an error" {
   expect process(10) is none
-  expect thread_states(10).is_empty()
+  var pace = Pace.new(1)
+  expect thread_states(10, edit pace).is_empty()
 
   Fs.read.answer_next(:failed(:other))
   expect process(10) is none

@@ -2,6 +2,7 @@
 import unix
 import ./average { max_threads }
 import ./ledger { Count }
+import ./pace { Pace }
 import ./proc { Stat, State }
 import ./services { Processes, Roster, Service }
 
@@ -118,7 +119,13 @@ fn mark_found(
   }
 }
 
-fn Sample.add_process(edit self, roster: Roster, process: Stat, processes: Processes) {
+fn Sample.add_process(
+  edit self,
+  roster: Roster,
+  process: Stat,
+  processes: Processes,
+  edit pace: Pace,
+) {
   claim @counts.size == (old @counts).size and @presence.size == (old @presence).size
 
   // It asks who owns the process, and reads its threads if anyone does.
@@ -127,18 +134,18 @@ fn Sample.add_process(edit self, roster: Roster, process: Stat, processes: Proce
       identical(asked, roster)
         and about == process
         and identical(among, processes)
-        and (owner is none or proc.thread_states(process.id) returned _)
+        and (owner is none or proc.thread_states(process.id, _) returned _)
     }
   }
 
   // It reads them once, and reads no others.
   claim Roster.owner.calls.size <= 1 and proc.thread_states.calls.size <= 1
-  claim before proc.thread_states(id) {
+  claim before proc.thread_states(id, _) {
     id == process.id and Roster.owner returned some(_) and proc.thread_states never called
   }
 
   claim every other: Int {
-    other == process.id or proc.thread_states(other) never called
+    other == process.id or proc.thread_states(other, _) never called
   }
 
   // They go to that service, and no other count changes.
@@ -181,7 +188,7 @@ fn Sample.add_process(edit self, roster: Roster, process: Stat, processes: Proce
 
   owner = roster.owner(process, units, processes) else return
   mark_found(edit @presence, roster, owner, process, units, processes)
-  @counts[owner] = add_threads(@counts[owner], proc.thread_states(process.id))
+  @counts[owner] = add_threads(@counts[owner], proc.thread_states(process.id, edit pace))
 }
 
 // How many of the threads that have been read so far were in this state.
@@ -210,13 +217,13 @@ pub fn sample(roster: Roster) -> Sample {
     }
   }
 
-  claim before Sample.add_process(_, given, _, among) {
+  claim before Sample.add_process(_, given, _, among, _) {
     identical(given, roster) and last read_processes returned found and identical(among, found.0)
   }
 
   // No process has its threads read twice, and this program's own aren't read at all.
-  claim before proc.thread_states(id) { proc.thread_states(id) never called }
-  claim before proc.thread_states(id) {
+  claim before proc.thread_states(id, _) { proc.thread_states(id, _) never called }
+  claim before proc.thread_states(id, _) {
     any Process.pid returned own { id != own }
   }
 
@@ -236,8 +243,9 @@ pub fn sample(roster: Roster) -> Sample {
   }
 
   // No process can make it fail, by ending or by being unreadable.
-  claim succeeds or proc.process_ids failed _
+  claim succeeds or proc.runnable_threads failed _ or proc.process_ids failed _
 
+  var pace = Pace.new(proc.runnable_threads())
   (processes, unreadable) = read_processes()
   var seen = Sample {
     counts: List.filled(roster.services.size, Count {}),
@@ -247,7 +255,7 @@ pub fn sample(roster: Roster) -> Sample {
 
   for id, process in processes {
     invariant every later: Int {
-      not _rest.has(later) or proc.thread_states(later) never called
+      not _rest.has(later) or proc.thread_states(later, _) never called
     }
 
     invariant every done, other in processes {
@@ -264,7 +272,7 @@ pub fn sample(roster: Roster) -> Sample {
     // This program is always running when it looks at itself.
     if id == Process.pid() { continue }
 
-    seen.add_process(roster, process, processes) catch _ { seen.unreadable += 1 }
+    seen.add_process(roster, process, processes, edit pace) catch _ { seen.unreadable += 1 }
   }
 
   seen

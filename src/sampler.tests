@@ -373,3 +373,40 @@ test "a service isn't given the threads that only queue because they're being re
     expect 1 <= sample(roster).counts[0].runnable <= 2
   }
 }
+
+// Returns how much longer a sample takes than its reads do.
+fn time_added(take machine: SharedCpu) -> Duration {
+  roster = Roster.new(services.parse(["exams"]), Processes())
+  with Fs, Clock, Timer = edit machine {
+    _ = sample(roster)
+    1us * Fs.time_asleep
+  }
+}
+
+test "a sample takes no longer than its reads on an overloaded machine" (
+  form: Form,
+  threads: Crowd,
+) {
+  machine = SharedCpu { form, threads, wakes_per_ms: 0, read_time: 10, queue_time: 300_000 }
+  expect time_added(SharedCpu { ..machine, machine_runnable: each(101, 400) }) == 0s
+}
+
+test "however slow it is to get a CPU back, that costs a sample about a second at most" (
+  form: Form,
+  threads: Crowd,
+  queue_time: u16,
+) {
+  machine = SharedCpu { form, threads, wakes_per_ms: 0, read_time: 30, queue_time }
+  expect time_added(machine) <= 1.1s
+
+  // It only goes to the back of a long queue once.
+  expect time_added(SharedCpu { ..machine, queue_time: 300_000 }) <= 301ms
+}
+
+test "nothing comes between listing a process's threads and reading its newest" {
+  with Fs, Clock, Timer = SharedCpu { form: :threads, threads: 8, wakes_per_ms: 0, read_time: 60 } {
+    var pace = Pace.new(1)
+    expect proc.thread_states(lowest_id, edit pace).size == 8
+    expect Fs.time_asleep == 0
+  }
+}
