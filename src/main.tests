@@ -932,6 +932,24 @@ test "the first report's verdict" with scenarios {
   })
 }
 
+test "there's no shortage of CPU unless the kernel counts more threads than CPUs" with scenarios {
+  on_machine(() => {
+    (counted, remainder, expected) =
+      each((3, "-5.00", "unexplained"), (4, "-4.00", "unexplained"), (5, "-3.00", "short of CPU"))
+
+    var scene = Scene.new()
+    scene.run_until(1s)
+    scene.set_threads(8, 0, unnamed: counted - 8)
+    for time in [3s, 8s, 13s] {
+      scene.run_until(time)
+      expect row(scene.tool, "web runnable").starts_with("8.00 8.00 ")
+      expect row(scene.tool, "Remainder unexplained").starts_with("{remainder} {remainder} ")
+    }
+
+    expect verdicts(scene.tool) == List<Text>.filled(3, "4 CPUs: {expected}")
+  })
+}
+
 test "a verdict goes by the 1-minute figure, whatever is forecast" with scenarios {
   on_machine(() => {
     // The 1-minute figure falls to 3.68, and the others stay above 4.
