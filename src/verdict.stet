@@ -45,6 +45,9 @@ pub fn judge(lately: Breakdown, has_estimate: Bool, load: Figure, cpus: Cpus) ->
     result is :short_of_cpu | :unexplained
   }
 
+  // Nobody is told to buy CPUs for a machine whose threads would all fit on those that it has.
+  claim if result is :short_of_cpu { lately.total.units > 100 * cpus }
+
   // Nobody is told to relax about a load that won't settle within the CPUs.
   claim if result is :fading_memory | :calm {
     lately.total.units <= 100 * cpus and (load - forecast.memory(load, lately)).units <= 100 * cpus
