@@ -20,6 +20,7 @@
 14. Memory doesn't grow with the length of the watch.
 15. A service that `--top` shows has the same figures and forecasts as it would without `--top`.
 16. The verdict and the summary are the same with `--top` as without it.
+17. The verdict is never `short of CPU` while the machine's own "last 30s" is within the CPUs.
 
 ## Other rules
 - Threads are sampled once for each of the kernel's updates, just after it. While the figures don't change, updates are timed by the clock instead. A process that starts and ends between two samples is never seen.

@@ -52,8 +52,8 @@ The verdict is the first of these that fits. It goes by the "last 30s" column an
 
 | Verdict | When | What it means |
 |-|-|-|
-| `short of CPU` | The services' runnable threads together are above the CPUs. | Work is queuing for a CPU. Add CPUs, or give the busiest service less to do. |
-| `unexplained` | Those plus a positive remainder are above the CPUs, or the column includes an estimate. | A shortage of CPU can't be ruled out. If it lasts, name more services, unless a note says that whyload was held up. |
+| `short of CPU` | The services' runnable threads together are above the CPUs, and so is the machine's load. | Work is queuing for a CPU. Add CPUs, or give the busiest service less to do. |
+| `unexplained` | The services' runnable threads, plus the remainder if it's positive, are above the CPUs, or the column includes an estimate. | A shortage of CPU can't be ruled out. If it lasts, name more services, unless a note says that whyload was held up, or a negative remainder shows that it saw more than the kernel did. |
 | `waiting` | The ongoing activity is above the CPUs. | There are enough CPUs, but threads are waiting, often for a disk. More CPUs won't help. |
 | `fading memory` | The 1-minute figure is above the CPUs. | The cause has passed, and the figure will fall by itself. |
 | `calm` | None of these. | There's nothing to do. |
@@ -148,6 +148,7 @@ These rules are about the kernel's updates and the machine's total. Nothing is p
 
 **Verdicts**
 - A verdict is the first of the five that fits the "last 30s" column and the 1-minute figure. Counting the CPUs, and that the reports and the summary are given that number, are only tested.
+- It's never `short of CPU` while the machine's load in that column is within the CPUs.
 - It's `short of CPU` or `unexplained` whenever the column includes an estimate, or the machine's threads less those seen waiting are above the CPUs.
 - It's only `fading memory` or `calm` if the machine's threads in that column, and the 1-minute figure less its fading memory, are both within the CPUs.
 

@@ -917,7 +917,7 @@ test "the first report's verdict" with scenarios {
   on_machine(() => {
     (web, db, unnamed, expected) = each(
       (5, 0, 0, "short of CPU"),
-      (5, 0, -3, "short of CPU"),
+      (5, 0, -3, "unexplained"),
       (4, 0, 0, "calm"),
       (4, 1, 0, "waiting"),
       (3, 0, 2, "unexplained"),
@@ -1328,10 +1328,10 @@ fn printed_reports(tool: HostProcess) -> List<Printed> {
 }
 
 fn Printed.expected_verdict(self) -> Text {
-  [web_runs, web_waits, db_runs, db_waits, _, remainder, _] =
+  [web_runs, web_waits, db_runs, db_waits, _, remainder, machine] =
     @rows.map(cells => cells[1]) else panic("a report has seven rows")
   fits = [
-    web_runs + db_runs > 400,
+    web_runs + db_runs > 400 and machine > 400,
     web_runs + db_runs + max(remainder, 0) > 400 or @has_estimate,
     web_runs + web_waits + db_runs + db_waits + max(remainder, 0) > 400,
     @rows[6][2] > 400,

@@ -19,9 +19,10 @@ pub const legend = """
   of the service that stops.
 
   A report's verdict is the first of these that fits:
-  - short of CPU: your services want more CPUs than there are, so work queues.
+  - short of CPU: your services want more CPUs than there are, so work queues,
+    and the machine's own count of threads is above the CPUs too.
   - unexplained: threads outside your services may be using up the CPUs, or the
-    machine's count is an estimate. If it lasts, name more services.
+    counts disagree or are estimates. If it lasts, name more services.
   - waiting: only waiting threads take the load above the CPUs. Check the disks.
   - fading memory: the 1 min figure is above the CPUs, but its cause has passed.
   - calm: neither the activity nor the 1 min figure is above the CPUs.

@@ -19,7 +19,7 @@ fn is_above(threads: Load, cpus: Cpus) -> Bool { threads.units.ceil_div(100) > c
 // The verdict that's called for, in hundredths of a thread.
 pub spec fn called_for(lately: Breakdown, has_estimate: Bool, load: Figure, cpus: Int) -> Verdict {
   runnable = lately.shares.sum(share => share.runnable.units)
-  if runnable > 100 * cpus {
+  if runnable > 100 * cpus and lately.total.units > 100 * cpus {
     :short_of_cpu
   } else if runnable + max(lately.remainder.units, 0) > 100 * cpus or has_estimate {
     :unexplained
@@ -54,7 +54,7 @@ pub fn judge(lately: Breakdown, has_estimate: Bool, load: Figure, cpus: Cpus) ->
   }
 
   runnable = Load.units(lately.shares.sum(share => share.runnable.units))
-  if is_above(runnable, cpus) { return :short_of_cpu }
+  if is_above(runnable, cpus) and is_above(lately.total, cpus) { return :short_of_cpu }
   if is_above(runnable + max(lately.remainder, 0), cpus) or has_estimate { return :unexplained }
   if is_above(forecast.activity_left(lately, none), cpus) { return :waiting }
   if is_above(load, cpus) { :fading_memory } else { :calm }

@@ -13,7 +13,9 @@ fn column(shares: [(Figure, Figure)], machine: Figure) -> Breakdown {
 
 test "equal to the CPUs isn't above them, and a hundredth more is" {
   expect judge(column([(4, 0)], 4), false, 4, 4) == :calm
-  expect judge(column([(4.01, 0)], 4), false, 4, 4) == :short_of_cpu
+  expect judge(column([(4.01, 0)], 4), false, 4, 4) == :unexplained
+  expect judge(column([(4, 0)], 9), false, 4, 4) == :unexplained
+  expect judge(column([(4.01, 0)], 4.01), false, 4, 4) == :short_of_cpu
   expect judge(column([(4, 0)], 4.01), false, 4, 4) == :unexplained
   expect judge(column([(4, 0.01)], 4.01), false, 4, 4) == :waiting
   expect judge(column([(4, 0)], 4), false, 4.01, 4) == :fading_memory
@@ -24,7 +26,8 @@ test "the services' runnable threads count together" {
 }
 
 test "a negative remainder takes nothing away" {
-  expect judge(column([(5, 0)], 0), false, 0, 4) == :short_of_cpu
+  expect judge(column([(5, 0)], 0), false, 0, 4) == :unexplained
+  expect judge(column([(5, 0), (0, 9)], 5), false, 0, 4) == :short_of_cpu
   expect judge(column([(3, 0), (0, 3)], 2), false, 0, 4) == :waiting
 }
 
