@@ -562,7 +562,7 @@ fn paused_as_web_gets_busy() -> Scene {
 // Returns the notes of each report so far.
 fn notes(tool: HostProcess) -> List<List<Text>> {
   var reports = List<List<Text>>()
-  for line in tool.stdout().lines() {
+  for line in tool.stdout().cut_text("\nSummary").0.lines() {
     if line.contains("after watching") { reports.push([]) }
     if line.strip_prefix("Note: ") is some(note) { reports[reports.size - 1].push(note) }
   }
@@ -1290,6 +1290,67 @@ test "so are those of a pause that the signal ends" with scenarios {
     expect summary_of(scene.tool).starts_with("Summary of 1m00s ")
     expect summary_row(scene.tool, "short of CPU").starts_with("0m{seconds.zero_pad(2)}s ")
     expect summary_row(scene.tool, "missed") == "0m{60 - seconds}s"
+  })
+}
+
+// Db is read before web, and these sleeping threads keep a sample going from 110 ms after an update
+// until past `mid_sample`.
+const crowd = "S".repeat(200)
+const mid_sample = 150ms
+
+fn Scene.set_threads_in_a_crowd(edit self, web: Size, db: Size) {
+  @set_threads(web, db)
+  set_process(2000, "db", "D".repeat(db) + crowd)
+}
+
+fn summary_notes(tool: HostProcess) -> List<Text> {
+  summary_of(tool).lines().filter_map(line => line.strip_prefix("Note: ")).map(note => "{note}")
+}
+
+test "load that began during a pause in a sample is only shown as an estimate" with scenarios {
+  on_machine(() => {
+    var scene = Scene.new(arguments: "--summary --count 3 web db")
+    scene.run_until(1s)
+    scene.set_threads_in_a_crowd(0, 6)
+    scene.stop_at(7s + mid_sample)
+    scene.run_until(20s)
+    scene.set_threads_in_a_crowd(0, 0)
+    scene.run_until(52s)
+    scene.set_threads_in_a_crowd(20, 0)
+    scene.continue_at(68s)
+    scene.run_until(74s)
+    expect scene.tool.wait_for_exit(1s) == 0
+
+    reports = printed_reports(scene.tool)
+    expect reports.map(report => report.time[11..19]) == ["09:00:02", "09:00:07", "09:01:12"]
+    expect reports[0].verdict == "waiting" and reports[2].rows[0][..2] == [2000, 2000]
+    expect notes(scene.tool) == [[], [estimates_note], [missed_note("12 samples")]]
+    expect summary_of(scene.tool).starts_with("Summary of 1m15s ")
+    expect summary_row(scene.tool, "missed") == "1m00s"
+    expect summary_notes(scene.tool) == ["the threads were estimated in 1 sample."]
+  })
+}
+
+test "a sample is an estimate if it ends over 5 seconds after its figures" with scenarios {
+  on_machine(() => {
+    (pause, is_estimate) = each((8s, true), (5s, true), (4s, false), (3s, false))
+    var scene = Scene.new(arguments: "--summary --count 2 db")
+    scene.run_until(1s)
+    scene.set_threads_in_a_crowd(0, 6)
+    scene.stop_at(7s + mid_sample)
+    scene.continue_at(7s + mid_sample + pause)
+    expect scene.tool.wait_for_exit(1s) == 0
+
+    expect row(scene.tool, "2027-03-01").starts_with("09:00:07 ")
+    expect scene.tool.stdout().count("uninterruptible  6.00 ") == 3
+    if is_estimate {
+      expect verdicts(scene.tool) == ["4 CPUs: waiting", "4 CPUs: unexplained"]
+      expect notes(scene.tool) == [[], [estimates_note]]
+      expect summary_notes(scene.tool) == ["the threads were estimated in 1 sample."]
+    } else {
+      expect verdicts(scene.tool) == ["4 CPUs: waiting", "4 CPUs: waiting"]
+      expect not scene.tool.stdout().contains("Note:")
+    }
   })
 }
 
