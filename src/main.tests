@@ -1354,6 +1354,47 @@ test "a sample is an estimate if it ends over 5 seconds after its figures" with 
   })
 }
 
+type Offset = Int where 0 <= it <= 500
+type Pauses = List<Length> where 1 <= it.size <= 3
+
+test "wherever it's paused, load is shown within 5 seconds of its time, or with the note" (
+  offset: Offset,
+  pauses: Pauses,
+) with scenarios {
+  set_time_limit(120s)
+  on_machine(() => {
+    // The pauses follow each other closely, and web only wakes as the last one ends.
+    var scene = Scene.new(arguments: "--summary web db")
+    scene.set_threads_in_a_crowd(0, 6)
+    var time = 7s + 1ms * offset
+    for pause in pauses {
+      scene.continue_at(time)
+      scene.stop_at(time + 10ms)
+      time += 10ms + pause.duration()
+    }
+
+    scene.run_until(time)
+    scene.set_threads_in_a_crowd(3, 6)
+    busy_since = Clock.now()
+    scene.continue_at(time)
+    scene.run_until(time + 30s)
+    scene.tool.signal(:int)
+    expect scene.tool.wait_for_exit(1s) == 130
+
+    reports = printed_reports(scene.tool)
+    for at, moment in report_times(scene.tool) {
+      // A report's time is cut down to a whole second.
+      if reports[at].rows[0][0] == 0 or busy_since - moment <= 6s { continue }
+
+      including_it = reports[at..].filter(later => later.seconds - reports[at].seconds < 30)
+      expect including_it.all(report => report.has_estimate and report.verdict == "unexplained")
+      expect summary_notes(scene.tool).any(note => note.contains("were estimated"))
+    }
+
+    expect not scene.tool.stdout().contains("couldn't be read")
+  })
+}
+
 // One report, as a user reads it. Its cells are in hundredths, with a row for each of web's and
 // db's states, and then for the unknown load, the remainder and the machine.
 data Printed { time: Text, seconds: Int, verdict: Text, rows: List<List<Int>>, has_estimate: Bool }
