@@ -21,6 +21,7 @@
 15. A service that `--top` shows has the same figures and forecasts as it would without `--top`.
 16. The verdict and the summary are the same with `--top` as without it.
 17. The verdict is never `short of CPU` while the machine's own "last 30s" is within the CPUs.
+18. While "last 30s" includes threads that were read over 5 seconds after their sample's time, the report has the note about estimates.
 
 ## Other rules
 - Threads are sampled once for each of the kernel's updates, just after it. While the figures don't change, updates are timed by the clock instead. A process that starts and ends between two samples is never seen.
@@ -34,6 +35,8 @@
 - After any other hold-up, as on a machine that's short of CPU, the first sample stands for the latest update, though it's taken late. It leaves "last 30s" when the start of the gap does.
 - The machine's count is an estimate if its sample follows a hold-up, or it spans more than one update. While "last 30s" includes one, the report's last note says so.
 - It's also one if the update that was waited for is seen over half a second late, while the count of updates may still be one short. "Last 30s" could then hold a sample that's one update too old (rule 9).
+- A sample is an estimate too if it ends over 5 seconds after the reading of its figures began. It's still used, and has the same notes and effect on the verdict.
+- A read of a process that times out, as in a long pause, is tried once more before the process counts as unreadable.
 - A report's time is when its figures were read, even if it's printed later.
 - The notes on a service's processes, and on unreadable ones, are about the latest sample alone.
 - If any service is picked by unit, a process whose control group can't be read counts as unreadable. The notes treat it as in no unit, so a service that picks it by name or `pid:` isn't called missing.

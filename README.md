@@ -102,6 +102,7 @@ With `--summary`, one summary follows the reports when the watch ends by `--coun
 If there was no sample, it says just that. A watch that fails, or whose output is closed, has no summary. Ctrl-C goes to a whole pipeline, so to keep a copy, use `| tee -i exam.log` or `> exam.log`.
 
 ## Limits
+- A sample's threads may be read up to 5 seconds after the report's time, with no note. One that ends any later, after a pause or on an overloaded machine, is still used, but is an estimate in the notes, the verdict and the summary. It can show load that began long after the report's time.
 - After a hold-up, "last 30s" may reach back 35 seconds, but only while the report has the note about estimates.
 - A missed update gives the services nothing, so their load then goes to the remainder, as a third to two thirds of it did with 1,000 runnable threads on 4 cores.
 - `unit:` also matches a unit of that name inside a container or a user's session.
@@ -120,12 +121,11 @@ The proofs start from what was read out of /proc, and end at the numbers for a r
 - The program writes no file, runs no other program, sends no signal to another process and uses no network.
 
 **Keeping in step**
-
-These rules are about the kernel's updates and the machine's total. Nothing is proved about how soon after an update the services' threads are read. If the program is held up during a sample, a report can show their later states, with no note (see REVIEWS.md).
 - A change in the kernel's figures always counts as an update, and the count never gets ahead of a kernel that updates at a steady period of up to 5.01 seconds. How far it falls behind is only tested.
 - The watch starts from the kernel's figures. Each report has the latest figures that were read, and takes in every counted update and each sample once.
 - If more than six updates are counted at once, as after a pause, or the program doubts how many there were, nothing is reported until a later update. Unchanged figures are only trusted if the kernel's latest update left them so. When else it doubts a count, and a report's time, are only tested.
 - Unless the machine's number of threads is marked as an estimate, it comes from two readings that are at most one update apart, if the kernel updates steadily every 5 to 5.01 seconds. The mark stays for just as long as "last 30s" includes that estimate. Printing the note is only tested, and so is that an unchanging number of threads is either shown or called an estimate.
+- A sample that ends over 5 seconds after its figures were read is marked as an estimate too, and is still used. That a sample normally follows its update by about a tenth of a second is only tested.
 - The number of threads that the kernel counted on the whole machine is recovered exactly from two successive 1-minute figures, given our transcription of the kernel's arithmetic. The estimate across a short pause is only tested.
 
 **The columns**

@@ -7,6 +7,7 @@ import ./ledger { Count }
 
 // The threads that were active at one update, in each service and on the whole machine. After a
 // hold-up, the machine's number is an estimate across all the updates from `since` to this one.
+// `is_estimate` marks that, and also counts that were read too long after the update.
 pub data Snapshot {
   since: Size,
   update: Size,

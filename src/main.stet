@@ -50,6 +50,9 @@ type Minutes = Int where Span.lasting(it) is not none, "has to be 1, 5 or 15"
 // kernel they're seen. That also keeps the work of sampling out of the kernel's count.
 const poll_interval = 100ms
 
+// A sample that ends any longer after its figures were read may have threads from a later update.
+const longest_sample = 5s
+
 // How long a signal waits for the summary, before it ends the program anyway.
 const grace = 10s
 
@@ -89,6 +92,13 @@ fn whole_sample(roster: Roster) -> Sample? {
   if tasks.is_canceled() { none } else { sample }
 }
 
+// Whether threads that have just been read are too late for these figures.
+fn is_too_late_for(reading: Reading) -> Bool {
+  claim last Clock.monotonic returned now and result == (now - reading.began > 5s)
+
+  Clock.monotonic() - reading.began > longest_sample
+}
+
 fn run(options: Options) {
   // There's one watch, and it starts from the kernel's figures.
   claim before Watch.new(_, load) {
@@ -110,11 +120,17 @@ fn run(options: Options) {
       and last Pulse.count_updates returned progress
       and updates == progress.updates
       and not progress.is_in_doubt
-      and is_estimate == progress.is_estimate
+      and last is_too_late_for(timed) returned is_late
+      and timed == reading
+      and is_estimate == (progress.is_estimate or is_late)
       and last sampler.sample returned sample
       and counts == sample.counts
       and sampler.sample.calls.size == Watch.record.calls.size + 1
+      and is_too_late_for.calls.size == sampler.sample.calls.size
   }
+
+  // Each sample is timed once it has ended.
+  claim before is_too_late_for(_) { sampler.sample.calls.size == is_too_late_for.calls.size + 1 }
 
   // Updates only go without a sample if their count is in doubt, or they span more than 30 seconds.
   claim before Watch.skip(_, updates, load) {
@@ -169,6 +185,7 @@ fn run(options: Options) {
   var reports = 0, reported_at = 0, unsampled = 0
   while reports != options.count and tasks.sleep(poll_interval) is :woke {
     invariant sampler.sample.calls.size == Watch.record.calls.size
+    invariant is_too_late_for.calls.size == Watch.record.calls.size
     invariant watch.updates == Pulse.count_updates.calls.sum(call => call.result?.updates else 0)
     invariant summary.updates == watch.updates and summary.snapshots == watch.samples
     invariant summary.snapshots.size == Watch.record.calls.size and unsampled == 0
@@ -191,7 +208,8 @@ fn run(options: Options) {
       break
     }
 
-    watch.record(updates, reading.load, sample.counts, is_estimate)
+    is_late = is_too_late_for(reading)
+    watch.record(updates, reading.load, sample.counts, is_estimate or is_late)
     summary.record(watch, sample, time)
     if 5s * (watch.updates - reported_at) < options.every { continue }
 

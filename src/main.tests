@@ -571,7 +571,7 @@ fn notes(tool: HostProcess) -> List<List<Text>> {
 }
 
 const estimates_note =
-  "the watch was held up, so the machine's recent threads and the forecasts are estimates."
+  "the watch was held up, so the recent threads and the forecasts are estimates."
 
 fn missed_note(samples: Str) -> Text {
   "the watch has missed {samples}, so any load then went to the remainder."
@@ -1113,7 +1113,7 @@ test "a summary's notes are about the whole watch, and come in order" with scena
 
       Note: no process was ever counted for nginx.
       Note: no process was ever counted for twin.
-      Note: the machine's threads were estimated in 1 sample.
+      Note: the threads were estimated in 1 sample.
       Note: some processes couldn't be read in 3 samples.
 
       """)
@@ -1247,7 +1247,7 @@ test "a summary has the time that a pause missed, and notes the estimate" with s
       calm           0m00s
       missed         0m05s
 
-      Note: the machine's threads were estimated in 1 sample.
+      Note: the threads were estimated in 1 sample.
 
       """
   })

@@ -92,10 +92,12 @@ fn last_id() -> Int {
 }
 
 // Returns none if the process or the thread has ended. One that ends partway through a call gives
-// ESRCH, which arrives as `other`, and a second try then finds that it's missing.
+// ESRCH, which arrives as `other`, and a second try then finds that it's missing. A call that times
+// out because this program was paused gets a second try too, but no more, in case it's really
+// stuck.
 fn unless_ended<T: Owned>(attempt: fn() -> T fails io.Error) -> T? {
   {
-    attempt() catch io.Error { reason: :other, .. } { attempt() }
+    attempt() catch io.Error { reason: :other | :busy, .. } { attempt() }
   } catch io.Error { reason: :missing, .. } {
     return none
   }

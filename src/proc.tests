@@ -66,6 +66,15 @@ test "a process that has ended isn't an error" {
   expect process(10) is none
 }
 
+test "a read of a process that times out is made once more" {
+  Fake { id: 10, name: "exams", states: "R" }.install(edit Fs.files)
+  Fs.read.answer_next(:timed_out)
+  expect process(10) is not none
+
+  for _ in 0..2 { Fs.read.answer_next(:timed_out) }
+  expect process(10) fails io.Error { reason: :busy, .. }
+}
+
 test "a process that can't be read isn't taken to have ended" {
   Fake { id: 10, name: "exams", states: "R" }.install(edit Fs.files)
   Fs.denied = ["/proc/10/stat"]

@@ -174,7 +174,7 @@ fn blind_spots(labels: [Text], watch: Watch, sample: Sample) -> Text {
 
   if watch.has_estimate() {
     notes.add("Note: the watch was held up, so ")
-    notes.add("the machine's recent threads and the forecasts are estimates.\n")
+    notes.add("the recent threads and the forecasts are estimates.\n")
   }
 
   notes
@@ -237,7 +237,7 @@ fn summary_notes(labels: [Text], summary: Summary) -> Text {
 
   if summary.estimated > 0 {
     samples = summary.estimated.with_noun("sample")
-    notes.add("Note: the machine's threads were estimated in {samples}.\n")
+    notes.add("Note: the threads were estimated in {samples}.\n")
   }
 
   if summary.incomplete > 0 {

@@ -135,7 +135,7 @@ pub fn Watch.skip(edit self, updates: Size, load: Figures) {
 }
 
 // Records that the kernel has made some updates, which left `load`, with counts for the last of
-// them. `is_estimate` is whether the machine's number of threads for them may be wrong.
+// them. `is_estimate` is whether those, or the machine's number of threads, may be wrong for them.
 pub fn Watch.record(
   edit self,
   updates: Updates,
@@ -274,7 +274,7 @@ pub fn Watch.lately(self) -> Breakdown {
   column
 }
 
-// Whether the machine's threads in `lately` rest on any estimate.
+// Whether the threads in `lately` rest on any estimate.
 pub fn Watch.has_estimate(self) -> Bool {
   claim result == last_30s(@samples).any(snapshot => snapshot.is_estimate)
 
