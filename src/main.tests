@@ -1552,6 +1552,54 @@ test "a watch that fails, or whose output is closed, has no summary" with scenar
   })
 }
 
+fn pick_note(pick: Str) -> Text { "no process was found for \"{pick}\" in web." }
+
+test "a pick that matches nothing has a note, if another of its service's matches" with scenarios {
+  on_machine(() => {
+    var kernel = kernel_at(0)
+    set_process(1000, "nginx", "D")
+    set_process(2000, "php-fpm", "DDDDD")
+    under_earlier = "every process that web picks is counted under an earlier service."
+    cases: List<(Text, Text, Text, List<Text>)> = [
+      ("'web=nginx, php-fpm,cgi*'", "1.00", "+5.00", [pick_note(" php-fpm"), pick_note("cgi*")]),
+      ("web=nginx,php-fpm", "6.00", "0.00", []),
+      ("web=php*,php-fpm", "5.00", "+1.00", []),
+      ("web=nope,nada", "0.00", "+6.00", ["no process was found for web."]),
+      ("nginx web=nginx,phpfpm", "0.00", "+5.00", [under_earlier, pick_note("phpfpm")]),
+      ("nginx web=nginx,php-fpm", "5.00", "0.00", []),
+      (
+        "web=x,nginx,x y",
+        "1.00",
+        "+5.00",
+        [pick_note("x"), pick_note("x"), "no process was found for y."],
+      ),
+    ]
+
+    (arguments, web, remainder, expected) = cases[each(0..cases.size)]
+    tool = start_command("--count 1 {arguments}")
+    kernel.run(1, threads: 6)
+    expect row(tool, "web uninterruptible").starts_with("{web} ")
+    expect row(tool, "Remainder unexplained").starts_with("{remainder} ")
+    expect notes(tool) == [expected]
+  })
+}
+
+test "a report notes the picks that match nothing now, and a summary those that never did"
+    with scenarios {
+  on_machine(() => {
+    set_process(3000, "nginx", "S")
+    set_process(4000, "php-fpm", "S")
+    (pick, other) = each(("php-fpm", "phpfpm"), ("pid:04000", "unit:php"))
+    var scene = Scene.new(arguments: "--summary --count 2 web=nginx,{pick},{other}")
+    scene.run_until(4s)
+    set_process(4000, "php-fpm", "")
+    scene.run_until(12s)
+    expect scene.tool.wait_for_exit(1s) == 0
+    expect notes(scene.tool) == [[pick_note(other)], [pick_note(pick), pick_note(other)]]
+    expect summary_notes(scene.tool) == ["no process was ever found for \"{other}\" in web."]
+  })
+}
+
 // Adds cron and mail, which only sleep.
 fn four_services(arguments: Str) -> Scene {
   set_process(3000, "cron", "S")
