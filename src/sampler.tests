@@ -1,6 +1,7 @@
 import system { At, FakeDisk }
 import ./helpers { Fake, stat_line }
 import ./report
+import ./summary { Summary }
 import ./watch { Watch }
 
 with Fs, Disk, FileInfo, FileControl = FakeDisk.new()
@@ -144,43 +145,76 @@ test "it agrees with a plain count, however the picks overlap" (
   expect sample_of(arguments_for(chosen)) == expected
 }
 
-test "a report says that a service has no process just when it picks none" (
-  machine: [Drawn; 5],
-  has_hidden_unit: [Bool; 5],
+// The machine at one sample.
+data Look { machine: [Drawn; 5], has_hidden_unit: [Bool; 5] }
+type Looks = List<Look> where 1 <= it.size <= 3
+
+fn Look.install(self) {
+  Fs.denied.clear()
+  for slot, drawn in @machine {
+    drawn.install(slot)
+    if @has_hidden_unit[slot] { Fs.denied.push("/proc/{id_at(slot)}/cgroup") }
+  }
+}
+
+fn Look.finds(self, choice: Choice, slot: Slot) -> Bool {
+  choice.picks(@machine, slot) and not (@has_hidden_unit[slot] and choice is :unit(_))
+}
+
+fn Look.owner(self, chosen: Chosen, slot: Slot) -> Size? {
+  chosen.find_where(choices => choices.any(choice => @finds(choice, slot)))
+}
+
+// The notes on the services that a report should have for its one look, or a summary for them all.
+fn expected_notes(chosen: Chosen, looks: [Look], is_summary: Bool) -> List<Text> {
+  slots: List<Slot> = [0, 1, 2, 3, 4]
+  ever = if is_summary { "ever " } else { "" }
+  var notes = List<Text>()
+  for at, choices in chosen {
+    has_own = looks.any(look => slots.any(slot => look.owner(chosen, slot) == at))
+    idle =
+      choices.filter(choice => not looks.any(look => slots.any(slot => look.finds(choice, slot))))
+    if is_summary and not has_own {
+      notes.push("Note: no process was ever counted for s{at}.")
+    } else if idle == choices {
+      notes.push("Note: no process was found for s{at}.")
+    } else if not has_own {
+      notes.push("Note: every process that s{at} picks is counted under an earlier service.")
+    }
+
+    if idle == choices { continue }
+    for choice in idle {
+      notes.push("Note: no process was {ever}found for \"{choice.argument()}\" in s{at}.")
+    }
+  }
+
+  notes
+}
+
+fn notes_on_services(text: Str) -> List<Text> {
+  notes = text.lines().filter(line => line.starts_with("Note:") and not line.contains("be read"))
+  notes.map(note => "{note}")
+}
+
+test "a service or a pick is said to have no process just when it matches none" (
+  looks: Looks,
   chosen: Chosen,
 ) {
-  for slot, drawn in machine {
-    drawn.install(slot)
-    if has_hidden_unit[slot] { Fs.denied.push("/proc/{id_at(slot)}/cgroup") }
-  }
-
-  var expected = List<Text>(), taken = Set<Int>()
-  for at, choices in chosen {
-    var picked = Set<Int>()
-    for slot, is_hidden in has_hidden_unit {
-      for choice in choices {
-        if choice.picks(machine, slot) and not (is_hidden and choice is :unit(_)) {
-          picked.add(slot)
-        }
-      }
-    }
-
-    if picked.is_empty() {
-      expected.push("Note: no process was found for s{at}.")
-    } else if taken.has_all(picked) {
-      expected.push("Note: every process that s{at} picks is counted under an earlier service.")
-    }
-
-    taken.add_all(picked)
-  }
-
-  seen = sample_of(arguments_for(chosen))
-  var watch = Watch.new(chosen.size, [0, 0, 0])
-  watch.record(1, [0, 0, 0], seen.counts)
   labels = List.filled_by(chosen.size, at => "s{at}")
-  lines = report.render("now", labels, watch, seen, :one_minute, 4, none).lines()
-  notes = lines.filter(line => line.starts_with("Note:") and not line.contains("couldn't be read"))
-  expect notes.join("\n") == expected.join("\n")
+  looks[0].install()
+  roster = enroll(services.parse(arguments_for(chosen)))
+  var watch = Watch.new(chosen.size, [0, 0, 0]), summary = Summary.new(chosen.size, 4)
+  for look in looks {
+    look.install()
+    seen = sample(roster)
+    watch.record(1, [0, 0, 0], seen.counts)
+    summary.record(watch, seen, "now")
+    expect notes_on_services(report.render("now", labels, watch, seen, :one_minute, 4, none))
+      == expected_notes(chosen, [look], is_summary: false)
+  }
+
+  expect notes_on_services(report.render_summary(labels, summary))
+    == expected_notes(chosen, looks, is_summary: true)
 }
 
 test "a process whose files make no sense is unreadable, and the others still count" {
