@@ -174,14 +174,13 @@ fn run(options: Options) {
     ),
   )
 
-  labels = roster.services.map(service => service.label)
   forecast_span = Span.lasting(options.forecast) else panic("Minutes rules out any other number")
 
   first = read_load()
   print_whole(report.legend)
 
-  var pulse = Pulse.new(first), watch = Watch.new(labels.size, first.load)
-  var summary = Summary.new(labels.size, cpus)
+  var pulse = Pulse.new(first), watch = Watch.new(roster.services.size, first.load)
+  var summary = Summary.new(roster.services.size, cpus)
   var reports = 0, reported_at = 0, unsampled = 0
   while reports != options.count and tasks.sleep(poll_interval) is :woke {
     invariant sampler.sample.calls.size == Watch.record.calls.size
@@ -213,7 +212,9 @@ fn run(options: Options) {
     summary.record(watch, sample, time)
     if 5s * (watch.updates - reported_at) < options.every { continue }
 
-    print_whole(report.render(time, labels, watch, sample, forecast_span, cpus, options.top))
+    print_whole(
+      report.render(time, roster.services, watch, sample, forecast_span, cpus, options.top)
+    )
     reported_at = watch.updates
     reports += 1
   }
@@ -227,7 +228,7 @@ fn run(options: Options) {
     if unsampled > 1 { summary.skip(unsampled) }
   }
 
-  print_whole(report.render_summary(labels, summary))
+  print_whole(report.render_summary(roster.services, summary))
 }
 
 fn exit_code_of(options: Options) -> u8 {

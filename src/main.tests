@@ -1587,10 +1587,11 @@ test "a pick that matches nothing has a note, if another of its service's matche
 test "a report notes the picks that match nothing now, and a summary those that never did"
     with scenarios {
   on_machine(() => {
-    set_process(3000, "nginx", "S")
+    set_process(3000, "nginx", "R")
     set_process(4000, "php-fpm", "S")
     (pick, other) = each(("php-fpm", "phpfpm"), ("pid:04000", "unit:php"))
     var scene = Scene.new(arguments: "--summary --count 2 web=nginx,{pick},{other}")
+    scene.threads = 1
     scene.run_until(4s)
     set_process(4000, "php-fpm", "")
     scene.run_until(12s)

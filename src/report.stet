@@ -6,6 +6,7 @@ import ./breakdown { Breakdown }
 import ./forecast
 import ./sampler { Sample }
 import ./selection { Selection, Top }
+import ./services { Service }
 import ./summary { Summary }
 import ./verdict { Cpus, Verdict }
 import ./watch { Watch }
@@ -148,18 +149,36 @@ fn forecasts(labels: [Text], selection: Selection, watch: Watch, span: Span) -> 
   unicode.format_table(rows, [:left, :right, :right, :right, :right, :right, :right])
 }
 
-// Says what the watch couldn't see, so that a zero isn't taken for an idle service.
-fn blind_spots(labels: [Text], watch: Watch, sample: Sample) -> Text {
+fn has_match(service: Service, matched: Set<Text>) -> Bool {
+  service.picks.any(pick => matched.has(pick.typed))
+}
+
+// Names each pick that matched nothing, unless they all did, which the service's own note covers.
+fn notes_on_picks(service: Service, matched: Set<Text>, wording: Str) -> Text {
   var notes = ""
-  for at, label in labels {
-    name = printf.replace_control_chars(label)
-    match sample.presence[at] {
-      :present => {}
-      :under_earlier => {
-        notes.add("Note: every process that {name} picks is counted under an earlier service.\n")
-      }
-      :missing => notes.add("Note: no process was found for {name}.\n")
+  if not has_match(service, matched) { return notes }
+
+  name = printf.replace_control_chars(service.label)
+  for pick in service.picks {
+    if matched.has(pick.typed) { continue }
+    notes.add("Note: {wording} for \"{printf.replace_control_chars(pick.typed)}\" in {name}.\n")
+  }
+
+  notes
+}
+
+// Says what the watch couldn't see, so that a zero isn't taken for an idle service.
+fn blind_spots(services: [Service], watch: Watch, sample: Sample) -> Text {
+  var notes = ""
+  for at, service in services {
+    name = printf.replace_control_chars(service.label)
+    if not has_match(service, sample.matched) {
+      notes.add("Note: no process was found for {name}.\n")
+    } else if not sample.has_own[at] {
+      notes.add("Note: every process that {name} picks is counted under an earlier service.\n")
     }
+
+    notes.add(notes_on_picks(service, sample.matched, "no process was found"))
   }
 
   if sample.unreadable > 0 {
@@ -182,20 +201,21 @@ fn blind_spots(labels: [Text], watch: Watch, sample: Sample) -> Text {
 
 pub fn render(
   time: Str,
-  labels: [Text],
+  services: [Service],
   watch: Watch,
   sample: Sample,
   forecast_span: Span,
   cpus: Cpus,
   top: Top?,
 ) -> Text {
-  proved require watch.is_sampled() and labels.size == watch.service_count
+  proved require watch.is_sampled() and services.size == watch.service_count
 
   // The busiest go by the "1 min" column, whatever is forecast.
   claim before Selection.busiest(column, count) {
     column == watch.average(:one_minute) and top == count
   }
 
+  labels = services.map(service => service.label)
   selection = match top {
     some(count) => Selection.busiest(watch.average(:one_minute), count)
     none => Selection.everything(labels.size)
@@ -206,7 +226,7 @@ pub fn render(
     "{heading}\nVerdict for {cpus.with_noun("CPU")}: {watch.verdict(cpus).label}\n",
     contributions(labels, selection, watch),
     forecasts(labels, selection, watch, forecast_span),
-    blind_spots(labels, watch, sample),
+    blind_spots(services, watch, sample),
   ]
 
   sections.filter(section => not section.is_empty()).join("\n") + "\n"
@@ -228,11 +248,15 @@ fn verdict_times(summary: Summary) -> Text {
   unicode.format_table(rows, [:left, :right, :right, :left])
 }
 
-fn summary_notes(labels: [Text], summary: Summary) -> Text {
+fn summary_notes(services: [Service], summary: Summary) -> Text {
   var notes = ""
-  for at, label in labels {
-    if summary.totals[at].was_present { continue }
-    notes.add("Note: no process was ever counted for {printf.replace_control_chars(label)}.\n")
+  for at, service in services {
+    if not summary.totals[at].was_present {
+      name = printf.replace_control_chars(service.label)
+      notes.add("Note: no process was ever counted for {name}.\n")
+    }
+
+    notes.add(notes_on_picks(service, summary.matched, "no process was ever found"))
   }
 
   if summary.estimated > 0 {
@@ -248,11 +272,12 @@ fn summary_notes(labels: [Text], summary: Summary) -> Text {
   notes
 }
 
-pub fn render_summary(labels: [Text], summary: Summary) -> Text {
-  proved require labels.size == summary.totals.size
+pub fn render_summary(services: [Service], summary: Summary) -> Text {
+  proved require services.size == summary.totals.size
 
   peak = summary.peak else return "Summary: no sample was taken.\n"
   var rows: List<List<Text>> = [["Service", "Threads", "mean", "peak"]]
+  labels = services.map(service => service.label)
   every_service = Selection.everything(labels.size)
   rows.append(breakdown_rows(labels, every_service, [summary.mean(), peak.column]))
   sections: List<Text> = [
@@ -260,7 +285,7 @@ pub fn render_summary(labels: [Text], summary: Summary) -> Text {
     unicode.format_table(rows, [:left, :left, :right, :right]),
     "The 1 min figure peaked at {peak.time}.\n",
     verdict_times(summary),
-    summary_notes(labels, summary),
+    summary_notes(services, summary),
   ]
 
   sections.filter(section => not section.is_empty()).join("\n")

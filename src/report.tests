@@ -121,7 +121,7 @@ test "--top prints the busiest services' own lines, keeps the rest of a report, 
   top: FewServices,
   span: Span,
 ) {
-  labels: List<Text> = ["a", "b", "c", "d"]
+  named = services.parse(["a", "b", "c,e", "d"])
   var kernel = Kernel {}
   var watch = Watch.new(4, kernel.figures())
   for look in looks.first_items(8) {
@@ -131,9 +131,9 @@ test "--top prints the busiest services' own lines, keeps the rest of a report, 
       look.seen.map(seen => Count { runnable: seen?.0 else 0, uninterruptible: seen?.1 else 0 })
     watch.record(1, kernel.figures(), counts)
 
-    sample = Sample { counts, presence: [:missing, :present, :under_earlier, :missing] }
-    whole = sections_of(render("now", labels, watch, sample, span, 4, none))
-    printed = sections_of(render("now", labels, watch, sample, span, 4, top))
+    sample = Sample { counts, has_own: [false, true, false, false], matched: Set.of(["b", "c"]) }
+    whole = sections_of(render("now", named, watch, sample, span, 4, none))
+    printed = sections_of(render("now", named, watch, sample, span, 4, top))
     expect printed == cut_down(whole, top)
 
     rows = printed[1][1..printed[1].size - 1].map(line => numbers(line, 5))

@@ -6,12 +6,15 @@ import ./pace { Pace }
 import ./proc { Stat, State }
 import ./services { Processes, Roster, Service }
 
-// Whether a service has a process of its own, or else picks any that went to an earlier service.
-pub type Presence = present | under_earlier | missing
-
-// `counts` and `presence` have an item for each service. `unreadable` is how many processes
-// couldn't be read, any of which may belong to a service.
-pub data Sample { counts: List<Count>, presence: List<Presence>, unreadable: Size = 0 }
+// `counts` has an item for each service, and `has_own` says whether any process went to it.
+// `matched` has each pick, as typed, that matched a process, whichever service that went to.
+// `unreadable` is how many processes couldn't be read, any of which may belong to a service.
+pub data Sample {
+  counts: List<Count>,
+  has_own: List<Bool>,
+  matched: Set<Text> = Set(),
+  unreadable: Size = 0,
+}
 
 fn add_threads(count: Count, states: [State]) -> Count {
   require max(count.runnable, count.uninterruptible) + states.size <= max_threads
@@ -89,32 +92,50 @@ fn read_processes() -> (Processes, Size) {
 
 pub fn enroll(take chosen: List<Service>) -> Roster { Roster.new(chosen, read_processes().0) }
 
-// Records that the process was found, for its owner and for each later service that picks it.
-fn mark_found(
-  edit presence: [Presence],
+// Whether `matched` has every pick that matches the process.
+spec fn has_picks_of(
+  matched: Set<Text>,
+  roster: Roster,
+  process: Stat,
+  units: [Text],
+  processes: Processes,
+) -> Bool {
+  every service in roster.services {
+    every pick in service.picks {
+      not roster.is_picked(process, units, pick, processes) or matched.has(pick.typed)
+    }
+  }
+}
+
+// Records that the process was found, for its owner and for each pick that matches it.
+fn Sample.mark_found(
+  edit self,
   roster: Roster,
   owner: Size,
   process: Stat,
   units: [Text],
   processes: Processes,
 ) {
-  require presence.size == roster.services.size and owner < presence.size
+  require owner < @has_own.size
 
-  claim every at, was in old presence {
-    presence[at]
-      == if at == owner {
-        Presence.present
-      } else if at > owner and was is :missing and roster.picks(at, process, units, processes) {
-        Presence.under_earlier
-      } else {
-        was
+  claim @counts == old @counts and @has_own.size == (old @has_own).size
+  claim every at, had in old @has_own { @has_own[at] == (had or at == owner) }
+  claim has_picks_of(@matched, roster, process, units, processes)
+  claim every typed in old @matched { @matched.has(typed) }
+  claim every typed in @matched {
+    (old @matched).has(typed) or any service in roster.services {
+      any pick in service.picks {
+        pick.typed == typed and roster.is_picked(process, units, pick, processes)
       }
+    }
   }
 
-  presence[owner] = :present
-  for at in owner + 1..presence.size {
-    if presence[at] is :missing and roster.picks(at, process, units, processes) {
-      presence[at] = :under_earlier
+  @has_own[owner] = true
+  for service in roster.services {
+    for pick in service.picks {
+      if not @matched.has(pick.typed) and roster.is_picked(process, units, pick, processes) {
+        @matched.add(pick.typed)
+      }
     }
   }
 }
@@ -126,7 +147,7 @@ fn Sample.add_process(
   processes: Processes,
   edit pace: Pace,
 ) {
-  claim @counts.size == (old @counts).size and @presence.size == (old @presence).size
+  claim @counts.size == (old @counts).size and @has_own.size == (old @has_own).size
 
   // It asks who owns the process, and reads its threads if anyone does.
   claim if succeeds {
@@ -166,20 +187,16 @@ fn Sample.add_process(
   claim @counts.sum(count => count.uninterruptible)
     == (old @counts).sum(count => count.uninterruptible) + threads_read(:uninterruptible)
 
-  // A service that picks it by name or id isn't left missing, whatever else can't be read.
-  claim every at, was in old @presence {
-    if was is not :missing
-        or (at < roster.services.size and roster.picks(at, process, [], processes)) {
-      @presence[at] is not :missing
-    }
-  }
+  // A pick that matches it by name or id isn't left out, whatever else can't be read.
+  claim has_picks_of(@matched, roster, process, [], processes)
+  claim every typed in old @matched { @matched.has(typed) }
 
   var units = List<Text>()
   if roster.needs_units() {
     units = proc.units(process.id) catch e {
       // Its threads can't be given to anyone, but a service that picks it anyway isn't missing.
       if roster.owner(process, [], processes) is some(first) {
-        mark_found(edit @presence, roster, first, process, [], processes)
+        @mark_found(roster, first, process, [], processes)
       }
 
       fail e
@@ -187,7 +204,7 @@ fn Sample.add_process(
   }
 
   owner = roster.owner(process, units, processes) else return
-  mark_found(edit @presence, roster, owner, process, units, processes)
+  @mark_found(roster, owner, process, units, processes)
   @counts[owner] = add_threads(@counts[owner], proc.thread_states(process.id, edit pace))
 }
 
@@ -196,16 +213,9 @@ spec fn threads_read(wanted: State) -> Int {
   proc.thread_states.calls.sum(call => (call.result else []).count(state => state == wanted))
 }
 
-// Whether no service that picks the process by name or id is missing.
-spec fn Sample.has_found(self, roster: Roster, process: Stat, processes: Processes) -> Bool {
-  every at in 0..roster.services.size {
-    not roster.picks(at, process, [], processes) or @presence.get(at) != Presence.missing
-  }
-}
-
 pub fn sample(roster: Roster) -> Sample {
   claim if succeeds {
-    result.counts.size == roster.services.size and result.presence.size == roster.services.size
+    result.counts.size == roster.services.size and result.has_own.size == roster.services.size
   }
 
   // Every process is considered, with this roster, apart from this program.
@@ -233,11 +243,11 @@ pub fn sample(roster: Roster) -> Sample {
       and result.counts.sum(count => count.uninterruptible) == threads_read(:uninterruptible)
   }
 
-  // No service is missing if it picks, by name or id, a process that was read.
+  // No pick is left out if it matches, by name or id, a process that was read.
   claim if succeeds {
     any read_processes returned found {
       every id, process in found.0 {
-        Process.pid returned id or result.has_found(roster, process, found.0)
+        Process.pid returned id or has_picks_of(result.matched, roster, process, [], found.0)
       }
     }
   }
@@ -249,7 +259,7 @@ pub fn sample(roster: Roster) -> Sample {
   (processes, unreadable) = read_processes()
   var seen = Sample {
     counts: List.filled(roster.services.size, Count {}),
-    presence: List.filled(roster.services.size, Presence.missing),
+    has_own: List.filled(roster.services.size, false),
     unreadable,
   }
 
@@ -263,7 +273,9 @@ pub fn sample(roster: Roster) -> Sample {
     }
 
     invariant every done, other in processes {
-      _rest.has(done) or Process.pid returned done or seen.has_found(roster, other, processes)
+      _rest.has(done)
+        or Process.pid returned done
+        or has_picks_of(seen.matched, roster, other, [], processes)
     }
 
     invariant seen.counts.sum(count => count.runnable) == threads_read(:runnable)

@@ -17,7 +17,8 @@ test "threads are added up across a service's processes" {
   run(400, "other", "RD")
   expect sample_of(["exams", "web", "mail"]) == Sample {
     counts: [Count { runnable: 2, uninterruptible: 3 }, Count {}, Count {}],
-    presence: [:present, :present, :missing],
+    has_own: [true, true, false],
+    matched: Set.of(["exams", "web"]),
   }
 }
 
@@ -36,8 +37,12 @@ test "a process that can't be read is reported, and the others still count" {
   run(100, "exams", "R")
   run(200, "exams", "D")
   Fs.denied = [each("/proc/100/stat", "/proc/100/task", "/proc/100/task/100/stat")]
-  expect sample_of(["exams"])
-    == Sample { counts: [Count { uninterruptible: 1 }], presence: [:present], unreadable: 1 }
+  expect sample_of(["exams"]) == Sample {
+    counts: [Count { uninterruptible: 1 }],
+    has_own: [true],
+    matched: Set.of(["exams"]),
+    unreadable: 1,
+  }
 }
 
 test "a process or a thread that ends during the sample is left out" {
@@ -46,8 +51,11 @@ test "a process or a thread that ends during the sample is left out" {
   Fs.files.swap_remove("/proc/100/stat")
   Fs.files.swap_remove("/proc/200/task/201/stat")
   Fs.files["/proc/200/task/201/comm"] = []
-  expect sample_of(["exams"])
-    == Sample { counts: [Count { uninterruptible: 1 }], presence: [:present] }
+  expect sample_of(["exams"]) == Sample {
+    counts: [Count { uninterruptible: 1 }],
+    has_own: [true],
+    matched: Set.of(["exams"]),
+  }
 }
 
 test "a unit picks the processes inside it, whatever their names" {
@@ -120,18 +128,16 @@ test "it agrees with a plain count, however the picks overlap" (
 ) {
   var expected = Sample {
     counts: List.filled(chosen.size, Count {}),
-    presence: List.filled(chosen.size, Presence.missing),
+    has_own: List.filled(chosen.size, false),
   }
 
   for slot, drawn in machine {
     drawn.install(slot)
     owner =
       chosen.find_where(choices => choices.any(choice => choice.picks(machine, slot))) else continue
-    expected.presence[owner] = :present
-    for at, choices in chosen {
-      if expected.presence[at] is :missing and choices.any(choice => choice.picks(machine, slot)) {
-        expected.presence[at] = :under_earlier
-      }
+    expected.has_own[owner] = true
+    for choice in chosen.flat_map(choices => choices) {
+      if choice.picks(machine, slot) { expected.matched.add(choice.argument()) }
     }
 
     if drawn.is_locked {
@@ -200,7 +206,6 @@ test "a service or a pick is said to have no process just when it matches none" 
   looks: Looks,
   chosen: Chosen,
 ) {
-  labels = List.filled_by(chosen.size, at => "s{at}")
   looks[0].install()
   roster = enroll(services.parse(arguments_for(chosen)))
   var watch = Watch.new(chosen.size, [0, 0, 0]), summary = Summary.new(chosen.size, 4)
@@ -209,11 +214,12 @@ test "a service or a pick is said to have no process just when it matches none" 
     seen = sample(roster)
     watch.record(1, [0, 0, 0], seen.counts)
     summary.record(watch, seen, "now")
-    expect notes_on_services(report.render("now", labels, watch, seen, :one_minute, 4, none))
-      == expected_notes(chosen, [look], is_summary: false)
+    expect notes_on_services(
+      report.render("now", roster.services, watch, seen, :one_minute, 4, none)
+    ) == expected_notes(chosen, [look], is_summary: false)
   }
 
-  expect notes_on_services(report.render_summary(labels, summary))
+  expect notes_on_services(report.render_summary(roster.services, summary))
     == expected_notes(chosen, looks, is_summary: true)
 }
 
@@ -221,8 +227,12 @@ test "a process whose files make no sense is unreadable, and the others still co
   run(100, "exams", "R")
   run(200, "exams", "D")
   Fs.files[each("/proc/100/stat", "/proc/100/task/100/stat")] = each("", "100 (exams) R").bytes
-  expect sample_of(["exams"])
-    == Sample { counts: [Count { uninterruptible: 1 }], presence: [:present], unreadable: 1 }
+  expect sample_of(["exams"]) == Sample {
+    counts: [Count { uninterruptible: 1 }],
+    has_own: [true],
+    matched: Set.of(["exams"]),
+    unreadable: 1,
+  }
 }
 
 // A /proc that goes on changing while it's read, with time counted in calls. The service "exams"

@@ -5,7 +5,10 @@ import ./proc { Stat }
 const kept_name_bytes = 15
 
 // One way to choose processes. `family` is a process along with its descendants.
-pub type Pick = name(Text) | name_prefix(Text) | family(Int) | unit(Text)
+pub type Target = name(Text) | name_prefix(Text) | family(Int) | unit(Text)
+
+// Picks that were typed alike match the same processes, whichever service they're in.
+pub data Pick { typed: Text, target: Target }
 
 pub data Service { label: Text, picks: List<Pick> }
 
@@ -22,7 +25,7 @@ BadService is Shown {
   fn text(self) -> LogLine { "{@argument}: {@problem.message}" }
 }
 
-fn parse_pick(text: Str) -> Pick {
+fn parse_target(text: Str) -> Target {
   if text.is_empty() { fail Problem.blank }
   if text.strip_prefix("pid:") is some(digits) {
     id = digits.to_int() else fail Problem.bad_id
@@ -42,7 +45,11 @@ fn parse_pick(text: Str) -> Pick {
 fn parse_service(argument: Str) -> Service {
   (label, picks) = argument.cut('=')
   if label.is_blank() { fail Problem.blank }
-  Service { label, picks: (picks else argument).split(',').map(text => parse_pick(text)) }
+  Service {
+    label,
+    picks: (picks else argument).split(',')
+      .map(typed => Pick { typed, target: parse_target(typed) }),
+  }
 }
 
 pub fn parse(arguments: [Text]) -> List<Service> {
@@ -70,7 +77,7 @@ pub fn Roster.new(take services: List<Service>, processes: Processes) -> Roster 
   var start_times = Map<Int, u64>()
   for service in services {
     for pick in service.picks {
-      :family(id) = pick else continue
+      :family(id) = pick.target else continue
       process = processes.get(id)
         else fail BadService { argument: "pid:{id}", problem: :no_such_process }
       start_times[id] = process.started
@@ -97,8 +104,14 @@ fn is_cut_to(name: [u8], kept: [u8]) -> Bool {
   kept.size == kept_name_bytes and name.starts_with(kept)
 }
 
-fn Roster.is_picked(self, process: Stat, units: [Text], pick: Pick, processes: Processes) -> Bool {
-  match pick {
+pub fn Roster.is_picked(
+  self,
+  process: Stat,
+  units: [Text],
+  pick: Pick,
+  processes: Processes,
+) -> Bool {
+  match pick.target {
     :name(name) => process.name == name.bytes or is_cut_to(name, process.name)
     :name_prefix(start) => process.name.starts_with(start) or is_cut_to(start, process.name)
     :family(head) => @is_in_family(process, head, processes)
@@ -107,12 +120,7 @@ fn Roster.is_picked(self, process: Stat, units: [Text], pick: Pick, processes: P
 }
 
 pub fn Roster.needs_units(self) -> Bool {
-  @services.any(service => service.picks.any(pick => pick is :unit(_)))
-}
-
-// Whether the service at this position picks the process, even if an earlier one does too.
-pub fn Roster.picks(self, at: Size, process: Stat, units: [Text], processes: Processes) -> Bool {
-  @services[at].picks.any(pick => @is_picked(process, units, pick, processes))
+  @services.any(service => service.picks.any(pick => pick.target is :unit(_)))
 }
 
 // Returns the position of the first service that picks the process, so that none is counted twice.

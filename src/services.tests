@@ -14,8 +14,14 @@ fn roster_of(arguments: [Text], stats: [Stat]) -> Roster {
 
 test "a service has a label and picks" {
   expect parse(["nginx", "exams=php*,pid:7"]) == [
-    Service { label: "nginx", picks: [:name("nginx")] },
-    Service { label: "exams", picks: [:name_prefix("php"), :family(7)] },
+    Service { label: "nginx", picks: [Pick { typed: "nginx", target: :name("nginx") }] },
+    Service {
+      label: "exams",
+      picks: [
+        Pick { typed: "php*", target: :name_prefix("php") },
+        Pick { typed: "pid:7", target: :family(7) },
+      ],
+    },
   ]
 }
 

@@ -33,11 +33,13 @@ pub data Entry { time: Text, column: Breakdown, verdict: Verdict }
 
 // `totals` has an item for each service, and `tallies` for each Verdict. `estimated` and
 // `incomplete` count the samples with an estimate, and with a process that couldn't be read.
+// `matched` has each pick that matched in any sample.
 // For proofs, `snapshots` and `entries` have an item for every sample.
 pub type Summary {
   pub readonly cpus: Cpus,
   pub readonly totals: List<Total>,
   pub readonly tallies: List<Tally>,
+  pub readonly matched: Set<Text> = Set(),
   pub readonly peak: Peak? = none,
   pub readonly updates: Size = 0,
   pub readonly missed: Size = 0,
@@ -99,18 +101,22 @@ pub fn Summary.record(edit self, watch: Watch, sample: Sample, time: Str) {
   spec entry = Entry { time, column: watch.average(:one_minute), verdict: watch.verdict(old @cpus) }
   claim @entries == old @entries + [entry]
   claim @snapshots == old @snapshots + [watch.latest()] and @updates == watch.updates
+  claim every typed: Text {
+    @matched.has(typed) == ((old @matched).has(typed) or sample.matched.has(typed))
+  }
 
   latest = watch.latest()
   for at, edit total in @totals {
     total.runnable += latest.counts[at].runnable
     total.uninterruptible += latest.counts[at].uninterruptible
-    if sample.presence[at] is :present { total.was_present = true }
+    if sample.has_own[at] { total.was_present = true }
   }
 
   column = watch.average(:one_minute)
   if @peak.map(peak => column.total > peak.column.total) else true { @peak = Peak { time, column } }
 
   @tallies[Int(watch.verdict(@cpus))].add(watch.updates, time)
+  @matched.add_all(sample.matched)
   if latest.is_estimate { @estimated += 1 }
   if sample.unreadable > 0 { @incomplete += 1 }
   @machine_total += latest.machine

@@ -1,17 +1,10 @@
 import ./average { Figures, max_threads }
 import ./ledger { Count }
-import ./sampler { Presence }
 
 type Few = Int where 0 <= it <= 3
 
 // One or more updates. The numbers are small, so that there are ties and every verdict comes up.
-data Step {
-  skipped: Few?,
-  is_late: Bool,
-  load: Few,
-  seen: [(Few, Few, Presence); 2],
-  unreadable: Few,
-}
+data Step { skipped: Few?, is_late: Bool, load: Few, seen: [(Few, Few, Bool); 2], unreadable: Few }
 
 // What a report of one sample would show.
 data Shown { time: Text, verdict: Verdict, now: Breakdown, average: Breakdown }
@@ -30,7 +23,7 @@ fn play(steps: [Step], cpus: Cpus) -> (Summary, List<Shown?>) {
 
     sample = Sample {
       counts: step.seen.map(((r, d, _)) => Count { runnable: r, uninterruptible: d }),
-      presence: step.seen.map(((_, _, presence)) => presence),
+      has_own: step.seen.map(((_, _, has_own)) => has_own),
       unreadable: step.unreadable,
     }
 
@@ -106,7 +99,7 @@ test "it counts samples for its notes, and not processes or reports" (steps: Lis
   expect summary.estimated == sampled.count(step => step.is_late)
   expect summary.incomplete == sampled.count(step => step.unreadable > 0)
   for at, total in summary.totals {
-    expect total.was_present == sampled.any(step => step.seen[at].2 is :present)
+    expect total.was_present == sampled.any(step => step.seen[at].2)
   }
 }
 
