@@ -1601,6 +1601,24 @@ test "a report notes the picks that match nothing now, and a summary those that 
   })
 }
 
+test "a zombie is no process, unless it has a living thread" with scenarios {
+  on_machine(() => {
+    (states, is_dead) = each(("Z", true), ("ZS", false))
+    set_process(2000, "mysqld", states)
+    service = each("mysqld", "pid:2000")
+    var scene = Scene.new(arguments: "--summary --count 1 {service}")
+    scene.run_until(6s)
+    expect scene.tool.wait_for_exit(1s) == 0
+    expect row(scene.tool, "{service} runnable") == "0.00 0.00"
+    if is_dead {
+      expect notes(scene.tool) == [["no process was found for {service}."]]
+      expect summary_notes(scene.tool) == ["no process was ever counted for {service}."]
+    } else {
+      expect not scene.tool.stdout().contains("Note:")
+    }
+  })
+}
+
 // Adds cron and mail, which only sleep.
 fn four_services(arguments: Str) -> Scene {
   set_process(3000, "cron", "S")
