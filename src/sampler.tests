@@ -73,7 +73,7 @@ test "a unit picks the processes inside it, whatever their names" {
 }
 
 type Name = php | php_fpm | db
-type Letter = r | d | s | i | t | z
+type Letter = r | d | s | i | t | z | x
 type Slot = Int where 0 <= it < 5
 type Choice = name(Name) | starts_with_php | family(Slot) | unit(Name)
 type Letters = List<Letter> where 1 <= it.size <= 6
@@ -93,6 +93,12 @@ fn Drawn.install(self, slot: Slot) {
   Fake { id, name: @name.name, states, parent }.install(edit Fs.files)
   Fs.files["/proc/{id}/cgroup"] = "0::/system.slice/{@unit.name}.service\n".bytes
   if @is_locked { Fs.denied.push("/proc/{id}/task") }
+}
+
+// If its threads can't be read, any but the first has to be taken as living.
+fn Drawn.is_living(self, has_hidden_unit: Bool = false) -> Bool {
+  is_read = not @is_locked and not has_hidden_unit
+  @threads.any(letter => letter is not :z | :x) or (not is_read and @threads.size > 1)
 }
 
 fn Choice.argument(self) -> Text {
@@ -135,9 +141,11 @@ test "it agrees with a plain count, however the picks overlap" (
     drawn.install(slot)
     owner =
       chosen.find_where(choices => choices.any(choice => choice.picks(machine, slot))) else continue
-    expected.has_own[owner] = true
+    if drawn.is_living() { expected.has_own[owner] = true }
     for choice in chosen.flat_map(choices => choices) {
-      if choice.picks(machine, slot) { expected.matched.add(choice.argument()) }
+      if drawn.is_living() and choice.picks(machine, slot) {
+        expected.matched.add(choice.argument())
+      }
     }
 
     if drawn.is_locked {
@@ -163,12 +171,16 @@ fn Look.install(self) {
   }
 }
 
-fn Look.finds(self, choice: Choice, slot: Slot) -> Bool {
-  choice.picks(@machine, slot) and not (@has_hidden_unit[slot] and choice is :unit(_))
+fn Look.finds(self, chosen: Chosen, choice: Choice, slot: Slot) -> Bool {
+  needs_units = chosen.any(choices => choices.any(other => other is :unit(_)))
+  is_hidden = needs_units and @has_hidden_unit[slot]
+  @machine[slot].is_living(is_hidden)
+    and choice.picks(@machine, slot)
+    and not (is_hidden and choice is :unit(_))
 }
 
 fn Look.owner(self, chosen: Chosen, slot: Slot) -> Size? {
-  chosen.find_where(choices => choices.any(choice => @finds(choice, slot)))
+  chosen.find_where(choices => choices.any(choice => @finds(chosen, choice, slot)))
 }
 
 // The notes on the services that a report should have for its one look, or a summary for them all.
@@ -178,8 +190,9 @@ fn expected_notes(chosen: Chosen, looks: [Look], is_summary: Bool) -> List<Text>
   var notes = List<Text>()
   for at, choices in chosen {
     has_own = looks.any(look => slots.any(slot => look.owner(chosen, slot) == at))
-    idle =
-      choices.filter(choice => not looks.any(look => slots.any(slot => look.finds(choice, slot))))
+    idle = choices.filter(
+      choice => not looks.any(look => slots.any(slot => look.finds(chosen, choice, slot)))
+    )
     if is_summary and not has_own {
       notes.push("Note: no process was ever counted for s{at}.")
     } else if idle == choices {
