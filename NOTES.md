@@ -14,7 +14,7 @@
 8. Watching changes nothing on the machine, and a process that ends or can't be read doesn't end the watch.
 9. If the machine has had the same number of active threads for 30 seconds, or since watching began, its "now" and "last 30s" show that number, or the report says that they're estimates.
 10. A program that's held up at every update still goes on reporting, so long as rule 7 lets it.
-11. No service or pick is said to have no process when it matches one that was read, other than whyload itself.
+11. No service or pick is said to have no process when it matches a living one that was read, other than whyload itself.
 12. A summary's six times add up to its length, and each of its columns adds up to the machine's load, exactly.
 13. For the same watch, the summary is the same whatever `--every` is, and agrees with the reports of `--every 5s`.
 14. Memory doesn't grow with the length of the watch.
@@ -42,6 +42,7 @@
 - The notes on a service's picks come in the order typed, after its own note and before the next service's. A pick that's typed twice gets two. Control characters are replaced, as in a label.
 - If any service is picked by unit, a process whose control group can't be read counts as unreadable. The notes treat it as in no unit, so a service that picks it by name or `pid:` isn't called missing.
 - A service with no process is reported as idle, with a note, and is picked up when one appears. A `pid:` that doesn't exist at the start is refused.
+- For the notes, a zombie whose threads have all ended is no process, though its `pid:` is accepted. If it has other threads that can't be read, they're taken to be living.
 - A `pid:` doesn't carry over to a later process with the same id.
 - The kernel keeps 15 bytes of a name, so longer names that start alike match the same processes.
 - The program never counts its own threads toward a service.

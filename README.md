@@ -26,7 +26,7 @@ Linux's load average is a fading average of the threads that are runnable or in 
 Here most of the load is the database waiting, and only a few threads want a CPU.
 
 ## Choosing services
-Each argument is one service, written `[LABEL=]PICK[,PICK...]`. A process belongs to the first service that picks it. If a service has none of its own, a note says whether its processes are all counted under an earlier service, or none was found. If only some of its picks match a process, a note names each of the others as you typed it, so that a mistyped one doesn't go unnoticed. A pick matches even if the process went to an earlier service.
+Each argument is one service, written `[LABEL=]PICK[,PICK...]`. A process belongs to the first service that picks it. If a service has none of its own, a note says whether its processes are all counted under an earlier service, or none was found. If only some of its picks match a process, a note names each of the others as you typed it, so that a mistyped one doesn't go unnoticed. A pick matches even if the process went to an earlier service. For these notes and the summary's, a zombie whose threads have all ended is no process.
 
 | Pick | Processes |
 |-|-|
@@ -116,7 +116,7 @@ The proofs start from what was read out of /proc, and end at the numbers for a r
 **Sampling**
 - Only the states R and D count as load. In a sample, no process has its threads read twice, each thread that was found for it is read once, and the services' counts add up to exactly the R and D threads that were read.
 - Every process that could be read is considered, apart from this program. Its threads are added to the first service that picks it, and to no other. Whether a pick matches a process is only tested, and so is keeping each count with its service until the sample is finished.
-- A pick by name or `pid:` is always marked as found if it matches a process that was read, other than this program. The same for `unit:`, that a pick which matches nothing isn't marked, and which notes are printed, are only tested.
+- A pick by name or `pid:` is always marked as found if it matches a process that was read, other than this program, and that process or any of its threads was seen living. A zombie with no other thread marks nothing. The same for `unit:`, that a pick which matches nothing isn't marked, and which notes are printed, are only tested.
 - A process that ends or can't be read doesn't make a sample fail. That short-lived processes and threads are read before they end is only tested.
 - The program writes no file, runs no other program, sends no signal to another process and uses no network.
 

@@ -19,7 +19,14 @@ pub fn Kernel.figures(self) -> Figures {
   [displayed(@averages[0]), displayed(@averages[1]), displayed(@averages[2])]
 }
 
-pub fn stat_line(id: Int, name: Str, letter: Str, parent: Int = 1, started: Int = 100, threads: Size = 1) -> Text {
+pub fn stat_line(
+  id: Int,
+  name: Str,
+  letter: Str,
+  parent: Int = 1,
+  started: Int = 100,
+  threads: Size = 1,
+) -> Text {
   "{id} ({name}) {letter} {parent} 7 7 0 -1 4194304 9 0 0 0 0 0 0 0 20 0 {threads} 0 {started} 3133440 389\n"
 }
 

@@ -5,20 +5,29 @@ import ./average { Figure, Figures, Load, max_threads }
 import ./pace { Pace }
 import ./verdict { Cpus }
 
-// `resting` is every state that isn't load: asleep, idle, stopped, traced, parked or dead.
-pub type State = runnable | uninterruptible | resting
+// `resting` is every living state that isn't load: asleep, idle, stopped, traced or parked.
+pub type State = runnable | uninterruptible | resting | ended
 
 // What a process's or a thread's stat file says. `id` and `started` together identify a process,
 // even after the id has been given to another. A name is whatever bytes the process chose.
-pub data Stat { id: Int, name: List<u8>, state: State, parent: Int, started: u64 }
+// `threads` is how many its process has, including any that have ended but aren't yet reaped.
+pub data Stat { id: Int, name: List<u8>, state: State, parent: Int, started: u64, threads: Int = 1 }
+
+// A process looks like a zombie once its first thread has ended, though others may live on.
+// `states` has those that could be read, and any other that it had is taken to be living.
+pub fn Stat.is_living(self, states: [State]) -> Bool {
+  @state is not :ended or states.any(state => state is not :ended) or @threads > max(states.size, 1)
+}
 
 fn state_of(letter: u8) -> State {
   claim (result == :runnable) == (letter == 'R')
   claim (result == :uninterruptible) == (letter == 'D')
+  claim (result == :ended) == (letter == 'Z' or letter == 'X')
 
   match letter {
     'R' => :runnable
     'D' => :uninterruptible
+    'Z' | 'X' => :ended
     else => :resting
   }
 }
@@ -35,6 +44,7 @@ fn parse_stat(contents: [u8]) -> Stat? {
     state: state_of(letter),
     parent: try parent.to_int(),
     started: try (try fields.get(19)).to_u64(),
+    threads: try (try fields.get(17)).to_int(),
   }
 }
 

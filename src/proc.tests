@@ -47,8 +47,14 @@ test "each thread has its own state, even if the first has ended" {
   expect process_ids() == [10]
   var pace = Pace.new(1)
   oldest_first = thread_states(10, edit pace).reversed()
-  expect oldest_first[..3] == [:resting, :runnable, :uninterruptible]
-  expect oldest_first[3..] == List.filled(6, State.resting)
+  expect oldest_first[..3] == [:ended, :runnable, :uninterruptible]
+  expect oldest_first[3..] == [:resting, :resting, :resting, :resting, :ended, :resting]
+}
+
+test "a zombie is living if another thread was, even one that ended before it could be read" {
+  zombie = parse_stat(stat_line(10, "exams", "Z", threads: 2)) else panic("it's a stat line")
+  expect zombie.is_living([:ended, :resting]) and zombie.is_living([:ended])
+  expect not zombie.is_living([:ended, :ended])
 }
 
 test "the newest threads come first, even after the ids have wrapped around" {

@@ -8,6 +8,7 @@ import ./services { Processes, Roster, Service }
 
 // `counts` has an item for each service, and `has_own` says whether any process went to it.
 // `matched` has each pick, as typed, that matched a process, whichever service that went to.
+// Neither counts a zombie whose threads have all ended.
 // `unreadable` is how many processes couldn't be read, any of which may belong to a service.
 pub data Sample {
   counts: List<Count>,
@@ -29,7 +30,7 @@ fn add_threads(count: Count, states: [State]) -> Count {
     match state {
       :runnable => sum.runnable += 1
       :uninterruptible => sum.uninterruptible += 1
-      :resting => {}
+      :resting | :ended => {}
     }
   }
 
@@ -187,15 +188,20 @@ fn Sample.add_process(
   claim @counts.sum(count => count.uninterruptible)
     == (old @counts).sum(count => count.uninterruptible) + threads_read(:uninterruptible)
 
-  // A pick that matches it by name or id isn't left out, whatever else can't be read.
-  claim has_picks_of(@matched, roster, process, [], processes)
+  // If it's living, a pick that matches it by name or id isn't left out, whatever can't be read.
+  claim if was_seen_living(process) { has_picks_of(@matched, roster, process, [], processes) }
   claim every typed in old @matched { @matched.has(typed) }
+
+  // A zombie with no other thread is no process.
+  claim if process.threads <= 1 and not was_seen_living(process) {
+    @matched == old @matched and @has_own == old @has_own
+  }
 
   var units = List<Text>()
   if roster.needs_units() {
     units = proc.units(process.id) catch e {
       // Its threads can't be given to anyone, but a service that picks it anyway isn't missing.
-      if roster.owner(process, [], processes) is some(first) {
+      if roster.owner(process, [], processes) is some(first) and process.is_living([]) {
         @mark_found(roster, first, process, [], processes)
       }
 
@@ -204,13 +210,25 @@ fn Sample.add_process(
   }
 
   owner = roster.owner(process, units, processes) else return
-  @mark_found(roster, owner, process, units, processes)
-  @counts[owner] = add_threads(@counts[owner], proc.thread_states(process.id, edit pace))
+  states = proc.thread_states(process.id, edit pace) catch e {
+    if process.is_living([]) { @mark_found(roster, owner, process, units, processes) }
+    fail e
+  }
+
+  if process.is_living(states) { @mark_found(roster, owner, process, units, processes) }
+  @counts[owner] = add_threads(@counts[owner], states)
 }
 
 // How many of the threads that have been read so far were in this state.
 spec fn threads_read(wanted: State) -> Int {
   proc.thread_states.calls.sum(call => (call.result else []).count(state => state == wanted))
+}
+
+// Whether the process, or any of its threads that have been read so far, hadn't ended.
+spec fn was_seen_living(process: Stat) -> Bool {
+  process.state is not :ended or any proc.thread_states(id, _) returned states {
+    id == process.id and states.any(state => state is not :ended)
+  }
 }
 
 pub fn sample(roster: Roster) -> Sample {
@@ -243,11 +261,13 @@ pub fn sample(roster: Roster) -> Sample {
       and result.counts.sum(count => count.uninterruptible) == threads_read(:uninterruptible)
   }
 
-  // No pick is left out if it matches, by name or id, a process that was read.
+  // No pick is left out if it matches, by name or id, a living process that was read.
   claim if succeeds {
     any read_processes returned found {
       every id, process in found.0 {
-        Process.pid returned id or has_picks_of(result.matched, roster, process, [], found.0)
+        Process.pid returned id
+          or not was_seen_living(process)
+          or has_picks_of(result.matched, roster, process, [], found.0)
       }
     }
   }
@@ -275,6 +295,7 @@ pub fn sample(roster: Roster) -> Sample {
     invariant every done, other in processes {
       _rest.has(done)
         or Process.pid returned done
+        or not was_seen_living(other)
         or has_picks_of(seen.matched, roster, other, [], processes)
     }
 
