@@ -99,7 +99,9 @@ With `--summary`, one summary follows the reports when the watch ends by `--coun
 - **longest** is the verdict's longest unbroken spell, the earliest on a tie, and **from** is when it began. A missed sample breaks a spell.
 - **Notes** name each service that never had a process of its own, and each pick that never matched though another of its service's did. They also count the samples that had an estimate, or a process that couldn't be read.
 
-If there was no sample, it says just that. A watch that fails, or whose output is closed, has no summary. Ctrl-C goes to a whole pipeline, so to keep a copy, use `| tee -i exam.log` or `> exam.log`.
+If there was no sample, it says just that. A watch that fails, or whose output is closed, has no summary.
+
+**For a long watch, use `> exam.log`,** and follow it with `tail -f exam.log` in another terminal. If the terminal closes, as when an SSH connection drops, the hangup ends every program in a pipeline. So with `| tee exam.log`, even with `-i`, nothing is left to write the summary to the log.
 
 ## Limits
 - A sample's threads may be read up to 5 seconds after the report's time, with no note. One that ends any later, after a pause or on an overloaded machine, is still used, but is an estimate in the notes, the verdict and the summary. It can show load that began long after the report's time.

@@ -32,6 +32,19 @@ def ends_by(stop):
     assert tool.wait() == -stop
 
 
+def keeps_the_summary_in_a_file_if_the_terminal_closes():
+    # Opening the terminal makes it the new session's own.
+    window, terminal = os.openpty()
+    open("exam.log", "w").close()
+    line = f'exec "$PROGRAM" --summary web < {os.ttyname(terminal)} > exam.log'
+    tool = subprocess.Popen(line, shell=True, start_new_session=True)
+    while tool.poll() is None and "Verdict for" not in open("exam.log").read():
+        time.sleep(0.1)
+    os.close(window)
+    assert tool.wait(timeout=30) == -signal.SIGHUP
+    assert open("exam.log").read().count("Summary of") == 1
+
+
 def ends_quietly_if_the_reader_leaves():
     tool = start("web")
     read_until(tool, "Load is")
@@ -62,8 +75,13 @@ def ends_though_nobody_reads():
     assert stuck_in_a_report().wait(timeout=30) == -signal.SIGTERM
 
 
-with ThreadPoolExecutor(6) as pool:
+with ThreadPoolExecutor(7) as pool:
     checks = [pool.submit(ends_by, stop) for stop in stops]
-    others = [ends_quietly_if_the_reader_leaves, waits_for_a_slow_reader, ends_though_nobody_reads]
+    others = [
+        keeps_the_summary_in_a_file_if_the_terminal_closes,
+        ends_quietly_if_the_reader_leaves,
+        waits_for_a_slow_reader,
+        ends_though_nobody_reads,
+    ]
     for check in checks + [pool.submit(other) for other in others]:
         check.result()
