@@ -1,8 +1,5 @@
 # Notes
 
-## Open question
-- Are two "Other services" rows right for the load that `--top` leaves out? The ticket asks for only the N busiest, but their rows alone wouldn't add up to the machine's load (rule 1, and SPEC.md) once another service has any. So in just those reports, the rest are added together in two rows, one for each state. Putting them in the remainder would call known load unexplained, and the table would no longer agree with the verdict.
-
 ## Rules that must always hold
 1. The contributions, the unknown load and the signed remainder add up to the machine's displayed load, exactly, in hundredths.
 2. Load from before watching began only fades, and is never put down to a service.
@@ -26,7 +23,7 @@
 ## Other rules
 - Threads are sampled once for each of the kernel's updates, just after it. While the figures don't change, updates are timed by the clock instead. A process that starts and ends between two samples is never seen.
 - A sample reads the newest processes and threads first, so that those that serve a single request are still there. One that ends before it's read goes to the remainder, as many do if they last only a millisecond or so.
-- A sample sleeps for 50 µs after about every 50 µs of reading threads, but not between listing a process's threads and reading its eight newest. It doesn't sleep if over 100 threads are runnable as it begins, after its first second, or once a sleep has taken over 50 ms.
+- A sample sleeps for 50 µs after about every 50 µs of reading threads, within README.md's limits, but not between listing a process's threads and reading its eight newest.
 - "Last 30s" is the mean of the samples that were taken in that time, so it rests on fewer at the start and after a pause.
 - Once an update has been missed, as after Ctrl-Z or a full pipe, every later report says how many were.
 - A hold-up is more than 5 seconds between two readings of the figures, from the start of one to the end of the next. The figures are steady if they haven't changed since the start, or didn't change at the last update counted.
@@ -44,7 +41,6 @@
 - A service with no process is reported as idle, with a note, and is picked up when one appears. A `pid:` that doesn't exist at the start is refused.
 - For the notes, a zombie whose threads have all ended is no process, though its `pid:` is accepted. If it has other threads that can't be read, they're taken to be living.
 - A `pid:` doesn't carry over to a later process with the same id.
-- The kernel keeps 15 bytes of a name, so longer names that start alike match the same processes.
 - The program never counts its own threads toward a service.
 - In a container, the load is usually the host's, so processes outside the container are in the remainder.
 - A report's verdict is the first of README.md's five that fits. It goes by the "last 30s" column and the 1-minute figure as displayed, whatever `--forecast` says, and equal isn't above.

@@ -70,6 +70,16 @@ Samples can't settle the future. The ongoing activity errs high when work comes 
 
 If the program is held up for more than 5 seconds, as by Ctrl-Z or a shortage of CPU, the figures can't always tell how many updates it missed. It then either waits for the next update, or estimates the machine's threads, and a note says so for as long as "last 30s" includes the estimate. It waits at most twice in a row, unless it's held up for more than about 30 seconds at a time. **Such an estimate can be far off:** 40 threads can show as 24 or 69, and the remainder, the fading memory and the forecasts are then off too.
 
+## How far off a service's figures can be
+A sample looks at each thread once. Threads that wake during it can queue behind whyload for a CPU, and would be counted as runnable, so it sleeps briefly between reads to let them run. A sample of 1,000 threads then takes about 40 ms.
+
+These were measured against the scheduler's own figures, on 4 CPUs, with services of 100 to 2,000 threads that wake for 20 µs to 1 ms at a time and have a true load of 1 to 2. They aren't guarantees.
+- **A mean over a minute or more** was within 1.00 of the true load, on either side, and usually within 0.30. The error is larger on a virtual machine whose host keeps taking its CPUs away.
+- **"Now" is a single look,** and was anywhere from 0 to 5. "Last 30s" is only six looks, and can be off by 1 or 2, so trust a verdict that lasts over one that doesn't.
+- **Threads that always run or wait** are counted exactly.
+- **A process or a thread that's started for each request** can end before it's read, as many do if they last only a millisecond or so. Their load then goes to the remainder.
+- **It doesn't sleep on an overloaded machine,** where that would make it miss samples, or after a sample's first second, which covers some 25,000 threads. Overloaded means that over 100 threads are runnable, or that it took over 50 ms to get a CPU back. A service that wakes briefly and often can then be given 5 to 15 runnable threads too many, which shows as a negative remainder.
+
 ## The summary
 With `--summary`, one summary follows the reports when the watch ends by `--count`, Ctrl-C, SIGTERM or SIGHUP. The exit status is the same as without it. It covers every sample, whatever `--every` is.
 
@@ -107,6 +117,8 @@ If there was no sample, it says just that. A watch that fails, or whose output i
 - A sample's threads may be read up to 5 seconds after the report's time, with no note. One that ends any later, after a pause or on an overloaded machine, is still used, but is an estimate in the notes, the verdict and the summary. It can show load that began long after the report's time.
 - After a hold-up, "last 30s" may reach back 35 seconds, but only while the report has the note about estimates.
 - A missed update gives the services nothing, so their load then goes to the remainder, as a third to two thirds of it did with 1,000 runnable threads on 4 cores.
+- The verdict doesn't see that a service is confined to fewer CPUs, as by `taskset` or a control group. Its threads can be queuing for those while the verdict is `calm`.
+- The kernel keeps 15 bytes of a process's name, so names that share their first 15 bytes match alike.
 - `unit:` also matches a unit of that name inside a container or a user's session.
 - An orphan leaves its `pid:`, so a daemon that detaches should be picked by name or unit.
 - On a steady machine, a service's first busy sample can come one update early, which moves some load from the remainder to the service until it fades.
@@ -118,8 +130,8 @@ The proofs start from what was read out of /proc, and end at the numbers for a r
 **Sampling**
 - Only the states R and D count as load. In a sample, no process has its threads read twice, each thread that was found for it is read once, and the services' counts add up to exactly the R and D threads that were read.
 - Every process that could be read is considered, apart from this program. Its threads are added to the first service that picks it, and to no other. Whether a pick matches a process is only tested, and so is keeping each count with its service until the sample is finished.
-- A pick by name or `pid:` is always marked as found if it matches a process that was read, other than this program, and that process or any of its threads was seen living. A zombie with no other thread marks nothing. The same for `unit:`, that a pick which matches nothing isn't marked, and which notes are printed, are only tested.
-- A process that ends or can't be read doesn't make a sample fail. That short-lived processes and threads are read before they end is only tested.
+- A pick by name or `pid:` is always marked as found if it matches a process, other than this program, that was seen to be living or to have a living thread. A zombie with no other thread marks nothing. The same for `unit:`, that a pick which matches nothing isn't marked, and which notes are printed, are only tested.
+- A process that ends or can't be read doesn't make a sample fail. That short-lived processes and threads are read before they end is only tested, and so is how little a sample disturbs the threads that it counts.
 - The program writes no file, runs no other program, sends no signal to another process and uses no network.
 
 **Keeping in step**
@@ -161,6 +173,6 @@ The proofs start from what was read out of /proc, and end at the numbers for a r
 - The longest spells, the times of day, the notes, and what happens at a signal are only tested. So is that the printed summary agrees with the printed reports, whatever `--every` is.
 
 ## What's only tested, or checked at run time
-Whole reports are tested against a model of the kernel, and the choice of processes against a plain count on generated machines. test/real_load.py puts real running, sleeping and uninterruptible threads in front of the built program, and test/real_signals.py sends it real signals. That memory doesn't grow with the length of the watch was only measured by hand. Picking by systemd unit, and processes that can't be read, are tested only on a simulated /proc. The notes on what the watch couldn't see are only tested.
+Whole reports are tested against a model of the kernel, and the choice of processes against a plain count on generated machines. test/real_load.py puts real running, sleeping and uninterruptible threads in front of the built program, and test/real_signals.py sends it real signals. slow/real_bursts.py, which is run by hand on an idle machine, compares it with the scheduler's own figures, and watches an overloaded machine. That memory doesn't grow with the length of the watch was only measured by hand. Picking by systemd unit, and processes that can't be read, are tested only on a simulated /proc. The notes on what the watch couldn't see are only tested.
 
 Apart from the forecasts and the fading memory, the program isn't proved never to crash. It checks each sample at run time, and stops if there are more threads than Linux allows (4,194,304). It's also denied every file but /proc and the time zone's, and can't write any.
