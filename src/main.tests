@@ -1386,7 +1386,9 @@ test "wherever it's paused, load is shown within 5 seconds of its time, or with 
       // A report's time is cut down to a whole second.
       if reports[at].rows[0][0] == 0 or busy_since - moment <= 6s { continue }
 
-      including_it = reports[at..].filter(later => later.seconds - reports[at].seconds < 30)
+      // A sample that follows a gap leaves "last 30s" when the start of the gap does.
+      since = reports[at - 1].seconds + 5
+      including_it = [reports[at]] + reports[at + 1..].filter(later => later.seconds - since < 30)
       expect including_it.all(report => report.has_estimate and report.verdict == "unexplained")
       expect summary_notes(scene.tool).any(note => note.contains("were estimated"))
     }
