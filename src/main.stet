@@ -243,7 +243,7 @@ fn exit_code_of(options: Options) -> u8 {
   0
 }
 
-fn main() -> u8 {
+pub fn main() -> u8 {
   options = cli.read<Options>("whyload") catch e { return cli.report(e) }
   if not options.summary { return exit_code_of(options) }
 

@@ -3,39 +3,8 @@ import sim
 import time
 import unix { SignalKind }
 import server/scenarios { CommandResult, HostProcess, main_host, run_command, start_command, wait }
-import ./helpers { Fake, Kernel }
-
-fn on_machine(scene: fn()) {
-  scenarios.run(main, autostart: false, () => {
-    scenarios.write_file("/proc/stat", "cpu  4 0\ncpu0 1 0\ncpu1 1 0\ncpu2 1 0\ncpu3 1 0\nctxt 9\n")
-    scene()
-  })
-}
-
-fn set_process(id: Int, name: Str, states: Str) {
-  main_host().edit_disk((edit disk) => Fake { id, name, states }.install(edit disk.files))
-}
-
-fn Kernel.publish(self) {
-  [one, five, fifteen] = @figures()
-  scenarios.write_file("/proc/loadavg", "{one} {five} {fifteen} 1/153 1926\n")
-}
-
-// Lets the kernel make some updates, each of which counts this many threads.
-fn Kernel.run(edit self, updates: Size, threads: Size) {
-  for _ in 0..updates {
-    wait(4004ms)
-    @update(threads)
-    @publish()
-    wait(1s)
-  }
-}
-
-fn kernel_at(load: Int) -> Kernel {
-  kernel = Kernel { averages: [load * 2048; 3] }
-  kernel.publish()
-  kernel
-}
+import ./average { Load }
+import ./scenarios/scene { Scene, make_unreadable, on_machine, set_process }
 
 // Returns the words on the last line that starts with `label`, leaving out the label.
 fn row_in(text: Str, label: Str) -> Text {
@@ -47,15 +16,19 @@ fn row(tool: HostProcess, label: Str) -> Text { row_in(tool.stdout(), label) }
 
 test "a minute of an exam" with scenarios {
   on_machine(() => {
-    var kernel = kernel_at(4)
+    var scene = Scene.new(
+      "--every 1m --count 1 exams=php* mysqld",
+      load: 4,
+      first_update: 4004ms,
+      period: 5004ms,
+    )
     set_process(1000, "php-fpm", "SRRS")
     set_process(2000, "mysqld", "SDDDDDDRS")
     set_process(3000, "backup", "R")
-    tool = start_command("--every 1m --count 1 exams=php* mysqld")
-    kernel.run(12, threads: 10)
+    scene.run_updates(12, threads: 10)
 
-    expect tool.wait_for_exit(1s) == 0
-    expect tool.stdout() == report.legend + """
+    expect scene.tool.wait_for_exit(1s) == 0
+    expect scene.tool.stdout() == report.legend + """
       2027-03-01 09:00:59 UTC, after watching for 1m00s
       Verdict for 4 CPUs: waiting
 
@@ -81,54 +54,51 @@ test "a minute of an exam" with scenarios {
 
 test "it reports at each update, even on an idle machine" with scenarios {
   on_machine(() => {
-    _ = kernel_at(0)
+    var scene = Scene.new()
     set_process(1000, "web", "SS")
-    tool = start_command("web")
-    wait(21s)
-    expect tool.stdout().count("after watching") == 4
-    expect row(tool, "Machine's load") == "0.00 0.00 0.00 0.00 0.00"
-    tool.signal(:int)
-    expect tool.wait_for_exit(1s) == 130
+    scene.run_until(21s)
+    expect scene.tool.stdout().count("after watching") == 4
+    expect row(scene.tool, "Machine's load") == "0.00 0.00 0.00 0.00 0.00"
+    scene.tool.signal(:int)
+    expect scene.tool.wait_for_exit(1s) == 130
   })
 }
 
 test "--every spaces all of the reports" with scenarios {
   on_machine(() => {
-    var kernel = kernel_at(0)
+    var scene = Scene.new("--every 15s --count 3 web")
     set_process(1000, "web", "R")
-    tool = start_command("--every 15s --count 3 web")
-    kernel.run(9, threads: 1)
-    expect tool.wait_for_exit(1s) == 0
-    watched_for = tool.stdout().lines().filter_map(line => line.cut_text("after watching for ").1)
+    scene.run_updates(9, threads: 1)
+    expect scene.tool.wait_for_exit(1s) == 0
+    watched_for =
+      scene.tool.stdout().lines().filter_map(line => line.cut_text("after watching for ").1)
     expect watched_for.join(" ") == "0m15s 0m30s 0m45s"
   })
 }
 
 test "a service that restarts keeps its average" with scenarios {
   on_machine(() => {
-    var kernel = kernel_at(0)
+    var scene = Scene.new("web --count 12")
     set_process(1000, "web", "RR")
-    tool = start_command("web --count 12")
-    kernel.run(6, threads: 2)
+    scene.run_updates(6, threads: 2)
     set_process(1000, "web", "")
     set_process(2000, "web", "RR")
-    kernel.run(6, threads: 2)
-    expect row(tool, "web runnable") == "2.00 2.00 1.27 0.36 0.13"
+    scene.run_updates(6, threads: 2)
+    expect row(scene.tool, "web runnable") == "2.00 2.00 1.27 0.36 0.13"
   })
 }
 
 test "a frightening load on a quiet machine is only a memory" with scenarios {
   on_machine(() => {
-    var kernel = kernel_at(40)
+    var scene = Scene.new("web --count 3 --forecast 15", load: 40)
     set_process(1000, "web", "SRSS")
-    tool = start_command("web --count 3 --forecast 15")
-    kernel.run(3, threads: 1)
-    expect row(tool, "web runnable") == "1.00 1.00 0.22 0.05 0.02"
-    expect row(tool, "Before watching unknown") == "0.00 0.00 31.14 38.04 39.36"
-    expect row(tool, "Machine's load") == "1.00 1.00 31.36 38.09 39.37"
-    expect row(tool, "of which fading memory") == "30.36 37.09 38.37"
-    expect row(tool, "The 15 min figure") == "now in 30s in 1m in 2m in 5m in 15m"
-    expect row(tool, "if web stops") == "39.37 38.12 36.91 34.60 28.50 14.93"
+    scene.run_updates(3, threads: 1)
+    expect row(scene.tool, "web runnable") == "1.00 1.00 0.22 0.05 0.02"
+    expect row(scene.tool, "Before watching unknown") == "0.00 0.00 31.14 38.04 39.36"
+    expect row(scene.tool, "Machine's load") == "1.00 1.00 31.36 38.09 39.37"
+    expect row(scene.tool, "of which fading memory") == "30.36 37.09 38.37"
+    expect row(scene.tool, "The 15 min figure") == "now in 30s in 1m in 2m in 5m in 15m"
+    expect row(scene.tool, "if web stops") == "39.37 38.12 36.91 34.60 28.50 14.93"
   })
 }
 
@@ -138,36 +108,33 @@ test "a frightening load on a quiet machine is only a memory" with scenarios {
 fn watch_web_and_db(
   arguments: Str,
   counted: [Size; 6],
-  start: Int = 6,
+  start: Load = 6,
   waiting: Size = 5,
 ) -> HostProcess {
-  var kernel = kernel_at(start)
+  var scene = Scene.new("--every 30s --count 1 {arguments}", load: start)
   set_process(1000, "web", "RRR")
   set_process(2000, "db", "D".repeat(waiting))
-  tool = start_command("--every 30s --count 1 {arguments}")
-  for threads in counted { kernel.run(1, threads) }
-  expect tool.wait_for_exit(1s) == 0
-  tool
+  for threads in counted { scene.run_updates(1, threads) }
+  expect scene.tool.wait_for_exit(1s) == 0
+  scene.tool
 }
 
 test "stopping one busy service leaves the load of the others" with scenarios {
   on_machine(() => {
-    var kernel = Kernel { averages: [16_600; 3] }
-    kernel.publish()
+    var scene = Scene.new("--every 30s --count 1 php-fpm mysqld cgi", load: 8.11)
     set_process(1000, "php-fpm", "RRR")
     set_process(2000, "mysqld", "RDDD")
     set_process(3000, "cgi", "R")
-    tool = start_command("--every 30s --count 1 php-fpm mysqld cgi")
-    kernel.run(3, threads: 4)
+    scene.run_updates(3, threads: 4)
     set_process(2000, "mysqld", "RDDDD")
     set_process(3000, "cgi", "S")
-    kernel.run(2, threads: 4)
-    kernel.run(1, threads: 5)
+    scene.run_updates(2, threads: 4)
+    scene.run_updates(1, threads: 5)
 
-    expect row(tool, "Remainder unexplained").starts_with("-3.00 -3.83 ")
-    expect row(tool, "Machine's load").starts_with("5.00 4.17 6.57 ")
-    expect row(tool, "if mysqld stops") == "6.57 5.36 4.63 3.91 3.52 3.50"
-    expect row(tool, "of which fading memory").starts_with("0.00 ")
+    expect row(scene.tool, "Remainder unexplained").starts_with("-3.00 -3.83 ")
+    expect row(scene.tool, "Machine's load").starts_with("5.00 4.17 6.57 ")
+    expect row(scene.tool, "if mysqld stops") == "6.57 5.36 4.63 3.91 3.52 3.50"
+    expect row(scene.tool, "of which fading memory").starts_with("0.00 ")
   })
 }
 
@@ -234,14 +201,13 @@ test "a service's threads are ongoing even if the kernel counts none" with scena
 
 test "it says what it couldn't see" with scenarios {
   on_machine(() => {
-    var kernel = kernel_at(0)
+    var scene = Scene.new("web mail --count 1")
     set_process(1000, "web", "R")
     set_process(2000, "mail", "R")
-    main_host().edit_disk((edit disk) => disk.denied.push("/proc/2000/stat"))
-    tool = start_command("web mail --count 1")
-    kernel.run(1, threads: 2)
-    expect row(tool, "Remainder unexplained") == "+1.00 +1.00 +0.08 +0.01 0.00"
-    expect tool.stdout().lines().filter(line => line.starts_with("Note:")) == [
+    make_unreadable("/proc/2000/stat")
+    scene.run_updates(1, threads: 2)
+    expect row(scene.tool, "Remainder unexplained") == "+1.00 +1.00 +0.08 +0.01 0.00"
+    expect scene.tool.stdout().lines().filter(line => line.starts_with("Note:")) == [
       "Note: no process was found for mail.",
       "Note: 1 process couldn't be read, so any load there is in the remainder.",
     ]
@@ -250,13 +216,12 @@ test "it says what it couldn't see" with scenarios {
 
 test "a service whose processes went to an earlier one isn't said to be missing" with scenarios {
   on_machine(() => {
-    var kernel = kernel_at(0)
+    var scene = Scene.new("* mysqld nginx")
     set_process(2000, "mysqld", "DDDD")
-    tool = start_command("* mysqld nginx")
-    kernel.run(1, threads: 4)
-    expect row(tool, "* uninterruptible").starts_with("4.00 4.00 ")
-    expect row(tool, "mysqld uninterruptible") == "0.00 0.00 0.00 0.00 0.00"
-    expect notes(tool) == [
+    scene.run_updates(1, threads: 4)
+    expect row(scene.tool, "* uninterruptible").starts_with("4.00 4.00 ")
+    expect row(scene.tool, "mysqld uninterruptible") == "0.00 0.00 0.00 0.00 0.00"
+    expect notes(scene.tool) == [
       [
         "every process that mysqld picks is counted under an earlier service.",
         "no process was found for nginx.",
@@ -267,29 +232,27 @@ test "a service whose processes went to an earlier one isn't said to be missing"
 
 test "a service has no note while it has a process of its own" with scenarios {
   on_machine(() => {
-    var kernel = kernel_at(0)
+    var scene = Scene.new("php-fpm php*")
     set_process(1000, "php-fpm", "R")
     php8 = each(500, 2000)
     set_process(php8, "php8", "S")
-    tool = start_command("php-fpm php*")
-    kernel.run(1, threads: 1)
+    scene.run_updates(1, threads: 1)
     set_process(php8, "php8", "")
-    kernel.run(1, threads: 1)
-    expect notes(tool)
+    scene.run_updates(1, threads: 1)
+    expect notes(scene.tool)
       == [[], ["every process that php* picks is counted under an earlier service."]]
   })
 }
 
 test "a process whose units can't be read is still found by its name" with scenarios {
   on_machine(() => {
-    var kernel = kernel_at(0)
+    var scene = Scene.new("mysqld unit:nginx")
     set_process(2000, "mysqld", "DDDD")
     scenarios.write_file("/proc/2000/cgroup", "0::/system.slice/mysql.service\n")
-    main_host().edit_disk((edit disk) => disk.denied.push("/proc/2000/cgroup"))
-    tool = start_command("mysqld unit:nginx")
-    kernel.run(1, threads: 4)
-    expect row(tool, "mysqld uninterruptible") == "0.00 0.00 0.00 0.00 0.00"
-    expect notes(tool) == [
+    make_unreadable("/proc/2000/cgroup")
+    scene.run_updates(1, threads: 4)
+    expect row(scene.tool, "mysqld uninterruptible") == "0.00 0.00 0.00 0.00 0.00"
+    expect notes(scene.tool) == [
       [
         "no process was found for unit:nginx.",
         "1 process couldn't be read, so any load there is in the remainder.",
@@ -300,112 +263,94 @@ test "a process whose units can't be read is still found by its name" with scena
 
 test "it catches up after being paused" with scenarios {
   on_machine(() => {
-    var kernel = kernel_at(10)
-    set_process(1000, "web", "S")
-    tool = start_command("web")
-    kernel.run(1, threads: 0)
-    tool.signal(:stop)
-    kernel.run(10, threads: 0)
-    tool.signal(:cont)
-    kernel.run(1, threads: 0)
-    expect row(tool, "Before watching unknown") == "0.00 0.00 3.67 8.18 9.37"
-    expect row(tool, "Note:")
+    var scene = Scene.new(load: 10, period: 5004ms)
+    scene.run_updates(1, threads: 0)
+    scene.tool.signal(:stop)
+    scene.run_updates(10, threads: 0)
+    scene.tool.signal(:cont)
+    scene.run_updates(1, threads: 0)
+    expect row(scene.tool, "Before watching unknown") == "0.00 0.00 3.67 8.18 9.37"
+    expect row(scene.tool, "Note:")
       == "the watch has missed 10 samples, so any load then went to the remainder."
   })
 }
 
 test "a service that's busy after a pause gets nothing for the pause" with scenarios {
   on_machine(() => {
-    var kernel = kernel_at(4)
+    var scene = Scene.new(load: 4, period: 5004ms)
     set_process(1000, "web", "RRRRRRRRRR")
-    tool = start_command("web")
-    kernel.run(1, threads: 10)
-    tool.signal(:stop)
-    kernel.run(10, threads: 10)
-    tool.signal(:cont)
-    kernel.run(1, threads: 10)
+    scene.run_updates(1, threads: 10)
+    scene.tool.signal(:stop)
+    scene.run_updates(10, threads: 10)
+    scene.tool.signal(:cont)
+    scene.run_updates(1, threads: 10)
 
     // Two updates were sampled, 11 apart: 10 * (164 / 2048) * (1 + (1884 / 2048)^11) is 1.12.
-    expect row(tool, "web runnable") == "10.00 10.00 1.12 0.30 0.10"
-    expect row(tool, "Before watching unknown") == "0.00 0.00 1.47 3.27 3.75"
-    expect row(tool, "Remainder unexplained") == "0.00 0.00 +5.21 +1.52 +0.53"
+    expect row(scene.tool, "web runnable") == "10.00 10.00 1.12 0.30 0.10"
+    expect row(scene.tool, "Before watching unknown") == "0.00 0.00 1.47 3.27 3.75"
+    expect row(scene.tool, "Remainder unexplained") == "0.00 0.00 +5.21 +1.52 +0.53"
   })
 }
 
 // Between them, these offsets fall in every read of a poll and of a sample.
 test "a long pause in the middle of a read doesn't end the watch" with scenarios {
   on_machine(() => {
-    var kernel = kernel_at(10)
+    var scene = Scene.new(load: 10, period: 5004ms)
     set_process(1000, "web", "SS")
-    tool = start_command("web")
-    wait(4004ms)
-    kernel.update(0)
-    kernel.publish()
-    wait(2ms * each(0..70))
-    tool.signal(:stop)
-    kernel.run(8, threads: 0)
-    tool.signal(:cont)
-    kernel.run(2, threads: 0)
+    scene.stop_at(scene.next_update + 2ms * each(0..70))
+    scene.run_updates(8, threads: 0)
+    scene.tool.signal(:cont)
+    scene.run_updates(2, threads: 0)
 
-    expect tool.stderr() == ""
-    expect row(tool, "Machine's load")
-      == "0.00 0.00 {kernel.figures().map(figure => figure.text()).join(" ")}"
+    expect scene.tool.stderr() == ""
+    expect row(scene.tool, "Machine's load")
+      == "0.00 0.00 {scene.kernel.figures().map(figure => figure.text()).join(" ")}"
   })
 }
 
 test "a report that a pause interrupts has the time of its figures" with scenarios {
   on_machine(() => {
-    var kernel = kernel_at(10)
+    var scene = Scene.new("web --count 1", load: 10, first_update: 4004ms, period: 5004ms)
     set_process(1000, "web", "SS")
-    tool = start_command("web --count 1")
-    wait(4004ms)
-    kernel.update(15)
-    kernel.publish()
-    wait(2ms * each(0..70))
-    tool.signal(:stop)
-    kernel.run(8, threads: 0)
-    tool.signal(:cont)
-    kernel.run(1, threads: 0)
+    scene.threads = 15
+    scene.stop_at(scene.next_update + 2ms * each(0..70))
+    scene.run_updates(8, threads: 0)
+    scene.tool.signal(:cont)
+    scene.run_updates(1, threads: 0)
 
-    is_from_before = machine_activity(tool) == ["15.00 15.00"]
-    expect row(tool, "2027-03-01").starts_with(if is_from_before { "09:00:04" } else { "09:00:48" })
+    is_from_before = machine_activity(scene.tool) == ["15.00 15.00"]
+    expect row(scene.tool, "2027-03-01")
+      .starts_with(if is_from_before { "09:00:04" } else { "09:00:49" })
   })
 }
 
 test "a pause while steady figures are being read doesn't make them look new" with scenarios {
   on_machine(() => {
-    var kernel = kernel_at(0)
-    set_process(1000, "web", "S")
-    tool = start_command("web --count 1")
-    wait(5500ms + 2ms * each(0..70))
-    tool.signal(:stop)
-    kernel.run(8, threads: 9)
-    tool.signal(:cont)
-    kernel.run(1, threads: 9)
+    var scene = Scene.new("web --count 1", first_update: 4500ms, period: 5004ms)
+    scene.stop_at(5500ms + 2ms * each(0..70))
+    scene.run_updates(8, threads: 9)
+    scene.tool.signal(:cont)
+    scene.run_updates(1, threads: 9)
 
-    is_from_before = machine_activity(tool) == ["0.00 0.00"]
-    expect row(tool, "2027-03-01").starts_with(if is_from_before { "09:00:05" } else { "09:00:49" })
+    is_from_before = machine_activity(scene.tool) == ["0.00 0.00"]
+    expect row(scene.tool, "2027-03-01")
+      .starts_with(if is_from_before { "09:00:05" } else { "09:00:49" })
   })
 }
 
 test "a program that's held up at every update still reports" with scenarios {
   on_machine(() => {
-    var kernel = kernel_at(0)
+    var scene = Scene.new(period: 5004ms)
     set_process(1000, "web", "RRRR")
-    tool = start_command("web")
-    kernel.run(1, threads: 5)
+    scene.run_updates(1, threads: 5)
     for _ in 0..3 {
-      tool.signal(:stop)
-      kernel.run(1, threads: 5)
-      wait(4004ms)
-      kernel.update(5)
-      kernel.publish()
-      wait(700ms)
-      tool.signal(:cont)
-      wait(300ms)
+      scene.tool.signal(:stop)
+      second_update = scene.next_update + scene.period
+      scene.continue_at(second_update + 700ms)
+      scene.run_until(second_update + 1s)
     }
 
-    expect machine_activity(tool) == List.filled(4, "5.00 5.00")
+    expect machine_activity(scene.tool) == List.filled(4, "5.00 5.00")
   })
 }
 
@@ -417,20 +362,18 @@ fn machine_activity(tool: HostProcess) -> List<Text> {
 
 test "load that ended during a pause is only a memory" with scenarios {
   on_machine(() => {
-    var kernel = kernel_at(10)
-    set_process(1000, "web", "S")
-    tool = start_command("web")
-    kernel.run(1, threads: 0)
-    tool.signal(:stop)
-    kernel.run(14, threads: 100)
-    kernel.run(7, threads: 0)
-    tool.signal(:cont)
-    kernel.run(1, threads: 0)
+    var scene = Scene.new(load: 10, period: 5004ms)
+    scene.run_updates(1, threads: 0)
+    scene.tool.signal(:stop)
+    scene.run_updates(14, threads: 100)
+    scene.run_updates(7, threads: 0)
+    scene.tool.signal(:cont)
+    scene.run_updates(1, threads: 0)
 
-    expect machine_activity(tool).filter(cells => cells != "0.00 0.00") == []
-    [one, five, fifteen] = kernel.figures()
-    expect row(tool, "of which fading memory") == "{one} {five} {fifteen}"
-    expect row(tool, "if nothing stops").ends_with(" 0.00")
+    expect machine_activity(scene.tool).filter(cells => cells != "0.00 0.00") == []
+    [one, five, fifteen] = scene.kernel.figures()
+    expect row(scene.tool, "of which fading memory") == "{one} {five} {fifteen}"
+    expect row(scene.tool, "if nothing stops").ends_with(" 0.00")
   })
 }
 
@@ -456,10 +399,9 @@ test "however it's paused, load from before the last 30s isn't shown as activity
 ) with scenarios {
   set_time_limit(120s)
   on_machine(() => {
-    var kernel = kernel_at(earlier), counted = List<(Moment, u8)>()
-    set_process(1000, "web", "S")
-    tool = start_command("web")
-    wait(1s)
+    var scene = Scene.new(load: Load(earlier), first_update: 6001ms, period: 5001ms)
+    var counted = List<(Moment, u8)>()
+    scene.run_until(1s)
 
     // The machine stays as it was while the program goes on, and has to be reported on again.
     ending = Spell {
@@ -473,23 +415,18 @@ test "however it's paused, load from before the last 30s isn't shown as activity
     var spell_began = Clock.now()
     for spell in spells + [ending] {
       spell_began = Clock.now()
-      offset = 1ms * (spell.offset % 5001)
-      for update in 0..spell.updates * (if spell.is_paused and spell.is_long { 15 } else { 1 }) {
-        wait(offset)
-        if update == 0 {
-          tool.signal(if spell.is_paused { :stop } else { :cont })
-        }
-
-        wait(5001ms - offset)
+      scene.threads = spell.threads
+      time = scene.next_update - scene.period + 1ms * (spell.offset % 5001)
+      if spell.is_paused { scene.stop_at(time) } else { scene.continue_at(time) }
+      for _ in 0..spell.updates * (if spell.is_paused and spell.is_long { 15 } else { 1 }) {
+        scene.run_until(scene.next_update)
         counted.push((Clock.now(), spell.threads))
-        kernel.update(spell.threads)
-        kernel.publish()
       }
     }
 
-    times = report_times(tool)
+    times = report_times(scene.tool)
     expect times.count(moment => moment >= spell_began) >= 2
-    for at, shown in machine_activity(tool) {
+    for at, shown in machine_activity(scene.tool) {
       // A report's time is cut down to a whole second.
       so_far = counted.filter(((moment, _)) => moment < times[at] + 1s)
       recent = so_far.last_items(settled_updates).map(((_, threads)) => threads)
@@ -498,56 +435,6 @@ test "however it's paused, load from before the last 30s isn't shown as activity
       }
     }
   })
-}
-
-// A machine whose kernel keeps its own time, and a whyload that started on it at `began`.
-// The kernel counts `threads` at each update.
-data Scene {
-  tool: HostProcess,
-  kernel: Kernel,
-  began: Moment,
-  next_update: Duration,
-  period: Duration,
-  threads: Size = 0,
-}
-
-fn Scene.new(
-  first_update: Duration = 2s,
-  period: Duration = 5s,
-  load: Int = 0,
-  arguments: Str = "web",
-) -> Scene {
-  kernel = kernel_at(load)
-  set_process(1000, "web", "S")
-  began = Clock.now()
-  Scene { tool: start_command(arguments), kernel, began, next_update: first_update, period }
-}
-
-// Times are from the program's start.
-fn Scene.run_until(edit self, time: Duration) {
-  while @next_update <= time {
-    wait(@began + @next_update - Clock.now())
-    @kernel.update(@threads)
-    @kernel.publish()
-    @next_update += @period
-  }
-
-  wait(@began + time - Clock.now())
-}
-
-fn Scene.make_web_busy(edit self) {
-  @threads = 40
-  set_process(1000, "web", "R".repeat(@threads))
-}
-
-fn Scene.stop_at(edit self, time: Duration) {
-  @run_until(time)
-  @tool.signal(:stop)
-}
-
-fn Scene.continue_at(edit self, time: Duration) {
-  @run_until(time)
-  @tool.signal(:cont)
 }
 
 // Web has 40 runnable threads from 1s, and the program is paused from 0.5s.
@@ -773,7 +660,7 @@ test "however it's held up, an unchanging number of threads is shown, or called 
 ) with scenarios {
   set_time_limit(120s)
   on_machine(() => {
-    var scene = Scene.new(first_update: 100ms * phase, period: 5s + 1ms * tick, load)
+    var scene = Scene.new(load: Load(load), first_update: 100ms * phase, period: 5s + 1ms * tick)
     scene.threads = first_threads else load
     var time = 0s
     var changes: List<(Moment, Size)> = [(Moment.epoch(), scene.threads)]
@@ -838,7 +725,7 @@ test "nor does a short pause straight after a hold-up give a false count" with s
   set_time_limit(120s)
   on_machine(() => {
     first_update = each(1s, 2.5s, 4s)
-    var scene = Scene.new(first_update)
+    var scene = Scene.new(first_update: first_update)
     scene.run_until(first_update + 5.1s)
     scene.threads = 40
     busy_since = Clock.now()
@@ -883,30 +770,22 @@ test "held up again and again, it reports in at least one of any three spells" (
 
 test "the watch outlasts a process that's unreadable and then ends" with scenarios {
   on_machine(() => {
-    var kernel = kernel_at(0)
+    var scene = Scene.new("--count 3 web=pid:1000 db")
     set_process(1000, "web", "RR")
     set_process(2000, "db", "D")
-    tool = start_command("--count 3 web=pid:1000 db")
-    kernel.run(1, threads: 3)
-    main_host().edit_disk((edit disk) => disk.denied.push("/proc/1000/task"))
-    kernel.run(1, threads: 3)
-    expect row(tool, "Note:")
+    scene.run_updates(1, threads: 3)
+    make_unreadable("/proc/1000/task")
+    scene.run_updates(1, threads: 3)
+    expect row(scene.tool, "Note:")
       == "1 process couldn't be read, so any load there is in the remainder."
     set_process(1000, "web", "")
-    kernel.run(1, threads: 1)
+    scene.run_updates(1, threads: 1)
 
-    expect tool.wait_for_exit(1s) == 0
-    expect row(tool, "Note:") == "no process was found for web."
-    expect row(tool, "web runnable") == "0.00 0.67 0.14 0.03 0.01"
-    expect row(tool, "db uninterruptible") == "1.00 1.00 0.22 0.05 0.02"
+    expect scene.tool.wait_for_exit(1s) == 0
+    expect row(scene.tool, "Note:") == "no process was found for web."
+    expect row(scene.tool, "web runnable") == "0.00 0.67 0.14 0.03 0.01"
+    expect row(scene.tool, "db uninterruptible") == "1.00 1.00 0.22 0.05 0.02"
   })
-}
-
-// Gives web runnable threads and db uninterruptible ones. The kernel counts `unnamed` more.
-fn Scene.set_threads(edit self, web: Size, db: Size, unnamed: Int = 0) {
-  set_process(1000, "web", "S" + "R".repeat(web))
-  set_process(2000, "db", "S" + "D".repeat(db))
-  @threads = web + db + unnamed
 }
 
 fn verdicts(tool: HostProcess) -> List<Text> {
@@ -925,7 +804,7 @@ test "the first report's verdict" with scenarios {
       (3, 3, -4, "waiting"),
     )
 
-    var scene = Scene.new(arguments: "web db")
+    var scene = Scene.new("web db")
     scene.set_threads(web, db, unnamed)
     scene.run_until(3s)
     expect verdicts(scene.tool) == ["4 CPUs: {expected}"]
@@ -953,7 +832,7 @@ test "there's no shortage of CPU unless the kernel counts more threads than CPUs
 test "a verdict goes by the 1-minute figure, whatever is forecast" with scenarios {
   on_machine(() => {
     // The 1-minute figure falls to 3.68, and the others stay above 4.
-    var scene = Scene.new(load: 5, arguments: "web --forecast {each(1, 5, 15)}")
+    var scene = Scene.new("web --forecast {each(1, 5, 15)}", load: 5)
     scene.run_until(18s)
     expect verdicts(scene.tool)
       == ["4 CPUs: fading memory", "4 CPUs: fading memory", "4 CPUs: calm", "4 CPUs: calm"]
@@ -962,12 +841,10 @@ test "a verdict goes by the 1-minute figure, whatever is forecast" with scenario
 
 test "--cpus gives the number for the verdict, even if none can be read" with scenarios {
   on_machine(() => {
-    if each(false, true) {
-      main_host().edit_disk((edit disk) => disk.denied.push("/proc/stat"))
-    }
+    if each(false, true) { make_unreadable("/proc/stat") }
 
     (cpus, expected) = each((5, "5 CPUs: calm"), (1, "1 CPU: short of CPU"))
-    var scene = Scene.new(arguments: "web db --cpus {cpus}")
+    var scene = Scene.new("web db --cpus {cpus}")
     scene.set_threads(5, 0)
     scene.run_until(3s)
     expect verdicts(scene.tool) == [expected]
@@ -987,14 +864,13 @@ test "the CPUs are those that were online at the start" with scenarios {
 
 test "if the CPUs can't be counted, it exits with 1 and suggests --cpus" with scenarios {
   on_machine(() => {
-    _ = kernel_at(0)
     scenarios.write_file("/proc/stat", "cpu  4 0\n")
     expect run_command("web") == CommandResult {
       exit_code: 1,
       stderr: "whyload: can't count the CPUs (\"/proc/stat\": it isn't in the form that Linux writes), so give their number with --cpus\n",
     }
 
-    main_host().edit_disk((edit disk) => disk.denied.push("/proc/stat"))
+    make_unreadable("/proc/stat")
     result = run_command("web")
     expect result.exit_code == 1 and result.stdout == "" and result.stderr.ends_with(" --cpus\n")
   })
@@ -1009,7 +885,7 @@ fn summary_of(tool: HostProcess) -> Text {
 fn summary_row(tool: HostProcess, label: Str) -> Text { row_in(summary_of(tool), label) }
 
 fn watch_an_exam(arguments: Str) -> HostProcess {
-  var scene = Scene.new(arguments: "{arguments} web db")
+  var scene = Scene.new("{arguments} web db")
   for (until, web, db, unnamed) in [
     (15s, 2, 0, 1),
     (45s, 2, 12, 1),
@@ -1064,7 +940,7 @@ test "an exam's summary is the same however it's reported" with scenarios {
 
 test "a summary puts none of the earlier load down to a service" with scenarios {
   on_machine(() => {
-    var scene = Scene.new(load: 20, arguments: "--summary --count 24 web")
+    var scene = Scene.new("--summary --count 24 web", load: 20)
     scene.run_until(120s)
     expect scene.tool.wait_for_exit(1s) == 0
     expect summary_row(scene.tool, "web runnable") == "0.00 0.00"
@@ -1078,7 +954,7 @@ test "a summary puts none of the earlier load down to a service" with scenarios 
 
 test "the peak of figures that never change is the first sample" with scenarios {
   on_machine(() => {
-    var scene = Scene.new(load: 3, arguments: "--summary --count 3 web")
+    var scene = Scene.new("--summary --count 3 web", load: 3)
     scene.set_threads(3, 0)
     scene.run_until(20s)
     expect scene.tool.wait_for_exit(1s) == 0
@@ -1092,13 +968,13 @@ test "the peak of figures that never change is the first sample" with scenarios 
 test "a summary's notes are about the whole watch, and come in order" with scenarios {
   on_machine(() => {
     // All of twin's processes are web's, and db only has one at first.
-    var scene = Scene.new(arguments: "--summary --count 5 --cpus 1 nginx web twin=web db")
+    var scene = Scene.new("--summary --count 5 --cpus 1 nginx web twin=web db")
     scene.set_threads(1, 1)
     scene.run_until(3s)
     set_process(2000, "db", "")
     for id in [3000, 4000] {
       set_process(id, "mail", "S")
-      main_host().edit_disk((edit disk) => disk.denied.push("/proc/{id}/stat"))
+      make_unreadable("/proc/{id}/stat")
     }
 
     scene.stop_at(8s)
@@ -1123,7 +999,7 @@ test "a summary's notes are about the whole watch, and come in order" with scena
 test "a signal gives a summary at once, and then ends the program" with scenarios {
   on_machine(() => {
     (signal, exit_code) = each((SignalKind.int, 130), (SignalKind.term, 143), (SignalKind.hup, 129))
-    var scene = Scene.new(arguments: "--summary --every 1m web db nginx")
+    var scene = Scene.new("--summary --every 1m web db nginx")
     scene.set_threads(2, 6)
     scene.run_until(19s)
     scene.tool.signal(signal)
@@ -1162,7 +1038,7 @@ test "a signal gives a summary at once, and then ends the program" with scenario
 test "without --summary, a signal gives none" with scenarios {
   on_machine(() => {
     (signal, exit_code) = each((SignalKind.int, 130), (SignalKind.term, 143), (SignalKind.hup, 129))
-    var scene = Scene.new(arguments: "--every 1m web db nginx")
+    var scene = Scene.new("--every 1m web db nginx")
     scene.set_threads(2, 6)
     scene.run_until(each(1s, 19s))
     scene.tool.signal(signal)
@@ -1174,7 +1050,7 @@ test "without --summary, a signal gives none" with scenarios {
 // The early times fall in each read at the start.
 test "a signal before the first sample says that there was none" with scenarios {
   on_machine(() => {
-    var scene = Scene.new(arguments: "--summary --every 1m web=pid:1000 db nginx")
+    var scene = Scene.new("--summary --every 1m web=pid:1000 db nginx")
     scene.run_until(if each(true, false) { 1s } else { 1ms * each(1..30) })
     scene.tool.signal(:int)
     expect scene.tool.wait_for_exit(100ms) == 130
@@ -1186,7 +1062,7 @@ test "a signal before the first sample says that there was none" with scenarios 
 // Between them, these offsets fall in every read of a poll and of a sample.
 test "a sample that a signal cuts short is left out of the summary" with scenarios {
   on_machine(() => {
-    var scene = Scene.new(arguments: "--summary web db")
+    var scene = Scene.new("--summary web db")
     scene.set_threads(2, 6)
     scene.run_until(7s + 1ms * each(0..170))
     scene.tool.signal(:term)
@@ -1203,7 +1079,7 @@ test "a sample that a signal cuts short is left out of the summary" with scenari
 
 test "a signal that closes the output too still ends the program" with scenarios {
   on_machine(() => {
-    var scene = Scene.new(arguments: "--summary web")
+    var scene = Scene.new("--summary web")
     scene.run_until(6s)
     scene.tool.close_output()
     scene.tool.signal(:int)
@@ -1214,7 +1090,7 @@ test "a signal that closes the output too still ends the program" with scenarios
 
 // The threads are there from 1s, the program is paused from 8s to 18.5s, and Ctrl-C comes at 24s.
 fn watch_with_a_pause(service: Str, web: Size, db: Size) -> HostProcess {
-  var scene = Scene.new(arguments: "--summary {service}")
+  var scene = Scene.new("--summary {service}")
   scene.run_until(1s)
   scene.set_threads(web, db)
   scene.stop_at(8s)
@@ -1262,7 +1138,7 @@ test "a missed sample breaks a spell" with scenarios {
 
 test "updates that were missed after the last sample are in the summary" with scenarios {
   on_machine(() => {
-    var scene = Scene.new(arguments: "--summary web")
+    var scene = Scene.new("--summary web")
     scene.set_threads(5, 0)
     scene.stop_at(3s)
     scene.continue_at(59s)
@@ -1278,7 +1154,7 @@ test "updates that were missed after the last sample are in the summary" with sc
 // The offsets fall in every read of the poll and the sample that follow the update at 7s.
 test "so are those of a pause that the signal ends" with scenarios {
   on_machine(() => {
-    var scene = Scene.new(arguments: "--summary web")
+    var scene = Scene.new("--summary web")
     scene.set_threads(5, 0)
     scene.stop_at(7s + 2ms * each(0..70))
     scene.run_until(59s)
@@ -1309,7 +1185,7 @@ fn summary_notes(tool: HostProcess) -> List<Text> {
 
 test "load that began during a pause in a sample is only shown as an estimate" with scenarios {
   on_machine(() => {
-    var scene = Scene.new(arguments: "--summary --count 3 web db")
+    var scene = Scene.new("--summary --count 3 web db")
     scene.run_until(1s)
     scene.set_threads_in_a_crowd(0, 6)
     scene.stop_at(7s + mid_sample)
@@ -1334,7 +1210,7 @@ test "load that began during a pause in a sample is only shown as an estimate" w
 test "a sample is an estimate if it ends over 5 seconds after its figures" with scenarios {
   on_machine(() => {
     (pause, is_estimate) = each((8s, true), (5s, true), (4s, false), (3s, false))
-    var scene = Scene.new(arguments: "--summary --count 2 db")
+    var scene = Scene.new("--summary --count 2 db")
     scene.run_until(1s)
     scene.set_threads_in_a_crowd(0, 6)
     scene.stop_at(7s + mid_sample)
@@ -1364,7 +1240,7 @@ test "wherever it's paused, load is shown within 5 seconds of its time, or with 
   set_time_limit(120s)
   on_machine(() => {
     // The pauses follow each other closely, and web only wakes as the last one ends.
-    var scene = Scene.new(arguments: "--summary web db")
+    var scene = Scene.new("--summary web db")
     scene.set_threads_in_a_crowd(0, 6)
     var time = 7s + 1ms * offset
     for pause in pauses {
@@ -1507,8 +1383,7 @@ test "however it's held up, the summary agrees with the reports, whatever --ever
   // If reads and writes take no time, two programs that start together have the same watch.
   sim.set_max_delay(0ms)
   on_machine(() => {
-    var scene =
-      Scene.new(first_update: 100ms * phase - 30ms, load: load, arguments: "--summary web db")
+    var scene = Scene.new("--summary web db", load: Load(load), first_update: 100ms * phase - 30ms)
     other = start_command("--summary --every {5 * every_steps + 5}s --forecast 15 web db")
     var time = 50ms
     for stage in stages {
@@ -1537,7 +1412,7 @@ test "however it's held up, the summary agrees with the reports, whatever --ever
 
 test "a watch that fails, or whose output is closed, has no summary" with scenarios {
   on_machine(() => {
-    var scene = Scene.new(arguments: "--summary web")
+    var scene = Scene.new("--summary web")
     scene.set_threads(1, 0)
     scene.run_until(3s)
     if each(true, false) {
@@ -1558,8 +1433,7 @@ fn pick_note(pick: Str) -> Text { "no process was found for \"{pick}\" in web." 
 
 test "a pick that matches nothing has a note, if another of its service's matches" with scenarios {
   on_machine(() => {
-    var kernel = kernel_at(0)
-    set_process(1000, "nginx", "D")
+    set_process(3000, "nginx", "D")
     set_process(2000, "php-fpm", "DDDDD")
     under_earlier = "every process that web picks is counted under an earlier service."
     cases: List<(Text, Text, Text, List<Text>)> = [
@@ -1578,11 +1452,11 @@ test "a pick that matches nothing has a note, if another of its service's matche
     ]
 
     (arguments, web, remainder, expected) = cases[each(0..cases.size)]
-    tool = start_command("--count 1 {arguments}")
-    kernel.run(1, threads: 6)
-    expect row(tool, "web uninterruptible").starts_with("{web} ")
-    expect row(tool, "Remainder unexplained").starts_with("{remainder} ")
-    expect notes(tool) == [expected]
+    var scene = Scene.new("--count 1 {arguments}")
+    scene.run_updates(1, threads: 6)
+    expect row(scene.tool, "web uninterruptible").starts_with("{web} ")
+    expect row(scene.tool, "Remainder unexplained").starts_with("{remainder} ")
+    expect notes(scene.tool) == [expected]
   })
 }
 
@@ -1592,7 +1466,7 @@ test "a report notes the picks that match nothing now, and a summary those that 
     set_process(3000, "nginx", "R")
     set_process(4000, "php-fpm", "S")
     (pick, other) = each(("php-fpm", "phpfpm"), ("pid:04000", "unit:php"))
-    var scene = Scene.new(arguments: "--summary --count 2 web=nginx,{pick},{other}")
+    var scene = Scene.new("--summary --count 2 web=nginx,{pick},{other}")
     scene.threads = 1
     scene.run_until(4s)
     set_process(4000, "php-fpm", "")
@@ -1608,7 +1482,7 @@ test "a zombie is no process, unless it has a living thread" with scenarios {
     (states, is_dead) = each(("Z", true), ("ZS", false))
     set_process(2000, "mysqld", states)
     service = each("mysqld", "pid:2000")
-    var scene = Scene.new(arguments: "--summary --count 1 {service}")
+    var scene = Scene.new("--summary --count 1 {service}")
     scene.run_until(6s)
     expect scene.tool.wait_for_exit(1s) == 0
     expect row(scene.tool, "{service} runnable") == "0.00 0.00"
@@ -1625,7 +1499,7 @@ test "a zombie is no process, unless it has a living thread" with scenarios {
 fn four_services(arguments: Str) -> Scene {
   set_process(3000, "cron", "S")
   set_process(4000, "mail", "S")
-  Scene.new(arguments: arguments)
+  Scene.new(arguments)
 }
 
 // Returns the services in each report so far, whose two tables have to agree on them.
@@ -1697,7 +1571,7 @@ test "both states make a service busy, and a tie goes to the one named first" wi
       (4, "0.32", "db web", "db web"),
     )
 
-    var scene = Scene.new(arguments: "--top 2 {named}")
+    var scene = Scene.new("--top 2 {named}")
     scene.set_threads(web, 4)
     set_process(2000, "db", "RRDD")
     scene.run_until(3s)
@@ -1728,7 +1602,7 @@ test "each report chooses afresh by the 1 min column, whatever is forecast" with
 
 test "the notes and the summary are about every service, shown or not" with scenarios {
   on_machine(() => {
-    var scene = Scene.new(arguments: "--top 1 --summary --count 1 nginx web")
+    var scene = Scene.new("--top 1 --summary --count 1 nginx web")
     plain = start_command("--summary --count 1 nginx web")
     scene.set_threads(2, 0)
     scene.run_until(3s)
@@ -1772,7 +1646,6 @@ test "the columns still add up when --top leaves out a service that has load" wi
 
 test "--top takes a whole number, at least 1, and --help says so" with scenarios {
   on_machine(() => {
-    _ = kernel_at(0)
     result = run_command("--top {each("0", "-1", "1.5", "all")} web")
     expect result.exit_code == 2 and result.stdout == "" and result.stderr.contains("--top")
     expect row_in(run_command("--help").stdout, "--top N")
@@ -1782,7 +1655,6 @@ test "--top takes a whole number, at least 1, and --help says so" with scenarios
 
 test "mistakes in the command line exit with 2" with scenarios {
   on_machine(() => {
-    _ = kernel_at(0)
     expect run_command(
       each("", "a --every 7s", "a --every 0s", "a --count 0", "a --forecast 2", "a a")
     ).exit_code == 2
@@ -1803,7 +1675,6 @@ test "a machine with no /proc exits with 1" with scenarios {
 
 test "a reader that goes away ends it quietly" with scenarios {
   on_machine(() => {
-    _ = kernel_at(0)
     tool = start_command("web")
     tool.close_output()
     expect tool.wait_for_exit(10s) == 141
