@@ -1,14 +1,9 @@
 import ./average { Figures }
 import ./helpers { Kernel }
 import ./ledger { Count }
+import ./printed { PrintedReport, Row, Table }
 
 type FewThreads = Int where 0 <= it <= 100_000
-
-// The last few numbers on a line, in hundredths.
-fn numbers(line: Str, count: Size) -> List<Int> {
-  words = line.words().list()
-  words.last_items(count).map(word => word.replace(".", "").to_int() else panic("{word}"))
-}
 
 // This reads the table as a user would, so it covers the printing, which the claims don't.
 test "each printed column adds up to the machine's load" (
@@ -19,14 +14,9 @@ test "each printed column adds up to the machine's load" (
   var watch = Watch.new(2, start)
   for (load, a, b) in [first] + rest.first_items(10) {
     watch.record(1, load, [Count { runnable: a, uninterruptible: b }, Count { runnable: b }])
-    rows = contributions(["a", "b"], Selection.everything(2), watch)
-      .lines()[1..8]
-      .map(line => numbers(line, 5))
-    for column in 0..5 {
-      expect rows[..6].sum(cells => cells[column]) == rows[6][column]
-    }
-
-    expect rows[6][2..] == load.map(figure => figure.units)
+    shown = Table.read(contributions(["a", "b"], Selection.everything(2), watch))
+    shown.expect_adds_up()
+    expect shown.rows[6].numbers()[2..] == load.map(figure => figure.units)
   }
 }
 
@@ -57,20 +47,18 @@ test "the printed forecasts and memory follow from the printed last 30s" (
     watch.record(1, kernel.figures(), counts)
   }
 
-  lines = contributions(labels, Selection.everything(3), watch).lines()
-  lately = lines[1..9].map(line => numbers(line, 4)[0])
+  rows = Table.read(contributions(labels, Selection.everything(3), watch)).rows
+  lately = rows[..8].map(row => row.numbers()[1])
   used = [lately[0] + lately[1], lately[2] + lately[3], lately[4] + lately[5]]
   ongoing = used.sum() + max(lately[7], 0)
-  figures = numbers(lines[9], 3)
-  expect numbers(lines[10], 3) == figures.map(figure => max(figure - ongoing, 0))
+  figures = copy rows[8].numbers()[2..]
+  expect rows[9].numbers() == figures.map(figure => max(figure - ongoing, 0))
 
   load = figures[Int(span)]
-  rows = forecasts(labels, Selection.everything(3), watch, span)
-    .lines()[1..]
-    .map(line => numbers(line, 6))
+  stops = Table.read(forecasts(labels, Selection.everything(3), watch, span)).rows
   for at, stopped in [0, used[0], used[1], used[2]] {
-    expect rows[at].all(cell => cell >= min(load, used.sum() - stopped))
-    expect_heads_for(rows[at], load, ongoing - stopped, span)
+    expect stops[at].numbers().all(cell => cell >= min(load, used.sum() - stopped))
+    expect_heads_for(stops[at].numbers(), load, ongoing - stopped, span)
   }
 }
 
@@ -81,39 +69,32 @@ type FewServices = Int where 1 <= it <= 5
 // often tie, and a long gap leaves load in the slower averages alone.
 data Look { missed: u8?, counted: u8, seen: [(Couple, Couple)?; 4] }
 
-// Returns a report's sections, with their lines' padding removed.
-fn sections_of(report: Str) -> List<List<Text>> {
-  sections = report.trim_end().split_text("\n\n").list()
-  sections.map(section => section.lines().map(line => line.words().list().join(" ")))
-}
-
 // Works out what --top should print, from the report of four services that's printed without it.
-fn cut_down(whole: [List<Text>], top: Size) -> List<List<Text>> {
-  [heading, table_rows, forecast_rows, notes] = whole else panic("a report has four sections")
+fn cut_down(whole: PrintedReport, top: Size) -> PrintedReport {
+  all_rows = whole.contributions.rows
   var left: List<Size> = [0, 1, 2, 3]
-  var rows: List<Text> = [table_rows[0]], stops = copy forecast_rows[..2]
-  while not left.is_empty() and stops.size - 2 < top {
-    loads = left.map(at => table_rows[1 + 2 * at..3 + 2 * at].sum(line => numbers(line, 3)[0]))
+  var rows = List<Row>(), stops: List<Row> = [whole.forecasts.rows[0]]
+  while not left.is_empty() and stops.size - 1 < top {
+    loads = left.map(at => all_rows[2 * at..2 * at + 2].sum(row => row.numbers()[2]))
     busiest = left.remove(loads.find_where(load => load == loads.max()) else panic("none is left"))
-    rows.extend(table_rows[1 + 2 * busiest..3 + 2 * busiest])
-    stops.push(forecast_rows[2 + busiest])
+    rows.extend(all_rows[2 * busiest..2 * busiest + 2])
+    stops.push(whole.forecasts.rows[1 + busiest])
   }
 
-  var others = List<Text>(), hidden_load = 0
+  var others = List<Row>()
   for offset, state in ["runnable", "uninterruptible"] {
-    var line = "Other services {state}"
-    for column in 0..5 {
-      sum = left.sum(at => numbers(table_rows[1 + 2 * at + offset], 5)[column])
-      line.add(" {sum / 100}.{(sum % 100).zero_pad(2)}")
-      hidden_load += sum
-    }
-
-    others.push(line)
+    sums = List.filled_by(5, column => left.sum(at => all_rows[2 * at + offset].numbers()[column]))
+    cells = sums.map(sum => "{sum / 100}.{(sum % 100).zero_pad(2)}")
+    others.push(Row { name: "Other services", state, cells })
   }
 
-  if hidden_load > 0 { rows.append(others) }
-  rows.extend(table_rows[9..])
-  [heading, rows, stops, notes]
+  if others.any(row => row.numbers().sum() > 0) { rows.append(others) }
+  rows.extend(all_rows[8..])
+  PrintedReport {
+    ..whole,
+    contributions: Table { ..whole.contributions, rows },
+    forecasts: Table { ..whole.forecasts, rows: stops },
+  }
 }
 
 test "--top prints the busiest services' own lines, keeps the rest of a report, and adds up" (
@@ -132,13 +113,9 @@ test "--top prints the busiest services' own lines, keeps the rest of a report, 
     watch.record(1, kernel.figures(), counts)
 
     sample = Sample { counts, has_own: [false, true, false, false], matched: Set.of(["b", "c"]) }
-    whole = sections_of(render("now", named, watch, sample, span, 4, none))
-    printed = sections_of(render("now", named, watch, sample, span, 4, top))
-    expect printed == cut_down(whole, top)
-
-    rows = printed[1][1..printed[1].size - 1].map(line => numbers(line, 5))
-    for column in 0..5 {
-      expect rows[..rows.size - 1].sum(cells => cells[column]) == rows[rows.size - 1][column]
-    }
+    whole = printed.reports_in(render("now", named, watch, sample, span, 4, none))[0]
+    shown = printed.reports_in(render("now", named, watch, sample, span, 4, top))
+    expect shown == [cut_down(whole, top)]
+    shown[0].contributions.expect_adds_up()
   }
 }

@@ -1,5 +1,6 @@
 import system { At, FakeDisk }
 import ./helpers { Fake, stat_line }
+import ./printed
 import ./report
 import ./summary { Summary }
 import ./watch { Watch }
@@ -194,26 +195,23 @@ fn expected_notes(chosen: Chosen, looks: [Look], is_summary: Bool) -> List<Text>
       choice => not looks.any(look => slots.any(slot => look.finds(chosen, choice, slot)))
     )
     if is_summary and not has_own {
-      notes.push("Note: no process was ever counted for s{at}.")
+      notes.push("no process was ever counted for s{at}.")
     } else if idle == choices {
-      notes.push("Note: no process was found for s{at}.")
+      notes.push("no process was found for s{at}.")
     } else if not has_own {
-      notes.push("Note: every process that s{at} picks is counted under an earlier service.")
+      notes.push("every process that s{at} picks is counted under an earlier service.")
     }
 
     if idle == choices { continue }
     for choice in idle {
-      notes.push("Note: no process was {ever}found for \"{choice.argument()}\" in s{at}.")
+      notes.push("no process was {ever}found for \"{choice.argument()}\" in s{at}.")
     }
   }
 
   notes
 }
 
-fn notes_on_services(text: Str) -> List<Text> {
-  notes = text.lines().filter(line => line.starts_with("Note:") and not line.contains("be read"))
-  notes.map(note => "{note}")
-}
+fn on_services(notes: [Text]) -> List<Text> { notes.filter(note => not note.contains("be read")) }
 
 test "a service or a pick is said to have no process just when it matches none" (
   looks: Looks,
@@ -227,12 +225,12 @@ test "a service or a pick is said to have no process just when it matches none" 
     seen = sample(roster)
     watch.record(1, [0, 0, 0], seen.counts)
     summary.record(watch, seen, "now")
-    expect notes_on_services(
-      report.render("now", roster.services, watch, seen, :one_minute, 4, none)
-    ) == expected_notes(chosen, [look], is_summary: false)
+    text = report.render("now", roster.services, watch, seen, :one_minute, 4, none)
+    expect on_services(printed.reports_in(text)[0].notes)
+      == expected_notes(chosen, [look], is_summary: false)
   }
 
-  expect notes_on_services(report.render_summary(roster.services, summary))
+  expect on_services(printed.summary_in(report.render_summary(roster.services, summary)).notes)
     == expected_notes(chosen, looks, is_summary: true)
 }
 
