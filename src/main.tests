@@ -1,18 +1,10 @@
 // These tests run the real main on a simulated machine, where the test plays the kernel.
 import sim
-import time
 import unix { SignalKind }
 import server/scenarios { CommandResult, HostProcess, main_host, run_command, start_command, wait }
 import ./average { Load }
+import ./printed { PrintedReport, PrintedSummary, Table, estimates_note, missed_note, seconds_in }
 import ./scenarios/scene { Scene, make_unreadable, on_machine, set_process }
-
-// Returns the words on the last line that starts with `label`, leaving out the label.
-fn row_in(text: Str, label: Str) -> Text {
-  lines = text.lines().map(line => line.words().list().join(" "))
-  lines.last_where(line => line.starts_with(label))?.trim_prefix("{label} ") else "no such row"
-}
-
-fn row(tool: HostProcess, label: Str) -> Text { row_in(tool.stdout(), label) }
 
 test "a minute of an exam" with scenarios {
   on_machine(() => {
@@ -57,8 +49,8 @@ test "it reports at each update, even on an idle machine" with scenarios {
     var scene = Scene.new()
     set_process(1000, "web", "SS")
     scene.run_until(21s)
-    expect scene.tool.stdout().count("after watching") == 4
-    expect row(scene.tool, "Machine's load") == "0.00 0.00 0.00 0.00 0.00"
+    expect scene.reports().size == 4
+    expect scene.latest().row("Machine's load") == "0.00 0.00 0.00 0.00 0.00"
     scene.tool.signal(:int)
     expect scene.tool.wait_for_exit(1s) == 130
   })
@@ -70,9 +62,7 @@ test "--every spaces all of the reports" with scenarios {
     set_process(1000, "web", "R")
     scene.run_updates(9, threads: 1)
     expect scene.tool.wait_for_exit(1s) == 0
-    watched_for =
-      scene.tool.stdout().lines().filter_map(line => line.cut_text("after watching for ").1)
-    expect watched_for.join(" ") == "0m15s 0m30s 0m45s"
+    expect scene.reports().map(report => report.seconds) == [15, 30, 45]
   })
 }
 
@@ -84,7 +74,7 @@ test "a service that restarts keeps its average" with scenarios {
     set_process(1000, "web", "")
     set_process(2000, "web", "RR")
     scene.run_updates(6, threads: 2)
-    expect row(scene.tool, "web runnable") == "2.00 2.00 1.27 0.36 0.13"
+    expect scene.latest().row("web runnable") == "2.00 2.00 1.27 0.36 0.13"
   })
 }
 
@@ -93,12 +83,13 @@ test "a frightening load on a quiet machine is only a memory" with scenarios {
     var scene = Scene.new("web --count 3 --forecast 15", load: 40)
     set_process(1000, "web", "SRSS")
     scene.run_updates(3, threads: 1)
-    expect row(scene.tool, "web runnable") == "1.00 1.00 0.22 0.05 0.02"
-    expect row(scene.tool, "Before watching unknown") == "0.00 0.00 31.14 38.04 39.36"
-    expect row(scene.tool, "Machine's load") == "1.00 1.00 31.36 38.09 39.37"
-    expect row(scene.tool, "of which fading memory") == "30.36 37.09 38.37"
-    expect row(scene.tool, "The 15 min figure") == "now in 30s in 1m in 2m in 5m in 15m"
-    expect row(scene.tool, "if web stops") == "39.37 38.12 36.91 34.60 28.50 14.93"
+    expect scene.latest().row("web runnable") == "1.00 1.00 0.22 0.05 0.02"
+    expect scene.latest().row("Before watching unknown") == "0.00 0.00 31.14 38.04 39.36"
+    expect scene.latest().row("Machine's load") == "1.00 1.00 31.36 38.09 39.37"
+    expect scene.latest().row("of which fading memory") == "30.36 37.09 38.37"
+    expect scene.latest().forecasts.headings
+      == ["The 15 min figure", "now", "in 30s", "in 1m", "in 2m", "in 5m", "in 15m"]
+    expect scene.latest().row("if web stops") == "39.37 38.12 36.91 34.60 28.50 14.93"
   })
 }
 
@@ -110,13 +101,13 @@ fn watch_web_and_db(
   counted: [Size; 6],
   start: Load = 6,
   waiting: Size = 5,
-) -> HostProcess {
+) -> Scene {
   var scene = Scene.new("--every 30s --count 1 {arguments}", load: start)
   set_process(1000, "web", "RRR")
   set_process(2000, "db", "D".repeat(waiting))
   for threads in counted { scene.run_updates(1, threads) }
   expect scene.tool.wait_for_exit(1s) == 0
-  scene.tool
+  scene
 }
 
 test "stopping one busy service leaves the load of the others" with scenarios {
@@ -131,71 +122,71 @@ test "stopping one busy service leaves the load of the others" with scenarios {
     scene.run_updates(2, threads: 4)
     scene.run_updates(1, threads: 5)
 
-    expect row(scene.tool, "Remainder unexplained").starts_with("-3.00 -3.83 ")
-    expect row(scene.tool, "Machine's load").starts_with("5.00 4.17 6.57 ")
-    expect row(scene.tool, "if mysqld stops") == "6.57 5.36 4.63 3.91 3.52 3.50"
-    expect row(scene.tool, "of which fading memory").starts_with("0.00 ")
+    expect scene.latest().row("Remainder unexplained").starts_with("-3.00 -3.83 ")
+    expect scene.latest().row("Machine's load").starts_with("5.00 4.17 6.57 ")
+    expect scene.latest().row("if mysqld stops") == "6.57 5.36 4.63 3.91 3.52 3.50"
+    expect scene.latest().row("of which fading memory").starts_with("0.00 ")
   })
 }
 
 test "a negative remainder takes nothing from the ongoing activity" with scenarios {
   on_machine(() => {
-    tool = watch_web_and_db("web db", counted: [4; 6])
-    expect row(tool, "Remainder unexplained").starts_with("-4.00 -4.00 ")
-    expect row(tool, "Machine's load") == "4.00 4.00 5.21 5.81 5.94"
-    expect row(tool, "of which fading memory") == "0.00 0.00 0.00"
-    expect row(tool, "if nothing stops") == "5.21 6.31 6.98 7.62 7.98 8.00"
-    expect row(tool, "if web stops") == "5.21 5.13 5.08 5.03 5.00 5.00"
-    expect row(tool, "if db stops") == "5.21 4.34 3.81 3.30 3.01 3.00"
+    scene = watch_web_and_db("web db", counted: [4; 6])
+    expect scene.latest().row("Remainder unexplained").starts_with("-4.00 -4.00 ")
+    expect scene.latest().row("Machine's load") == "4.00 4.00 5.21 5.81 5.94"
+    expect scene.latest().row("of which fading memory") == "0.00 0.00 0.00"
+    expect scene.latest().row("if nothing stops") == "5.21 6.31 6.98 7.62 7.98 8.00"
+    expect scene.latest().row("if web stops") == "5.21 5.13 5.08 5.03 5.00 5.00"
+    expect scene.latest().row("if db stops") == "5.21 4.34 3.81 3.30 3.01 3.00"
   })
 }
 
 test "the 15-minute forecast heads for the same activity" with scenarios {
   on_machine(() => {
-    tool = watch_web_and_db("web db --forecast 15", counted: [4; 6])
-    expect row(tool, "if nothing stops") == "5.94 6.01 6.07 6.19 6.51 7.22"
-    expect row(tool, "if web stops") == "5.94 5.91 5.88 5.83 5.68 5.36"
-    expect row(tool, "if db stops") == "5.94 5.85 5.76 5.58 5.13 4.12"
+    scene = watch_web_and_db("web db --forecast 15", counted: [4; 6])
+    expect scene.latest().row("if nothing stops") == "5.94 6.01 6.07 6.19 6.51 7.22"
+    expect scene.latest().row("if web stops") == "5.94 5.91 5.88 5.83 5.68 5.36"
+    expect scene.latest().row("if db stops") == "5.94 5.85 5.76 5.58 5.13 4.12"
   })
 }
 
 test "a positive remainder is part of the ongoing activity" with scenarios {
   on_machine(() => {
-    tool = watch_web_and_db("web db", counted: [10; 6])
-    expect row(tool, "Remainder unexplained").starts_with("+2.00 +2.00 ")
-    expect row(tool, "if nothing stops") == "7.58 8.53 9.11 9.67 9.98 10.00"
-    expect row(tool, "if web stops") == "7.58 7.35 7.21 7.08 7.00 7.00"
-    expect row(tool, "if db stops") == "7.58 6.56 5.95 5.35 5.02 5.00"
+    scene = watch_web_and_db("web db", counted: [10; 6])
+    expect scene.latest().row("Remainder unexplained").starts_with("+2.00 +2.00 ")
+    expect scene.latest().row("if nothing stops") == "7.58 8.53 9.11 9.67 9.98 10.00"
+    expect scene.latest().row("if web stops") == "7.58 7.35 7.21 7.08 7.00 7.00"
+    expect scene.latest().row("if db stops") == "7.58 6.56 5.95 5.35 5.02 5.00"
   })
 }
 
 test "the remainder that counts is that of the last 30s, not of each sample" with scenarios {
   on_machine(() => {
-    tool = watch_web_and_db("web db", counted: [4, 12, 4, 12, 4, 12])
-    expect row(tool, "Remainder unexplained").starts_with("+4.00 0.00 ")
-    expect row(tool, "if nothing stops") == "6.85 7.30 7.58 7.84 7.99 8.00"
-    expect row(tool, "if db stops") == "6.85 5.33 4.41 3.52 3.03 3.00"
+    scene = watch_web_and_db("web db", counted: [4, 12, 4, 12, 4, 12])
+    expect scene.latest().row("Remainder unexplained").starts_with("+4.00 0.00 ")
+    expect scene.latest().row("if nothing stops") == "6.85 7.30 7.58 7.84 7.99 8.00"
+    expect scene.latest().row("if db stops") == "6.85 5.33 4.41 3.52 3.03 3.00"
   })
 }
 
 test "only the load above the ongoing activity is a memory" with scenarios {
   on_machine(() => {
-    tool = watch_web_and_db("web db", counted: [1; 6], start: 40, waiting: 2)
-    expect row(tool, "Machine's load") == "1.00 1.00 24.63 36.27 38.76"
-    expect row(tool, "of which fading memory") == "19.63 31.27 33.76"
-    expect row(tool, "if nothing stops") == "24.63 16.90 12.21 7.65 5.13 5.00"
-    expect row(tool, "if web stops") == "24.63 15.71 10.31 5.05 2.15 2.00"
-    expect row(tool, "if db stops") == "24.63 16.11 10.94 5.92 3.14 3.00"
+    scene = watch_web_and_db("web db", counted: [1; 6], start: 40, waiting: 2)
+    expect scene.latest().row("Machine's load") == "1.00 1.00 24.63 36.27 38.76"
+    expect scene.latest().row("of which fading memory") == "19.63 31.27 33.76"
+    expect scene.latest().row("if nothing stops") == "24.63 16.90 12.21 7.65 5.13 5.00"
+    expect scene.latest().row("if web stops") == "24.63 15.71 10.31 5.05 2.15 2.00"
+    expect scene.latest().row("if db stops") == "24.63 16.11 10.94 5.92 3.14 3.00"
   })
 }
 
 test "a service's threads are ongoing even if the kernel counts none" with scenarios {
   on_machine(() => {
-    tool = watch_web_and_db("web", counted: [0; 6])
-    expect row(tool, "Machine's load") == "0.00 0.00 3.64 5.43 5.81"
-    expect row(tool, "of which fading memory") == "0.64 2.43 2.81"
-    expect row(tool, "if nothing stops") == "3.64 3.39 3.24 3.09 3.00 3.00"
-    expect row(tool, "if web stops") == "3.64 2.21 1.34 0.49 0.02 0.00"
+    scene = watch_web_and_db("web", counted: [0; 6])
+    expect scene.latest().row("Machine's load") == "0.00 0.00 3.64 5.43 5.81"
+    expect scene.latest().row("of which fading memory") == "0.64 2.43 2.81"
+    expect scene.latest().row("if nothing stops") == "3.64 3.39 3.24 3.09 3.00 3.00"
+    expect scene.latest().row("if web stops") == "3.64 2.21 1.34 0.49 0.02 0.00"
   })
 }
 
@@ -206,10 +197,12 @@ test "it says what it couldn't see" with scenarios {
     set_process(2000, "mail", "R")
     make_unreadable("/proc/2000/stat")
     scene.run_updates(1, threads: 2)
-    expect row(scene.tool, "Remainder unexplained") == "+1.00 +1.00 +0.08 +0.01 0.00"
-    expect scene.tool.stdout().lines().filter(line => line.starts_with("Note:")) == [
-      "Note: no process was found for mail.",
-      "Note: 1 process couldn't be read, so any load there is in the remainder.",
+    expect scene.latest().row("Remainder unexplained") == "+1.00 +1.00 +0.08 +0.01 0.00"
+    expect scene.notes() == [
+      [
+        "no process was found for mail.",
+        "1 process couldn't be read, so any load there is in the remainder.",
+      ],
     ]
   })
 }
@@ -219,9 +212,9 @@ test "a service whose processes went to an earlier one isn't said to be missing"
     var scene = Scene.new("* mysqld nginx")
     set_process(2000, "mysqld", "DDDD")
     scene.run_updates(1, threads: 4)
-    expect row(scene.tool, "* uninterruptible").starts_with("4.00 4.00 ")
-    expect row(scene.tool, "mysqld uninterruptible") == "0.00 0.00 0.00 0.00 0.00"
-    expect notes(scene.tool) == [
+    expect scene.latest().row("* uninterruptible").starts_with("4.00 4.00 ")
+    expect scene.latest().row("mysqld uninterruptible") == "0.00 0.00 0.00 0.00 0.00"
+    expect scene.notes() == [
       [
         "every process that mysqld picks is counted under an earlier service.",
         "no process was found for nginx.",
@@ -239,7 +232,7 @@ test "a service has no note while it has a process of its own" with scenarios {
     scene.run_updates(1, threads: 1)
     set_process(php8, "php8", "")
     scene.run_updates(1, threads: 1)
-    expect notes(scene.tool)
+    expect scene.notes()
       == [[], ["every process that php* picks is counted under an earlier service."]]
   })
 }
@@ -251,8 +244,8 @@ test "a process whose units can't be read is still found by its name" with scena
     scenarios.write_file("/proc/2000/cgroup", "0::/system.slice/mysql.service\n")
     make_unreadable("/proc/2000/cgroup")
     scene.run_updates(1, threads: 4)
-    expect row(scene.tool, "mysqld uninterruptible") == "0.00 0.00 0.00 0.00 0.00"
-    expect notes(scene.tool) == [
+    expect scene.latest().row("mysqld uninterruptible") == "0.00 0.00 0.00 0.00 0.00"
+    expect scene.notes() == [
       [
         "no process was found for unit:nginx.",
         "1 process couldn't be read, so any load there is in the remainder.",
@@ -269,9 +262,8 @@ test "it catches up after being paused" with scenarios {
     scene.run_updates(10, threads: 0)
     scene.tool.signal(:cont)
     scene.run_updates(1, threads: 0)
-    expect row(scene.tool, "Before watching unknown") == "0.00 0.00 3.67 8.18 9.37"
-    expect row(scene.tool, "Note:")
-      == "the watch has missed 10 samples, so any load then went to the remainder."
+    expect scene.latest().row("Before watching unknown") == "0.00 0.00 3.67 8.18 9.37"
+    expect scene.latest().notes == [missed_note("10 samples")]
   })
 }
 
@@ -286,9 +278,9 @@ test "a service that's busy after a pause gets nothing for the pause" with scena
     scene.run_updates(1, threads: 10)
 
     // Two updates were sampled, 11 apart: 10 * (164 / 2048) * (1 + (1884 / 2048)^11) is 1.12.
-    expect row(scene.tool, "web runnable") == "10.00 10.00 1.12 0.30 0.10"
-    expect row(scene.tool, "Before watching unknown") == "0.00 0.00 1.47 3.27 3.75"
-    expect row(scene.tool, "Remainder unexplained") == "0.00 0.00 +5.21 +1.52 +0.53"
+    expect scene.latest().row("web runnable") == "10.00 10.00 1.12 0.30 0.10"
+    expect scene.latest().row("Before watching unknown") == "0.00 0.00 1.47 3.27 3.75"
+    expect scene.latest().row("Remainder unexplained") == "0.00 0.00 +5.21 +1.52 +0.53"
   })
 }
 
@@ -303,7 +295,7 @@ test "a long pause in the middle of a read doesn't end the watch" with scenarios
     scene.run_updates(2, threads: 0)
 
     expect scene.tool.stderr() == ""
-    expect row(scene.tool, "Machine's load")
+    expect scene.latest().row("Machine's load")
       == "0.00 0.00 {scene.kernel.figures().map(figure => figure.text()).join(" ")}"
   })
 }
@@ -318,9 +310,9 @@ test "a report that a pause interrupts has the time of its figures" with scenari
     scene.tool.signal(:cont)
     scene.run_updates(1, threads: 0)
 
-    is_from_before = machine_activity(scene.tool) == ["15.00 15.00"]
-    expect row(scene.tool, "2027-03-01")
-      .starts_with(if is_from_before { "09:00:04" } else { "09:00:49" })
+    is_from_before = scene.machine_activity() == ["15.00 15.00"]
+    expect scene.latest().time
+      == if is_from_before { "2027-03-01 09:00:04 UTC" } else { "2027-03-01 09:00:49 UTC" }
   })
 }
 
@@ -332,9 +324,9 @@ test "a pause while steady figures are being read doesn't make them look new" wi
     scene.tool.signal(:cont)
     scene.run_updates(1, threads: 9)
 
-    is_from_before = machine_activity(scene.tool) == ["0.00 0.00"]
-    expect row(scene.tool, "2027-03-01")
-      .starts_with(if is_from_before { "09:00:05" } else { "09:00:49" })
+    is_from_before = scene.machine_activity() == ["0.00 0.00"]
+    expect scene.latest().time
+      == if is_from_before { "2027-03-01 09:00:05 UTC" } else { "2027-03-01 09:00:49 UTC" }
   })
 }
 
@@ -350,14 +342,8 @@ test "a program that's held up at every update still reports" with scenarios {
       scene.run_until(second_update + 1s)
     }
 
-    expect machine_activity(scene.tool) == List.filled(4, "5.00 5.00")
+    expect scene.machine_activity() == List.filled(4, "5.00 5.00")
   })
-}
-
-// Returns the machine's "now" and "last 30s" from each report so far.
-fn machine_activity(tool: HostProcess) -> List<Text> {
-  lines = tool.stdout().lines().filter(line => line.starts_with("Machine's load"))
-  lines.map(line => line.words().list()[2..4].join(" "))
 }
 
 test "load that ended during a pause is only a memory" with scenarios {
@@ -370,10 +356,10 @@ test "load that ended during a pause is only a memory" with scenarios {
     scene.tool.signal(:cont)
     scene.run_updates(1, threads: 0)
 
-    expect machine_activity(scene.tool).filter(cells => cells != "0.00 0.00") == []
+    expect scene.machine_activity().filter(cells => cells != "0.00 0.00") == []
     [one, five, fifteen] = scene.kernel.figures()
-    expect row(scene.tool, "of which fading memory") == "{one} {five} {fifteen}"
-    expect row(scene.tool, "if nothing stops").ends_with(" 0.00")
+    expect scene.latest().row("of which fading memory") == "{one} {five} {fifteen}"
+    expect scene.latest().row("if nothing stops").ends_with(" 0.00")
   })
 }
 
@@ -386,11 +372,6 @@ data Spell { threads: u8, updates: SpellLength, is_paused: Bool, is_long: Bool, 
 
 // The last 30 seconds are six updates, and the program's count of them may be two behind.
 const settled_updates = 8
-
-fn report_times(tool: HostProcess) -> List<Moment> {
-  headings = tool.stdout().lines().filter(line => line.contains("after watching"))
-  headings.map(line => time.parse("{line[..10]}T{line[11..19]}Z") else panic("{line}"))
-}
 
 test "however it's paused, load from before the last 30s isn't shown as activity" (
   earlier: u8,
@@ -424,14 +405,14 @@ test "however it's paused, load from before the last 30s isn't shown as activity
       }
     }
 
-    times = report_times(scene.tool)
-    expect times.count(moment => moment >= spell_began) >= 2
-    for at, shown in machine_activity(scene.tool) {
+    reports = scene.reports()
+    expect reports.count(report => report.moment() >= spell_began) >= 2
+    for report in reports {
       // A report's time is cut down to a whole second.
-      so_far = counted.filter(((moment, _)) => moment < times[at] + 1s)
+      so_far = counted.filter(((moment, _)) => moment < report.moment() + 1s)
       recent = so_far.last_items(settled_updates).map(((_, threads)) => threads)
       if recent.size == settled_updates and recent.all(threads => threads == recent[0]) {
-        expect shown == "{recent[0]}.00 {recent[0]}.00"
+        expect report.activity("Machine's load") == "{recent[0]}.00 {recent[0]}.00"
       }
     }
   })
@@ -446,35 +427,17 @@ fn paused_as_web_gets_busy() -> Scene {
   scene
 }
 
-// Returns the notes of each report so far.
-fn notes(tool: HostProcess) -> List<List<Text>> {
-  var reports = List<List<Text>>()
-  for line in tool.stdout().cut_text("\nSummary").0.lines() {
-    if line.contains("after watching") { reports.push([]) }
-    if line.strip_prefix("Note: ") is some(note) { reports[reports.size - 1].push(note) }
-  }
-
-  reports
-}
-
-const estimates_note =
-  "the watch was held up, so the recent threads and the forecasts are estimates."
-
-fn missed_note(samples: Str) -> Text {
-  "the watch has missed {samples}, so any load then went to the remainder."
-}
-
 test "load that starts during a hold-up is counted at the next update" with scenarios {
   on_machine(() => {
     var scene = paused_as_web_gets_busy()
     scene.continue_at(9s)
     scene.run_until(11.9s)
-    expect machine_activity(scene.tool) == []
+    expect scene.machine_activity() == []
 
     scene.run_until(13s)
-    expect row(scene.tool, "web runnable").starts_with("40.00 40.00 3.20 ")
-    expect row(scene.tool, "Machine's load").starts_with("40.00 40.00 8.86 ")
-    expect notes(scene.tool) == [[missed_note("2 samples")]]
+    expect scene.latest().row("web runnable").starts_with("40.00 40.00 3.20 ")
+    expect scene.latest().row("Machine's load").starts_with("40.00 40.00 8.86 ")
+    expect scene.notes() == [[missed_note("2 samples")]]
   })
 }
 
@@ -486,11 +449,11 @@ test "figures are steady if the last update left them as they were" with scenari
     scene.make_web_busy()
     scene.continue_at(19.5s)
     scene.run_until(21.9s)
-    expect machine_activity(scene.tool) == ["0.00 0.00", "0.00 0.00"]
+    expect scene.machine_activity() == ["0.00 0.00", "0.00 0.00"]
 
     scene.run_until(23s)
-    expect machine_activity(scene.tool)[2..] == ["40.00 13.33"]
-    expect notes(scene.tool)[2] == [missed_note("2 samples")]
+    expect scene.machine_activity()[2..] == ["40.00 13.33"]
+    expect scene.notes()[2] == [missed_note("2 samples")]
   })
 }
 
@@ -502,13 +465,13 @@ test "a count across a hold-up is called an estimate while it's in the last 30s"
     scene.stop_at(8s)
     scene.continue_at(18.5s)
     scene.run_until(19s)
-    expect row(scene.tool, "Machine's load").starts_with("40.00 40.00 11.35 ")
-    expect notes(scene.tool).size == 3
+    expect scene.latest().row("Machine's load").starts_with("40.00 40.00 11.35 ")
+    expect scene.reports().size == 3
 
     // The next reports follow the updates at 22s, 27s, 32s, 37s and 42s.
     scene.run_until(43s)
-    expect notes(scene.tool)[2..7].all(given => given == [missed_note("1 sample"), estimates_note])
-    expect notes(scene.tool)[7..] == [[missed_note("1 sample")]]
+    expect scene.notes()[2..7].all(given => given == [missed_note("1 sample"), estimates_note])
+    expect scene.notes()[7..] == [[missed_note("1 sample")]]
   })
 }
 
@@ -517,8 +480,8 @@ test "a pause of under 5 seconds isn't a hold-up" with scenarios {
     var scene = paused_as_web_gets_busy()
     scene.continue_at(3.5s)
     scene.run_until(4s)
-    expect machine_activity(scene.tool) == ["40.00 40.00"]
-    expect notes(scene.tool) == [[]]
+    expect scene.machine_activity() == ["40.00 40.00"]
+    expect scene.notes() == [[]]
   })
 }
 
@@ -528,11 +491,11 @@ test "a program that's held up from the start reports estimates" with scenarios 
     for reports, time in [8.2s, 16.2s, 24.2s, 32.2s] {
       scene.continue_at(time)
       scene.stop_at(time + 300ms)
-      expect notes(scene.tool).size == reports
-      expect reports == 0 or row(scene.tool, "web runnable").starts_with("40.00 ")
+      expect scene.reports().size == reports
+      expect reports == 0 or scene.latest().row("web runnable").starts_with("40.00 ")
     }
 
-    expect notes(scene.tool).all(given => given.last() == estimates_note)
+    expect scene.notes().all(given => given.last() == estimates_note)
   })
 }
 
@@ -543,12 +506,12 @@ test "a program that's never held up has nothing to note" with scenarios {
     scene.make_web_busy()
     for (time, figure) in [(3s, "3.20"), (8s, "6.15"), (13s, "8.86")] {
       scene.run_until(time)
-      expect row(scene.tool, "web runnable").starts_with("40.00 40.00 {figure} ")
-      expect row(scene.tool, "Machine's load").starts_with("40.00 40.00 {figure} ")
+      expect scene.latest().row("web runnable").starts_with("40.00 40.00 {figure} ")
+      expect scene.latest().row("Machine's load").starts_with("40.00 40.00 {figure} ")
     }
 
     scene.run_until(60s)
-    expect notes(scene.tool).size == 12 and notes(scene.tool).all(given => given.is_empty())
+    expect scene.reports().size == 12 and scene.notes().all(given => given.is_empty())
   })
 }
 
@@ -566,9 +529,9 @@ test "threads are sampled just after each update, wherever it starts between two
       scene.run_until(update + request_time)
       set_process(1000, "web", "SSS")
       scene.run_until(update + 1s)
-      expect notes(scene.tool).size == reports
-      expect row(scene.tool, "web runnable").starts_with("3.00 ")
-      expect row(scene.tool, "Remainder unexplained").starts_with("0.00 ")
+      expect scene.reports().size == reports
+      expect scene.latest().row("web runnable").starts_with("3.00 ")
+      expect scene.latest().row("Remainder unexplained").starts_with("0.00 ")
     }
   })
 }
@@ -583,8 +546,8 @@ test "two doubtful counts in a row are both waited out" with scenarios {
     scene.stop_at(16s)
     scene.continue_at(22.005s)
     scene.run_until(28s)
-    expect machine_activity(scene.tool) == ["40.00 40.00", "40.00 40.00"]
-    expect notes(scene.tool)[1] == [missed_note("4 samples")]
+    expect scene.machine_activity() == ["40.00 40.00", "40.00 40.00"]
+    expect scene.notes()[1] == [missed_note("4 samples")]
   })
 }
 
@@ -601,7 +564,7 @@ test "a program whose every count of updates is in doubt still reports" with sce
       scene.stop_at(first_spell + 10s * spell + length)
     }
 
-    expect notes(scene.tool).count(given => given.has(estimates_note)) >= 3
+    expect scene.reports().count(report => report.has_estimate()) >= 3
   })
 }
 
@@ -617,8 +580,8 @@ test "a count that's still one short doesn't pass an old sample off as recent" w
     scene.stop_at(34.5s)
     scene.continue_at(38.5s)
     scene.run_until(39s)
-    expect machine_activity(scene.tool) == ["0.00 0.00", "0.00 0.00", "40.00 20.00"]
-    expect notes(scene.tool)[2].has(estimates_note)
+    expect scene.machine_activity() == ["0.00 0.00", "0.00 0.00", "40.00 20.00"]
+    expect scene.reports()[2].has_estimate()
   })
 }
 
@@ -638,15 +601,13 @@ fn Length.duration(self) -> Duration { 5s * @periods + 100ms * @tenths }
 data Turn { runs: Length, threads: u8?, lead: Lead, pause: Length }
 
 // `changes` has each number of threads that the machine had, and when it began to.
-fn expect_no_false_count(tool: HostProcess, changes: [(Moment, Size)]) {
-  times = report_times(tool)
-  given = notes(tool)
-  for at, shown in machine_activity(tool) {
+fn expect_no_false_count(scene: Scene, changes: [(Moment, Size)]) {
+  for report in scene.reports() {
     // A report's time is cut down to a whole second, and an update can take half a second to see.
-    so_far = changes.filter(((moment, _)) => moment < times[at] + 1s)
+    so_far = changes.filter(((moment, _)) => moment < report.moment() + 1s)
     (since, threads) = so_far[so_far.size - 1]
-    if times[at] - since >= 30.5s and not given[at].has(estimates_note) {
-      expect shown == "{threads}.00 {threads}.00"
+    if report.moment() - since >= 30.5s and not report.has_estimate() {
+      expect report.activity("Machine's load") == "{threads}.00 {threads}.00"
     }
   }
 }
@@ -679,8 +640,8 @@ test "however it's held up, an unchanging number of threads is shown, or called 
     }
 
     scene.run_until(time + 45s)
-    expect_no_false_count(scene.tool, changes)
-    expect notes(scene.tool).last() is some(latest) and not latest.has(estimates_note)
+    expect_no_false_count(scene, changes)
+    expect not scene.latest().has_estimate()
   })
 }
 
@@ -708,13 +669,11 @@ test "however it's held up, last 30s reaches back 35 seconds at most, and then w
     }
 
     scene.run_until(time + 45s)
-    rows = scene.tool.stdout().lines().filter(line => line.starts_with("web "))
-    given = notes(scene.tool)
-    for at, moment in report_times(scene.tool) {
+    for report in scene.reports() {
       // An update can take half a second to see.
-      reach = if given[at].has(estimates_note) { 35.5s } else { 30.5s }
-      if idle_since is some(since) and moment - since >= reach {
-        expect rows[2 * at].words().list()[2..4] == ["0.00", "0.00"]
+      reach = if report.has_estimate() { 35.5s } else { 30.5s }
+      if idle_since is some(since) and report.moment() - since >= reach {
+        expect report.activity("web runnable") == "0.00 0.00"
       }
     }
   })
@@ -735,7 +694,7 @@ test "nor does a short pause straight after a hold-up give a false count" with s
     scene.stop_at(time + 300ms)
     scene.continue_at(time + each(2.5s, 4.5s))
     scene.run_until(50s)
-    expect_no_false_count(scene.tool, [(Moment.epoch(), 0), (busy_since, 40)])
+    expect_no_false_count(scene, [(Moment.epoch(), 0), (busy_since, 40)])
   })
 }
 
@@ -756,7 +715,7 @@ test "held up again and again, it reports in at least one of any three spells" (
     var time = first_run.duration(), reports = List<Size>()
     for _ in 0..8 {
       scene.stop_at(time)
-      reports.push(notes(scene.tool).size)
+      reports.push(scene.reports().size)
       time += 100ms * pause
       scene.continue_at(time)
 
@@ -776,20 +735,16 @@ test "the watch outlasts a process that's unreadable and then ends" with scenari
     scene.run_updates(1, threads: 3)
     make_unreadable("/proc/1000/task")
     scene.run_updates(1, threads: 3)
-    expect row(scene.tool, "Note:")
-      == "1 process couldn't be read, so any load there is in the remainder."
+    expect scene.latest().notes
+      == ["1 process couldn't be read, so any load there is in the remainder."]
     set_process(1000, "web", "")
     scene.run_updates(1, threads: 1)
 
     expect scene.tool.wait_for_exit(1s) == 0
-    expect row(scene.tool, "Note:") == "no process was found for web."
-    expect row(scene.tool, "web runnable") == "0.00 0.67 0.14 0.03 0.01"
-    expect row(scene.tool, "db uninterruptible") == "1.00 1.00 0.22 0.05 0.02"
+    expect scene.latest().notes == ["no process was found for web."]
+    expect scene.latest().row("web runnable") == "0.00 0.67 0.14 0.03 0.01"
+    expect scene.latest().row("db uninterruptible") == "1.00 1.00 0.22 0.05 0.02"
   })
-}
-
-fn verdicts(tool: HostProcess) -> List<Text> {
-  tool.stdout().lines().filter_map(line => line.strip_prefix("Verdict for ")).map(rest => "{rest}")
 }
 
 test "the first report's verdict" with scenarios {
@@ -807,7 +762,7 @@ test "the first report's verdict" with scenarios {
     var scene = Scene.new("web db")
     scene.set_threads(web, db, unnamed)
     scene.run_until(3s)
-    expect verdicts(scene.tool) == ["4 CPUs: {expected}"]
+    expect scene.verdicts() == ["4 CPUs: {expected}"]
   })
 }
 
@@ -821,11 +776,11 @@ test "there's no shortage of CPU unless the kernel counts more threads than CPUs
     scene.set_threads(8, 0, unnamed: counted - 8)
     for time in [3s, 8s, 13s] {
       scene.run_until(time)
-      expect row(scene.tool, "web runnable").starts_with("8.00 8.00 ")
-      expect row(scene.tool, "Remainder unexplained").starts_with("{remainder} {remainder} ")
+      expect scene.latest().row("web runnable").starts_with("8.00 8.00 ")
+      expect scene.latest().row("Remainder unexplained").starts_with("{remainder} {remainder} ")
     }
 
-    expect verdicts(scene.tool) == List<Text>.filled(3, "4 CPUs: {expected}")
+    expect scene.verdicts() == List<Text>.filled(3, "4 CPUs: {expected}")
   })
 }
 
@@ -834,7 +789,7 @@ test "a verdict goes by the 1-minute figure, whatever is forecast" with scenario
     // The 1-minute figure falls to 3.68, and the others stay above 4.
     var scene = Scene.new("web --forecast {each(1, 5, 15)}", load: 5)
     scene.run_until(18s)
-    expect verdicts(scene.tool)
+    expect scene.verdicts()
       == ["4 CPUs: fading memory", "4 CPUs: fading memory", "4 CPUs: calm", "4 CPUs: calm"]
   })
 }
@@ -847,7 +802,7 @@ test "--cpus gives the number for the verdict, even if none can be read" with sc
     var scene = Scene.new("web db --cpus {cpus}")
     scene.set_threads(5, 0)
     scene.run_until(3s)
-    expect verdicts(scene.tool) == [expected]
+    expect scene.verdicts() == [expected]
   })
 }
 
@@ -858,7 +813,7 @@ test "the CPUs are those that were online at the start" with scenarios {
     scene.run_until(1s)
     scenarios.write_file("/proc/stat", "cpu  2 0\ncpu0 1 0\nintr 5 0\n")
     scene.run_until(6s)
-    expect verdicts(scene.tool) == ["2 CPUs: calm"]
+    expect scene.verdicts() == ["2 CPUs: calm"]
   })
 }
 
@@ -876,15 +831,7 @@ test "if the CPUs can't be counted, it exits with 1 and suggests --cpus" with sc
   })
 }
 
-// Returns all that was printed from the start of the summary on.
-fn summary_of(tool: HostProcess) -> Text {
-  (_, some(rest)) = tool.stdout().cut_text("\nSummary") else return ""
-  "Summary{rest}"
-}
-
-fn summary_row(tool: HostProcess, label: Str) -> Text { row_in(summary_of(tool), label) }
-
-fn watch_an_exam(arguments: Str) -> HostProcess {
+fn watch_an_exam(arguments: Str) -> Scene {
   var scene = Scene.new("{arguments} web db")
   for (until, web, db, unnamed) in [
     (15s, 2, 0, 1),
@@ -897,22 +844,22 @@ fn watch_an_exam(arguments: Str) -> HostProcess {
   }
 
   expect scene.tool.wait_for_exit(1s) == 0
-  scene.tool
+  scene
 }
 
 test "an exam has a verdict in each report, and no summary unless it's asked for" with scenarios {
   on_machine(() => {
     is_asked_for = each(true, false)
-    tool = watch_an_exam("--every 1m --count 3" + if is_asked_for { " --summary" } else { "" })
-    expect verdicts(tool) == ["4 CPUs: short of CPU", "4 CPUs: fading memory", "4 CPUs: calm"]
-    expect tool.stdout().count("Summary") == if is_asked_for { 1 } else { 0 }
+    scene = watch_an_exam("--every 1m --count 3" + if is_asked_for { " --summary" } else { "" })
+    expect scene.verdicts() == ["4 CPUs: short of CPU", "4 CPUs: fading memory", "4 CPUs: calm"]
+    expect scene.tool.stdout().count("Summary") == if is_asked_for { 1 } else { 0 }
   })
 }
 
 test "an exam's summary is the same however it's reported" with scenarios {
   on_machine(() => {
     reports = each("--every 1m --count 3", "--every 5s --count 36")
-    expect summary_of(watch_an_exam("--summary {reports} --forecast {each(1, 15)}")) == """
+    expect watch_an_exam("--summary {reports} --forecast {each(1, 15)}").summary_text() == """
       Summary of 3m00s on 4 CPUs
 
       Service          Threads           mean   peak
@@ -943,12 +890,12 @@ test "a summary puts none of the earlier load down to a service" with scenarios 
     var scene = Scene.new("--summary --count 24 web", load: 20)
     scene.run_until(120s)
     expect scene.tool.wait_for_exit(1s) == 0
-    expect summary_row(scene.tool, "web runnable") == "0.00 0.00"
-    expect summary_row(scene.tool, "Before watching unknown") == "0.00 18.40"
-    expect summary_row(scene.tool, "Machine's load") == "0.00 18.40"
-    expect summary_row(scene.tool, "The 1 min figure peaked at") == "2027-03-01 09:00:02 UTC."
-    expect summary_row(scene.tool, "fading memory") == "1m35s 1m35s 2027-03-01 09:00:02 UTC"
-    expect summary_row(scene.tool, "calm") == "0m25s 0m25s 2027-03-01 09:01:37 UTC"
+    expect scene.summary().row("web runnable") == "0.00 0.00"
+    expect scene.summary().row("Before watching unknown") == "0.00 18.40"
+    expect scene.summary().row("Machine's load") == "0.00 18.40"
+    expect scene.summary().peak_time == "2027-03-01 09:00:02 UTC"
+    expect scene.summary().row("fading memory") == "1m35s 1m35s 2027-03-01 09:00:02 UTC"
+    expect scene.summary().row("calm") == "0m25s 0m25s 2027-03-01 09:01:37 UTC"
   })
 }
 
@@ -958,10 +905,10 @@ test "the peak of figures that never change is the first sample" with scenarios 
     scene.set_threads(3, 0)
     scene.run_until(20s)
     expect scene.tool.wait_for_exit(1s) == 0
-    expect summary_row(scene.tool, "web runnable") == "3.00 0.24"
-    expect summary_row(scene.tool, "Before watching unknown") == "0.00 2.76"
-    expect summary_row(scene.tool, "Machine's load") == "3.00 3.00"
-    expect summary_row(scene.tool, "calm") == "0m15s 0m15s 2027-03-01 09:00:05 UTC"
+    expect scene.summary().row("web runnable") == "3.00 0.24"
+    expect scene.summary().row("Before watching unknown") == "0.00 2.76"
+    expect scene.summary().row("Machine's load") == "3.00 3.00"
+    expect scene.summary().row("calm") == "0m15s 0m15s 2027-03-01 09:00:05 UTC"
   })
 }
 
@@ -983,8 +930,8 @@ test "a summary's notes are about the whole watch, and come in order" with scena
     main_host().edit_disk((edit disk) => disk.denied.clear())
     scene.run_until(28s)
     expect scene.tool.wait_for_exit(1s) == 0
-    expect summary_of(scene.tool).starts_with("Summary of 0m30s on 1 CPU\n")
-    expect summary_of(scene.tool).ends_with("""
+    expect scene.summary_text().starts_with("Summary of 0m30s on 1 CPU\n")
+    expect scene.summary_text().ends_with("""
       missed         0m05s
 
       Note: no process was ever counted for nginx.
@@ -1069,10 +1016,9 @@ test "a sample that a signal cuts short is left out of the summary" with scenari
     expect scene.tool.wait_for_exit(50ms) == 143
     expect scene.tool.stderr() == ""
 
-    reports = verdicts(scene.tool).size
-    expect summary_of(scene.tool).starts_with("Summary of 0m{(5 * reports).zero_pad(2)}s ")
-    expect summary_row(scene.tool, "web runnable").starts_with("2.00 ")
-    expect summary_row(scene.tool, "db uninterruptible").starts_with("6.00 ")
+    expect scene.summary().seconds == 5 * scene.reports().size
+    expect scene.summary().row("web runnable").starts_with("2.00 ")
+    expect scene.summary().row("db uninterruptible").starts_with("6.00 ")
     expect not scene.tool.stdout().contains("Note:")
   })
 }
@@ -1089,7 +1035,7 @@ test "a signal that closes the output too still ends the program" with scenarios
 }
 
 // The threads are there from 1s, the program is paused from 8s to 18.5s, and Ctrl-C comes at 24s.
-fn watch_with_a_pause(service: Str, web: Size, db: Size) -> HostProcess {
+fn watch_with_a_pause(service: Str, web: Size, db: Size) -> Scene {
   var scene = Scene.new("--summary {service}")
   scene.run_until(1s)
   scene.set_threads(web, db)
@@ -1098,12 +1044,12 @@ fn watch_with_a_pause(service: Str, web: Size, db: Size) -> HostProcess {
   scene.run_until(24s)
   scene.tool.signal(:int)
   expect scene.tool.wait_for_exit(50ms) == 130
-  scene.tool
+  scene
 }
 
 test "a summary has the time that a pause missed, and notes the estimate" with scenarios {
   on_machine(() => {
-    expect summary_of(watch_with_a_pause("db", web: 0, db: 40)) == """
+    expect watch_with_a_pause("db", web: 0, db: 40).summary_text() == """
       Summary of 0m25s on 4 CPUs
 
       Service          Threads           mean   peak
@@ -1131,8 +1077,8 @@ test "a summary has the time that a pause missed, and notes the estimate" with s
 
 test "a missed sample breaks a spell" with scenarios {
   on_machine(() => {
-    tool = watch_with_a_pause("web", web: 40, db: 0)
-    expect summary_row(tool, "short of CPU") == "0m20s 0m10s 2027-03-01 09:00:02 UTC"
+    scene = watch_with_a_pause("web", web: 40, db: 0)
+    expect scene.summary().row("short of CPU") == "0m20s 0m10s 2027-03-01 09:00:02 UTC"
   })
 }
 
@@ -1145,9 +1091,9 @@ test "updates that were missed after the last sample are in the summary" with sc
     scene.run_until(60s)
     scene.tool.signal(:int)
     expect scene.tool.wait_for_exit(50ms) == 130
-    expect summary_of(scene.tool).starts_with("Summary of 1m00s ")
-    expect summary_row(scene.tool, "short of CPU") == "0m05s 0m05s 2027-03-01 09:00:02 UTC"
-    expect summary_row(scene.tool, "missed") == "0m55s"
+    expect scene.summary().seconds == 60
+    expect scene.summary().row("short of CPU") == "0m05s 0m05s 2027-03-01 09:00:02 UTC"
+    expect scene.summary().row("missed") == "0m55s"
   })
 }
 
@@ -1162,10 +1108,10 @@ test "so are those of a pause that the signal ends" with scenarios {
     scene.tool.signal(:cont)
     expect scene.tool.wait_for_exit(100ms) == 143
 
-    seconds = 5 * verdicts(scene.tool).size
-    expect summary_of(scene.tool).starts_with("Summary of 1m00s ")
-    expect summary_row(scene.tool, "short of CPU").starts_with("0m{seconds.zero_pad(2)}s ")
-    expect summary_row(scene.tool, "missed") == "0m{60 - seconds}s"
+    seconds = 5 * scene.reports().size
+    expect scene.summary().seconds == 60
+    expect scene.summary().row("short of CPU").starts_with("0m{seconds.zero_pad(2)}s ")
+    expect scene.summary().row("missed") == "0m{60 - seconds}s"
   })
 }
 
@@ -1177,10 +1123,6 @@ const mid_sample = 150ms
 fn Scene.set_threads_in_a_crowd(edit self, web: Size, db: Size) {
   @set_threads(web, db)
   set_process(2000, "db", "D".repeat(db) + crowd)
-}
-
-fn summary_notes(tool: HostProcess) -> List<Text> {
-  summary_of(tool).lines().filter_map(line => line.strip_prefix("Note: ")).map(note => "{note}")
 }
 
 test "load that began during a pause in a sample is only shown as an estimate" with scenarios {
@@ -1197,13 +1139,13 @@ test "load that began during a pause in a sample is only shown as an estimate" w
     scene.run_until(74s)
     expect scene.tool.wait_for_exit(1s) == 0
 
-    reports = printed_reports(scene.tool)
+    reports = scene.reports()
     expect reports.map(report => report.time[11..19]) == ["09:00:02", "09:00:07", "09:01:12"]
-    expect reports[0].verdict == "waiting" and reports[2].rows[0][..2] == [2000, 2000]
-    expect notes(scene.tool) == [[], [estimates_note], [missed_note("12 samples")]]
-    expect summary_of(scene.tool).starts_with("Summary of 1m15s ")
-    expect summary_row(scene.tool, "missed") == "1m00s"
-    expect summary_notes(scene.tool) == ["the threads were estimated in 1 sample."]
+    expect reports[0].verdict == "waiting" and reports[2].activity("web runnable") == "20.00 20.00"
+    expect scene.notes() == [[], [estimates_note], [missed_note("12 samples")]]
+    expect scene.summary().seconds == 75
+    expect scene.summary().row("missed") == "1m00s"
+    expect scene.summary().notes == ["the threads were estimated in 1 sample."]
   })
 }
 
@@ -1217,14 +1159,14 @@ test "a sample is an estimate if it ends over 5 seconds after its figures" with 
     scene.continue_at(7s + mid_sample + pause)
     expect scene.tool.wait_for_exit(1s) == 0
 
-    expect row(scene.tool, "2027-03-01").starts_with("09:00:07 ")
+    expect scene.latest().time == "2027-03-01 09:00:07 UTC"
     expect scene.tool.stdout().count("uninterruptible  6.00 ") == 3
     if is_estimate {
-      expect verdicts(scene.tool) == ["4 CPUs: waiting", "4 CPUs: unexplained"]
-      expect notes(scene.tool) == [[], [estimates_note]]
-      expect summary_notes(scene.tool) == ["the threads were estimated in 1 sample."]
+      expect scene.verdicts() == ["4 CPUs: waiting", "4 CPUs: unexplained"]
+      expect scene.notes() == [[], [estimates_note]]
+      expect scene.summary().notes == ["the threads were estimated in 1 sample."]
     } else {
-      expect verdicts(scene.tool) == ["4 CPUs: waiting", "4 CPUs: waiting"]
+      expect scene.verdicts() == ["4 CPUs: waiting", "4 CPUs: waiting"]
       expect not scene.tool.stdout().contains("Note:")
     }
   })
@@ -1257,64 +1199,37 @@ test "wherever it's paused, load is shown within 5 seconds of its time, or with 
     scene.tool.signal(:int)
     expect scene.tool.wait_for_exit(1s) == 130
 
-    reports = printed_reports(scene.tool)
-    for at, moment in report_times(scene.tool) {
+    reports = scene.reports()
+    for at, first in reports {
       // A report's time is cut down to a whole second.
-      if reports[at].rows[0][0] == 0 or busy_since - moment <= 6s { continue }
+      if first.row("web runnable").starts_with("0.00 ") or busy_since - first.moment() <= 6s {
+        continue
+      }
 
       // A sample that follows a gap leaves "last 30s" when the start of the gap does.
       since = reports[at - 1].seconds + 5
-      including_it = [reports[at]] + reports[at + 1..].filter(later => later.seconds - since < 30)
-      expect including_it.all(report => report.has_estimate and report.verdict == "unexplained")
-      expect summary_notes(scene.tool).any(note => note.contains("were estimated"))
+      including_it = [first] + reports[at + 1..].filter(later => later.seconds - since < 30)
+      expect including_it.all(report => report.has_estimate() and report.verdict == "unexplained")
+      expect scene.summary().notes.any(note => note.contains("were estimated"))
     }
 
     expect not scene.tool.stdout().contains("couldn't be read")
   })
 }
 
-// One report, as a user reads it. Its cells are in hundredths, with a row for each of web's and
-// db's states, and then for the unknown load, the remainder and the machine.
-data Printed { time: Text, seconds: Int, verdict: Text, rows: List<List<Int>>, has_estimate: Bool }
-
-fn seconds_in(length: Str) -> Int {
-  (minutes, some(seconds)) = length.trim_suffix("s").cut('m') else panic("{length}")
-  60 * (minutes.to_int() else panic("{length}")) + (seconds.to_int() else panic("{length}"))
+// A column of web's and db's table, in hundredths.
+fn column_of(contributions: Table, column: Size) -> List<Int> {
+  contributions.rows[..7].map(row => row.numbers()[column])
 }
 
-fn cells_of(rows: [Str], columns: Size) -> List<List<Int>> {
-  rows.map(line => {
-    words = line.words().list()
-    words.last_items(columns).map(word => word.replace(".", "").to_int() else panic("{word}"))
-  })
-}
-
-fn printed_reports(tool: HostProcess) -> List<Printed> {
-  lines = tool.stdout().lines()
-  given = notes(tool)
-  var reports = List<Printed>()
-  for at, line in lines {
-    (time, some(length)) = line.cut_text(", after watching for ") else continue
-    reports.push(Printed {
-      time,
-      seconds: seconds_in(length),
-      verdict: lines[at + 1].trim_prefix("Verdict for 4 CPUs: "),
-      rows: cells_of(lines[at + 4..at + 11], 5),
-      has_estimate: given[reports.size].has(estimates_note),
-    })
-  }
-
-  reports
-}
-
-fn Printed.expected_verdict(self) -> Text {
+fn expected_verdict(report: PrintedReport) -> Text {
   [web_runs, web_waits, db_runs, db_waits, _, remainder, machine] =
-    @rows.map(cells => cells[1]) else panic("a report has seven rows")
+    column_of(report.contributions, 1) else panic("a report has seven rows")
   fits = [
     web_runs + db_runs > 400 and machine > 400,
-    web_runs + db_runs + max(remainder, 0) > 400 or @has_estimate,
+    web_runs + db_runs + max(remainder, 0) > 400 or report.has_estimate(),
     web_runs + web_waits + db_runs + db_waits + max(remainder, 0) > 400,
-    @rows[6][2] > 400,
+    column_of(report.contributions, 2)[6] > 400,
   ]
 
   verdict_names[fits.find(true) else 4]
@@ -1324,26 +1239,23 @@ const verdict_names: List<Text> = [
   "short of CPU", "unexplained", "waiting", "fading memory", "calm",
 ]
 
-fn expect_sums_up(summary: Str, reports: [Printed]) {
-  lines = summary.lines()
-  rows = cells_of(lines[3..10], 2)
-  for column in 0..2 {
-    expect rows[..6].sum(cells => cells[column]) == rows[6][column]
-  }
-
+fn expect_sums_up(summary: PrintedSummary, reports: [PrintedReport]) {
+  summary.contributions.expect_adds_up()
+  means = column_of(summary.contributions, 0)
   for at in [0, 1, 2, 3, 4, 6] {
-    total = reports.sum(report => report.rows[at][0])
-    expect rows[at][0] == (2 * total + reports.size) / (2 * reports.size)
+    total = reports.sum(report => column_of(report.contributions, 0)[at])
+    expect means[at] == (2 * total + reports.size) / (2 * reports.size)
   }
 
-  highest = reports.map(report => report.rows[6][2]).max()
-  peak = reports.first_where(report => report.rows[6][2] == highest) else panic("no report")
-  expect rows.map(cells => cells[1]) == peak.rows.map(cells => cells[2])
-  expect lines[11] == "The 1 min figure peaked at {peak.time}."
+  figures = reports.map(report => column_of(report.contributions, 2)[6])
+  peak = reports[figures.find_where(figure => figure == figures.max()) else panic("no report")]
+  expect column_of(summary.contributions, 1) == column_of(peak.contributions, 2)
+  expect summary.peak_time == peak.time
 
-  for name in verdict_names {
+  expect summary.verdicts.rows.map(row => row.name) == verdict_names + ["missed"]
+  for at, name in verdict_names {
     own = reports.filter(report => report.verdict == name)
-    cells = row_in(summary, name).words().list().map(word => "{word}")
+    cells = summary.verdicts.rows[at].cells
     expect seconds_in(cells[0]) == 5 * own.size
 
     // Each spell is given by the positions of its first and last reports.
@@ -1358,12 +1270,11 @@ fn expect_sums_up(summary: Str, reports: [Printed]) {
       }
     }
 
-    expect own.is_empty() or (seconds_in(cells[1]), cells[2..].join(" ")) == (longest, from)
+    expect own.is_empty() or (seconds_in(cells[1]), cells[2]) == (longest, from)
   }
 
-  length = seconds_in(lines[0].words().list()[2])
-  expect length == reports[reports.size - 1].seconds
-  expect seconds_in(row_in(summary, "missed")) == length - 5 * reports.size
+  expect summary.seconds == reports[reports.size - 1].seconds
+  expect seconds_in(summary.row("missed")) == summary.seconds - 5 * reports.size
 }
 
 type Handful = Int where 0 <= it <= 6
@@ -1403,10 +1314,13 @@ test "however it's held up, the summary agrees with the reports, whatever --ever
     for tool in [scene.tool, other] { tool.signal(:int) }
     for tool in [scene.tool, other] { expect tool.wait_for_exit(1s) == 130 }
 
-    reports = printed_reports(scene.tool)
-    for report in reports { expect report.verdict == report.expected_verdict() }
-    expect_sums_up(summary_of(scene.tool), reports)
-    expect summary_of(other) == summary_of(scene.tool)
+    reports = scene.reports()
+    for report in reports {
+      expect (report.cpus, report.verdict) == ("4 CPUs", expected_verdict(report))
+    }
+
+    expect_sums_up(scene.summary(), reports)
+    expect printed.summary_text_in(other.stdout()) == scene.summary_text()
   })
 }
 
@@ -1425,7 +1339,7 @@ test "a watch that fails, or whose output is closed, has no summary" with scenar
       expect scene.tool.stderr() == ""
     }
 
-    expect verdicts(scene.tool).size == 1 and summary_of(scene.tool) == ""
+    expect scene.reports().size == 1 and scene.summary_text() == ""
   })
 }
 
@@ -1454,9 +1368,9 @@ test "a pick that matches nothing has a note, if another of its service's matche
     (arguments, web, remainder, expected) = cases[each(0..cases.size)]
     var scene = Scene.new("--count 1 {arguments}")
     scene.run_updates(1, threads: 6)
-    expect row(scene.tool, "web uninterruptible").starts_with("{web} ")
-    expect row(scene.tool, "Remainder unexplained").starts_with("{remainder} ")
-    expect notes(scene.tool) == [expected]
+    expect scene.latest().row("web uninterruptible").starts_with("{web} ")
+    expect scene.latest().row("Remainder unexplained").starts_with("{remainder} ")
+    expect scene.notes() == [expected]
   })
 }
 
@@ -1472,8 +1386,8 @@ test "a report notes the picks that match nothing now, and a summary those that 
     set_process(4000, "php-fpm", "")
     scene.run_until(12s)
     expect scene.tool.wait_for_exit(1s) == 0
-    expect notes(scene.tool) == [[pick_note(other)], [pick_note(pick), pick_note(other)]]
-    expect summary_notes(scene.tool) == ["no process was ever found for \"{other}\" in web."]
+    expect scene.notes() == [[pick_note(other)], [pick_note(pick), pick_note(other)]]
+    expect scene.summary().notes == ["no process was ever found for \"{other}\" in web."]
   })
 }
 
@@ -1485,10 +1399,10 @@ test "a zombie is no process, unless it has a living thread" with scenarios {
     var scene = Scene.new("--summary --count 1 {service}")
     scene.run_until(6s)
     expect scene.tool.wait_for_exit(1s) == 0
-    expect row(scene.tool, "{service} runnable") == "0.00 0.00"
+    expect scene.summary().row("{service} runnable") == "0.00 0.00"
     if is_dead {
-      expect notes(scene.tool) == [["no process was found for {service}."]]
-      expect summary_notes(scene.tool) == ["no process was ever counted for {service}."]
+      expect scene.notes() == [["no process was found for {service}."]]
+      expect scene.summary().notes == ["no process was ever counted for {service}."]
     } else {
       expect not scene.tool.stdout().contains("Note:")
     }
@@ -1503,18 +1417,16 @@ fn four_services(arguments: Str) -> Scene {
 }
 
 // Returns the services in each report so far, whose two tables have to agree on them.
-fn shown_services(tool: HostProcess) -> List<Text> {
-  var reports = List<Text>()
-  for printed in tool.stdout().split_text("after watching").list()[1..] {
-    sections = printed.split_text("\n\n").list()
-    names = sections[2].lines()[2..].map(line => "{line.words().list()[1]}")
-    rows = sections[1].lines().map(line => line.words().list())
-    own_rows = rows.filter(words => words[1] is "runnable" | "uninterruptible")
-    expect own_rows.map(words => "{words[0]}") == names.flat_map(name => [name, name])
-    reports.push(names.join(" "))
-  }
-
-  reports
+fn shown_services(scene: Scene) -> List<Text> {
+  scene.reports().map(report => {
+    names =
+      report.forecasts.rows[1..].map(row => "{row.name.trim_prefix("if ").trim_suffix(" stops")}")
+    own_rows = report.contributions.rows.filter(
+      row => row.state is "runnable" | "uninterruptible" and row.name != "Other services"
+    )
+    expect own_rows.map(row => row.name) == names.flat_map(name => [name, name])
+    names.join(" ")
+  })
 }
 
 test "--top shows only the busiest services, busiest first" with scenarios {
@@ -1559,7 +1471,7 @@ test "a larger --top shows idle services too, and without it nothing is sorted" 
     var scene = four_services("{top} --count 1 cron web mail db")
     scene.set_threads(2, 6)
     scene.run_until(3s)
-    expect shown_services(scene.tool) == [expected]
+    expect shown_services(scene) == [expected]
   })
 }
 
@@ -1575,10 +1487,10 @@ test "both states make a service busy, and a tie goes to the one named first" wi
     scene.set_threads(web, 4)
     set_process(2000, "db", "RRDD")
     scene.run_until(3s)
-    expect shown_services(scene.tool) == [expected]
-    expect row(scene.tool, "db runnable").starts_with("2.00 2.00 0.16 ")
-    expect row(scene.tool, "db uninterruptible").starts_with("2.00 2.00 0.16 ")
-    expect row(scene.tool, "web runnable").starts_with("{web}.00 {web}.00 {figure} ")
+    expect shown_services(scene) == [expected]
+    expect scene.latest().row("db runnable").starts_with("2.00 2.00 0.16 ")
+    expect scene.latest().row("db uninterruptible").starts_with("2.00 2.00 0.16 ")
+    expect scene.latest().row("web runnable").starts_with("{web}.00 {web}.00 {figure} ")
   })
 }
 
@@ -1590,12 +1502,12 @@ test "each report chooses afresh by the 1 min column, whatever is forecast" with
     scene.set_threads(0, 3)
     for (time, web, db) in [(43s, "1.61", "1.58"), (48s, "1.48", "1.70")] {
       scene.run_until(time)
-      expect row(scene.tool, "web runnable").starts_with("0.00 0.00 {web} ")
-      expect row(scene.tool, "db uninterruptible").starts_with("3.00 3.00 {db} ")
+      expect scene.latest().row("web runnable").starts_with("0.00 0.00 {web} ")
+      expect scene.latest().row("db uninterruptible").starts_with("3.00 3.00 {db} ")
     }
 
     expect scene.tool.wait_for_exit(1s) == 0
-    expect shown_services(scene.tool) == List<Text>.filled(9, "web db") + ["db web"]
+    expect shown_services(scene) == List<Text>.filled(9, "web db") + ["db web"]
     expect not scene.tool.stdout().contains("cron")
   })
 }
@@ -1606,12 +1518,12 @@ test "the notes and the summary are about every service, shown or not" with scen
     plain = start_command("--summary --count 1 nginx web")
     scene.set_threads(2, 0)
     scene.run_until(3s)
-    expect shown_services(scene.tool) == ["web"]
+    expect shown_services(scene) == ["web"]
     expect scene.tool.stdout().contains("\n\nNote: no process was found for nginx.\n\nSummary")
 
-    summary = summary_of(scene.tool)
-    expect summary.lines()[3..7].map(line => line.cut(' ').0) == ["nginx", "nginx", "web", "web"]
-    expect summary == summary_of(plain)
+    expect scene.summary().contributions.rows[..4].map(row => row.name)
+      == ["nginx", "nginx", "web", "web"]
+    expect scene.summary_text() == printed.summary_text_in(plain.stdout())
   })
 }
 
@@ -1648,8 +1560,11 @@ test "--top takes a whole number, at least 1, and --help says so" with scenarios
   on_machine(() => {
     result = run_command("--top {each("0", "-1", "1.5", "all")} web")
     expect result.exit_code == 2 and result.stdout == "" and result.stderr.contains("--top")
-    expect row_in(run_command("--help").stdout, "--top N")
-      == "show only this many services in each report, busiest first (at least 1)"
+    expect run_command("--help").stdout
+      .lines()
+      .has(
+        "  --top N             show only this many services in each report, busiest first (at least 1)"
+      )
   })
 }
 

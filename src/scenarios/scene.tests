@@ -4,6 +4,7 @@ import server/scenarios { HostProcess, main_host, start_command, wait }
 import /src/average { Load }
 import /src/helpers { Fake, Kernel }
 import /src/main
+import /src/printed { PrintedReport, PrintedSummary }
 
 // Runs a test on an idle machine with 4 CPUs.
 pub fn on_machine(test_body: fn()) {
@@ -89,3 +90,22 @@ pub fn Scene.make_web_busy(edit self) {
   @threads = 40
   set_process(1000, "web", "R".repeat(@threads))
 }
+
+// Returns the reports so far.
+pub fn Scene.reports(self) -> List<PrintedReport> { printed.reports_in(@tool.stdout()) }
+
+pub fn Scene.latest(self) -> PrintedReport { @reports().last() else panic("there's no report") }
+
+// Each of these three has an item for each report so far.
+pub fn Scene.notes(self) -> List<List<Text>> { @reports().map(report => report.notes) }
+
+pub fn Scene.verdicts(self) -> List<Text> {
+  @reports().map(report => "{report.cpus}: {report.verdict}")
+}
+
+pub fn Scene.machine_activity(self) -> List<Text> {
+  @reports().map(report => report.activity("Machine's load"))
+}
+
+pub fn Scene.summary(self) -> PrintedSummary { printed.summary_in(@tool.stdout()) }
+pub fn Scene.summary_text(self) -> Text { printed.summary_text_in(@tool.stdout()) }
