@@ -6,7 +6,7 @@ import ./average { Load }
 import ./printed { PrintedReport, PrintedSummary, Table, estimates_note, missed_note, seconds_in }
 import ./scenarios/scene { Scene, make_unreadable, on_machine, set_process }
 
-test "a minute of an exam" with scenarios {
+test "a minute of an exam is reported with the legend, the verdict and both tables" with scenarios {
   on_machine(() => {
     var scene = Scene.new(
       "--every 1m --count 1 exams=php* mysqld",
@@ -141,7 +141,7 @@ test "a negative remainder takes nothing from the ongoing activity" with scenari
   })
 }
 
-test "the 15-minute forecast heads for the same activity" with scenarios {
+test "the 15-minute forecast heads for the ongoing activity" with scenarios {
   on_machine(() => {
     scene = watch_web_and_db("web db --forecast 15", counted: [4; 6])
     expect scene.latest().row("if nothing stops") == "5.94 6.01 6.07 6.19 6.51 7.22"
@@ -190,7 +190,7 @@ test "a service's threads are ongoing even if the kernel counts none" with scena
   })
 }
 
-test "it says what it couldn't see" with scenarios {
+test "a report notes a missing service, and a process that couldn't be read" with scenarios {
   on_machine(() => {
     var scene = Scene.new("web mail --count 1")
     set_process(1000, "web", "R")
@@ -363,19 +363,19 @@ test "load that ended during a pause is only a memory" with scenarios {
   })
 }
 
-type SpellLength = Int where 1 <= it <= 10
-type Spells = List<Spell> where it.size <= 4
+type StretchLength = Int where 1 <= it <= 10
+type Stretches = List<Stretch> where it.size <= 4
 
 // For some updates the kernel counts the same number of threads. The program is paused or continued
 // `offset` milliseconds into the first, and with `is_long` a pause lasts 15 times as long.
-data Spell { threads: u8, updates: SpellLength, is_paused: Bool, is_long: Bool, offset: u16 }
+data Stretch { threads: u8, updates: StretchLength, is_paused: Bool, is_long: Bool, offset: u16 }
 
 // The last 30 seconds are six updates, and the program's count of them may be two behind.
 const settled_updates = 8
 
 test "however it's paused, load from before the last 30s isn't shown as activity" (
   earlier: u8,
-  spells: Spells,
+  stretches: Stretches,
   last_offset: u16,
 ) with scenarios {
   set_time_limit(120s)
@@ -385,28 +385,28 @@ test "however it's paused, load from before the last 30s isn't shown as activity
     scene.run_until(1s)
 
     // The machine stays as it was while the program goes on, and has to be reported on again.
-    ending = Spell {
-      threads: spells.last()?.threads else 0,
+    ending = Stretch {
+      threads: stretches.last()?.threads else 0,
       updates: 4,
       is_paused: false,
       is_long: false,
       offset: last_offset,
     }
 
-    var spell_began = Clock.now()
-    for spell in spells + [ending] {
-      spell_began = Clock.now()
-      scene.threads = spell.threads
-      time = scene.next_update - scene.period + 1ms * (spell.offset % 5001)
-      if spell.is_paused { scene.stop_at(time) } else { scene.continue_at(time) }
-      for _ in 0..spell.updates * (if spell.is_paused and spell.is_long { 15 } else { 1 }) {
+    var stretch_began = Clock.now()
+    for stretch in stretches + [ending] {
+      stretch_began = Clock.now()
+      scene.threads = stretch.threads
+      time = scene.next_update - scene.period + 1ms * (stretch.offset % 5001)
+      if stretch.is_paused { scene.stop_at(time) } else { scene.continue_at(time) }
+      for _ in 0..stretch.updates * (if stretch.is_paused and stretch.is_long { 15 } else { 1 }) {
         scene.run_until(scene.next_update)
-        counted.push((Clock.now(), spell.threads))
+        counted.push((Clock.now(), stretch.threads))
       }
     }
 
     reports = scene.reports()
-    expect reports.count(report => report.moment() >= spell_began) >= 2
+    expect reports.count(report => report.moment() >= stretch_began) >= 2
     for report in reports {
       // A report's time is cut down to a whole second.
       so_far = counted.filter(((moment, _)) => moment < report.moment() + 1s)
@@ -553,15 +553,15 @@ test "two doubtful counts in a row are both waited out" with scenarios {
 
 test "a program whose every count of updates is in doubt still reports" with scenarios {
   on_machine(() => {
-    // In the first, each spell includes an update that only catches up, and leaves the figures as
+    // In the first, each stretch includes an update that only catches up, and leaves the figures as
     // they were. In the second, each comes just before one of the kernel's updates.
-    (first_stop, first_spell, length) = each((500ms, 9s, 2s), (3s, 11.7s, 250ms))
+    (first_stop, first_stretch, length) = each((500ms, 9s, 2s), (3s, 11.7s, 250ms))
     var scene = Scene.new()
     scene.threads = 40
     scene.stop_at(first_stop)
-    for spell in 0..9 {
-      scene.continue_at(first_spell + 10s * spell)
-      scene.stop_at(first_spell + 10s * spell + length)
+    for stretch in 0..9 {
+      scene.continue_at(first_stretch + 10s * stretch)
+      scene.stop_at(first_stretch + 10s * stretch + length)
     }
 
     expect scene.reports().count(report => report.has_estimate()) >= 3
@@ -680,7 +680,7 @@ test "however it's held up, last 30s reaches back 35 seconds at most, and then w
 }
 
 // Drawn pauses seldom follow each other this closely.
-test "nor does a short pause straight after a hold-up give a false count" with scenarios {
+test "a short pause straight after a hold-up doesn't give a false count" with scenarios {
   set_time_limit(120s)
   on_machine(() => {
     first_update = each(1s, 2.5s, 4s)
@@ -700,13 +700,13 @@ test "nor does a short pause straight after a hold-up give a false count" with s
 
 type HoldUp = Int where 51 <= it <= 200
 
-test "held up again and again, it reports in at least one of any three spells" (
+test "held up again and again, it reports in at least one of any three stretches of running" (
   phase: Phase,
   tick: Tick,
   threads: u8,
   first_run: Length,
   pause: HoldUp,
-  spell: Phase,
+  stretch: Phase,
 ) with scenarios {
   set_time_limit(120s)
   on_machine(() => {
@@ -719,8 +719,8 @@ test "held up again and again, it reports in at least one of any three spells" (
       time += 100ms * pause
       scene.continue_at(time)
 
-      // A spell is long enough for a poll and a sample.
-      time += 100ms + 100ms * spell
+      // A stretch is long enough for a poll and a sample.
+      time += 100ms + 100ms * stretch
     }
 
     for at in 3..reports.size { expect reports[at] > reports[at - 3] }
@@ -747,7 +747,7 @@ test "the watch outlasts a process that's unreadable and then ends" with scenari
   })
 }
 
-test "the first report's verdict" with scenarios {
+test "a report's verdict is the first of the five that fits" with scenarios {
   on_machine(() => {
     (web, db, unnamed, expected) = each(
       (5, 0, 0, "short of CPU"),
@@ -1098,7 +1098,7 @@ test "updates that were missed after the last sample are in the summary" with sc
 }
 
 // The offsets fall in every read of the poll and the sample that follow the update at 7s.
-test "so are those of a pause that the signal ends" with scenarios {
+test "the summary has the updates that were missed in a pause that a signal ends" with scenarios {
   on_machine(() => {
     var scene = Scene.new("--summary web")
     scene.set_threads(5, 0)
