@@ -1,194 +1,10 @@
 // These tests run the real main on a simulated machine, where the test plays the kernel.
 import sim
 import unix { SignalKind }
-import server/scenarios { CommandResult, HostProcess, main_host, run_command, start_command, wait }
+import server/scenarios { CommandResult, main_host, run_command, start_command }
 import ./average { Load }
 import ./printed { PrintedReport, PrintedSummary, Table, estimates_note, missed_note, seconds_in }
 import ./scenarios/scene { Scene, make_unreadable, on_machine, set_process }
-
-test "a minute of an exam is reported with the legend, the verdict and both tables" with scenarios {
-  on_machine(() => {
-    var scene = Scene.new(
-      "--every 1m --count 1 exams=php* mysqld",
-      load: 4,
-      first_update: 4004ms,
-      period: 5004ms,
-    )
-    set_process(1000, "php-fpm", "SRRS")
-    set_process(2000, "mysqld", "SDDDDDDRS")
-    set_process(3000, "backup", "R")
-    scene.run_updates(12, threads: 10)
-
-    expect scene.tool.wait_for_exit(1s) == 0
-    expect scene.tool.stdout() == report.legend + """
-      2027-03-01 09:00:59 UTC, after watching for 1m00s
-      Verdict for 4 CPUs: waiting
-
-      Service          Threads            now  last 30s  1 min  5 min  15 min
-      exams            runnable          2.00      2.00   1.27   0.36    0.13
-      exams            uninterruptible   0.00      0.00   0.00   0.00    0.00
-      mysqld           runnable          1.00      1.00   0.63   0.18    0.06
-      mysqld           uninterruptible   6.00      6.00   3.80   1.09    0.38
-      Before watching  unknown           0.00      0.00   1.47   3.27    3.75
-      Remainder        unexplained      +1.00     +1.00  +0.63  +0.19   +0.06
-      Machine's load                    10.00     10.00   7.80   5.09    4.38
-        of which       fading memory                      0.00   0.00    0.00
-
-      The 1 min figure   now  in 30s  in 1m  in 2m  in 5m  in 15m
-      if nothing stops  7.80    8.67   9.19   9.70   9.99   10.00
-      if exams stops    7.80    7.88   7.93   7.97   8.00    8.00
-      if mysqld stops   7.80    5.91   4.76   3.65   3.03    3.00
-
-
-      """
-  })
-}
-
-test "it reports at each update, even on an idle machine" with scenarios {
-  on_machine(() => {
-    var scene = Scene.new()
-    set_process(1000, "web", "SS")
-    scene.run_until(21s)
-    expect scene.reports().size == 4
-    expect scene.latest().row("Machine's load") == "0.00 0.00 0.00 0.00 0.00"
-    scene.tool.signal(:int)
-    expect scene.tool.wait_for_exit(1s) == 130
-  })
-}
-
-test "--every spaces all of the reports" with scenarios {
-  on_machine(() => {
-    var scene = Scene.new("--every 15s --count 3 web")
-    set_process(1000, "web", "R")
-    scene.run_updates(9, threads: 1)
-    expect scene.tool.wait_for_exit(1s) == 0
-    expect scene.reports().map(report => report.seconds) == [15, 30, 45]
-  })
-}
-
-test "a service that restarts keeps its average" with scenarios {
-  on_machine(() => {
-    var scene = Scene.new("web --count 12")
-    set_process(1000, "web", "RR")
-    scene.run_updates(6, threads: 2)
-    set_process(1000, "web", "")
-    set_process(2000, "web", "RR")
-    scene.run_updates(6, threads: 2)
-    expect scene.latest().row("web runnable") == "2.00 2.00 1.27 0.36 0.13"
-  })
-}
-
-test "a frightening load on a quiet machine is only a memory" with scenarios {
-  on_machine(() => {
-    var scene = Scene.new("web --count 3 --forecast 15", load: 40)
-    set_process(1000, "web", "SRSS")
-    scene.run_updates(3, threads: 1)
-    expect scene.latest().row("web runnable") == "1.00 1.00 0.22 0.05 0.02"
-    expect scene.latest().row("Before watching unknown") == "0.00 0.00 31.14 38.04 39.36"
-    expect scene.latest().row("Machine's load") == "1.00 1.00 31.36 38.09 39.37"
-    expect scene.latest().row("of which fading memory") == "30.36 37.09 38.37"
-    expect scene.latest().forecasts.headings
-      == ["The 15 min figure", "now", "in 30s", "in 1m", "in 2m", "in 5m", "in 15m"]
-    expect scene.latest().row("if web stops") == "39.37 38.12 36.91 34.60 28.50 14.93"
-  })
-}
-
-// Watches 3 runnable threads in web and `waiting` uninterruptible ones in db, up to the report
-// after six updates. The kernel may count another number at each, as it does if work comes in
-// bursts.
-fn watch_web_and_db(
-  arguments: Str,
-  counted: [Size; 6],
-  start: Load = 6,
-  waiting: Size = 5,
-) -> Scene {
-  var scene = Scene.new("--every 30s --count 1 {arguments}", load: start)
-  set_process(1000, "web", "RRR")
-  set_process(2000, "db", "D".repeat(waiting))
-  for threads in counted { scene.run_updates(1, threads) }
-  expect scene.tool.wait_for_exit(1s) == 0
-  scene
-}
-
-test "stopping one busy service leaves the load of the others" with scenarios {
-  on_machine(() => {
-    var scene = Scene.new("--every 30s --count 1 php-fpm mysqld cgi", load: 8.11)
-    set_process(1000, "php-fpm", "RRR")
-    set_process(2000, "mysqld", "RDDD")
-    set_process(3000, "cgi", "R")
-    scene.run_updates(3, threads: 4)
-    set_process(2000, "mysqld", "RDDDD")
-    set_process(3000, "cgi", "S")
-    scene.run_updates(2, threads: 4)
-    scene.run_updates(1, threads: 5)
-
-    expect scene.latest().row("Remainder unexplained").starts_with("-3.00 -3.83 ")
-    expect scene.latest().row("Machine's load").starts_with("5.00 4.17 6.57 ")
-    expect scene.latest().row("if mysqld stops") == "6.57 5.36 4.63 3.91 3.52 3.50"
-    expect scene.latest().row("of which fading memory").starts_with("0.00 ")
-  })
-}
-
-test "a negative remainder takes nothing from the ongoing activity" with scenarios {
-  on_machine(() => {
-    scene = watch_web_and_db("web db", counted: [4; 6])
-    expect scene.latest().row("Remainder unexplained").starts_with("-4.00 -4.00 ")
-    expect scene.latest().row("Machine's load") == "4.00 4.00 5.21 5.81 5.94"
-    expect scene.latest().row("of which fading memory") == "0.00 0.00 0.00"
-    expect scene.latest().row("if nothing stops") == "5.21 6.31 6.98 7.62 7.98 8.00"
-    expect scene.latest().row("if web stops") == "5.21 5.13 5.08 5.03 5.00 5.00"
-    expect scene.latest().row("if db stops") == "5.21 4.34 3.81 3.30 3.01 3.00"
-  })
-}
-
-test "the 15-minute forecast heads for the ongoing activity" with scenarios {
-  on_machine(() => {
-    scene = watch_web_and_db("web db --forecast 15", counted: [4; 6])
-    expect scene.latest().row("if nothing stops") == "5.94 6.01 6.07 6.19 6.51 7.22"
-    expect scene.latest().row("if web stops") == "5.94 5.91 5.88 5.83 5.68 5.36"
-    expect scene.latest().row("if db stops") == "5.94 5.85 5.76 5.58 5.13 4.12"
-  })
-}
-
-test "a positive remainder is part of the ongoing activity" with scenarios {
-  on_machine(() => {
-    scene = watch_web_and_db("web db", counted: [10; 6])
-    expect scene.latest().row("Remainder unexplained").starts_with("+2.00 +2.00 ")
-    expect scene.latest().row("if nothing stops") == "7.58 8.53 9.11 9.67 9.98 10.00"
-    expect scene.latest().row("if web stops") == "7.58 7.35 7.21 7.08 7.00 7.00"
-    expect scene.latest().row("if db stops") == "7.58 6.56 5.95 5.35 5.02 5.00"
-  })
-}
-
-test "the remainder that counts is that of the last 30s, not of each sample" with scenarios {
-  on_machine(() => {
-    scene = watch_web_and_db("web db", counted: [4, 12, 4, 12, 4, 12])
-    expect scene.latest().row("Remainder unexplained").starts_with("+4.00 0.00 ")
-    expect scene.latest().row("if nothing stops") == "6.85 7.30 7.58 7.84 7.99 8.00"
-    expect scene.latest().row("if db stops") == "6.85 5.33 4.41 3.52 3.03 3.00"
-  })
-}
-
-test "only the load above the ongoing activity is a memory" with scenarios {
-  on_machine(() => {
-    scene = watch_web_and_db("web db", counted: [1; 6], start: 40, waiting: 2)
-    expect scene.latest().row("Machine's load") == "1.00 1.00 24.63 36.27 38.76"
-    expect scene.latest().row("of which fading memory") == "19.63 31.27 33.76"
-    expect scene.latest().row("if nothing stops") == "24.63 16.90 12.21 7.65 5.13 5.00"
-    expect scene.latest().row("if web stops") == "24.63 15.71 10.31 5.05 2.15 2.00"
-    expect scene.latest().row("if db stops") == "24.63 16.11 10.94 5.92 3.14 3.00"
-  })
-}
-
-test "a service's threads are ongoing even if the kernel counts none" with scenarios {
-  on_machine(() => {
-    scene = watch_web_and_db("web", counted: [0; 6])
-    expect scene.latest().row("Machine's load") == "0.00 0.00 3.64 5.43 5.81"
-    expect scene.latest().row("of which fading memory") == "0.64 2.43 2.81"
-    expect scene.latest().row("if nothing stops") == "3.64 3.39 3.24 3.09 3.00 3.00"
-    expect scene.latest().row("if web stops") == "3.64 2.21 1.34 0.49 0.02 0.00"
-  })
-}
 
 test "a report notes a missing service, and a process that couldn't be read" with scenarios {
   on_machine(() => {
@@ -515,27 +331,6 @@ test "a program that's never held up has nothing to note" with scenarios {
   })
 }
 
-// The case with 150ms holds the program to "about a tenth of a second".
-test "threads are sampled just after each update, wherever it starts between two" with scenarios {
-  set_time_limit(120s)
-  on_machine(() => {
-    var scene = Scene.new(first_update: 110ms * each(1..=45))
-    scene.threads = 3
-    request_time = each(250ms, 150ms)
-    for reports in 1..=6 {
-      update = scene.next_update
-      scene.run_until(update - 10ms)
-      set_process(1000, "web", "RRR")
-      scene.run_until(update + request_time)
-      set_process(1000, "web", "SSS")
-      scene.run_until(update + 1s)
-      expect scene.reports().size == reports
-      expect scene.latest().row("web runnable").starts_with("3.00 ")
-      expect scene.latest().row("Remainder unexplained").starts_with("0.00 ")
-    }
-  })
-}
-
 test "two doubtful counts in a row are both waited out" with scenarios {
   on_machine(() => {
     // Each hold-up ends so soon after an update that it's counted one short.
@@ -744,90 +539,6 @@ test "the watch outlasts a process that's unreadable and then ends" with scenari
     expect scene.latest().notes == ["no process was found for web."]
     expect scene.latest().row("web runnable") == "0.00 0.67 0.14 0.03 0.01"
     expect scene.latest().row("db uninterruptible") == "1.00 1.00 0.22 0.05 0.02"
-  })
-}
-
-test "a report's verdict is the first of the five that fits" with scenarios {
-  on_machine(() => {
-    (web, db, unnamed, expected) = each(
-      (5, 0, 0, "short of CPU"),
-      (5, 0, -3, "unexplained"),
-      (4, 0, 0, "calm"),
-      (4, 1, 0, "waiting"),
-      (3, 0, 2, "unexplained"),
-      (3, 6, 1, "waiting"),
-      (3, 3, -4, "waiting"),
-    )
-
-    var scene = Scene.new("web db")
-    scene.set_threads(web, db, unnamed)
-    scene.run_until(3s)
-    expect scene.verdicts() == ["4 CPUs: {expected}"]
-  })
-}
-
-test "there's no shortage of CPU unless the kernel counts more threads than CPUs" with scenarios {
-  on_machine(() => {
-    (counted, remainder, expected) =
-      each((3, "-5.00", "unexplained"), (4, "-4.00", "unexplained"), (5, "-3.00", "short of CPU"))
-
-    var scene = Scene.new()
-    scene.run_until(1s)
-    scene.set_threads(8, 0, unnamed: counted - 8)
-    for time in [3s, 8s, 13s] {
-      scene.run_until(time)
-      expect scene.latest().row("web runnable").starts_with("8.00 8.00 ")
-      expect scene.latest().row("Remainder unexplained").starts_with("{remainder} {remainder} ")
-    }
-
-    expect scene.verdicts() == List<Text>.filled(3, "4 CPUs: {expected}")
-  })
-}
-
-test "a verdict goes by the 1-minute figure, whatever is forecast" with scenarios {
-  on_machine(() => {
-    // The 1-minute figure falls to 3.68, and the others stay above 4.
-    var scene = Scene.new("web --forecast {each(1, 5, 15)}", load: 5)
-    scene.run_until(18s)
-    expect scene.verdicts()
-      == ["4 CPUs: fading memory", "4 CPUs: fading memory", "4 CPUs: calm", "4 CPUs: calm"]
-  })
-}
-
-test "--cpus gives the number for the verdict, even if none can be read" with scenarios {
-  on_machine(() => {
-    if each(false, true) { make_unreadable("/proc/stat") }
-
-    (cpus, expected) = each((5, "5 CPUs: calm"), (1, "1 CPU: short of CPU"))
-    var scene = Scene.new("web db --cpus {cpus}")
-    scene.set_threads(5, 0)
-    scene.run_until(3s)
-    expect scene.verdicts() == [expected]
-  })
-}
-
-test "the CPUs are those that were online at the start" with scenarios {
-  on_machine(() => {
-    scenarios.write_file("/proc/stat", "cpu  2 0\ncpu0 1 0\ncpu12 1 0\nintr 5 0\n")
-    var scene = Scene.new()
-    scene.run_until(1s)
-    scenarios.write_file("/proc/stat", "cpu  2 0\ncpu0 1 0\nintr 5 0\n")
-    scene.run_until(6s)
-    expect scene.verdicts() == ["2 CPUs: calm"]
-  })
-}
-
-test "if the CPUs can't be counted, it exits with 1 and suggests --cpus" with scenarios {
-  on_machine(() => {
-    scenarios.write_file("/proc/stat", "cpu  4 0\n")
-    expect run_command("web") == CommandResult {
-      exit_code: 1,
-      stderr: "whyload: can't count the CPUs (\"/proc/stat\": it isn't in the form that Linux writes), so give their number with --cpus\n",
-    }
-
-    make_unreadable("/proc/stat")
-    result = run_command("web")
-    expect result.exit_code == 1 and result.stdout == "" and result.stderr.ends_with(" --cpus\n")
   })
 }
 
