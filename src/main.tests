@@ -5,82 +5,7 @@ import server/scenarios { CommandResult, main_host, run_command, start_command }
 import ./average { Load }
 import ./printed { PrintedReport, PrintedSummary, Table, estimates_note, missed_note, seconds_in }
 import ./scenarios/scene { Scene, make_unreadable, on_machine, set_process }
-
-test "it catches up after being paused" with scenarios {
-  on_machine(() => {
-    var scene = Scene.new(load: 10, period: 5004ms)
-    scene.run_updates(1, threads: 0)
-    scene.tool.signal(:stop)
-    scene.run_updates(10, threads: 0)
-    scene.tool.signal(:cont)
-    scene.run_updates(1, threads: 0)
-    expect scene.latest().row("Before watching unknown") == "0.00 0.00 3.67 8.18 9.37"
-    expect scene.latest().notes == [missed_note("10 samples")]
-  })
-}
-
-test "a service that's busy after a pause gets nothing for the pause" with scenarios {
-  on_machine(() => {
-    var scene = Scene.new(load: 4, period: 5004ms)
-    set_process(1000, "web", "RRRRRRRRRR")
-    scene.run_updates(1, threads: 10)
-    scene.tool.signal(:stop)
-    scene.run_updates(10, threads: 10)
-    scene.tool.signal(:cont)
-    scene.run_updates(1, threads: 10)
-
-    // Two updates were sampled, 11 apart: 10 * (164 / 2048) * (1 + (1884 / 2048)^11) is 1.12.
-    expect scene.latest().row("web runnable") == "10.00 10.00 1.12 0.30 0.10"
-    expect scene.latest().row("Before watching unknown") == "0.00 0.00 1.47 3.27 3.75"
-    expect scene.latest().row("Remainder unexplained") == "0.00 0.00 +5.21 +1.52 +0.53"
-  })
-}
-
-// Between them, these offsets fall in every read of a poll and of a sample.
-test "a long pause in the middle of a read doesn't end the watch" with scenarios {
-  on_machine(() => {
-    var scene = Scene.new(load: 10, period: 5004ms)
-    set_process(1000, "web", "SS")
-    scene.stop_at(scene.next_update + 2ms * each(0..70))
-    scene.run_updates(8, threads: 0)
-    scene.tool.signal(:cont)
-    scene.run_updates(2, threads: 0)
-
-    expect scene.tool.stderr() == ""
-    expect scene.latest().row("Machine's load")
-      == "0.00 0.00 {scene.kernel.figures().map(figure => figure.text()).join(" ")}"
-  })
-}
-
-test "a report that a pause interrupts has the time of its figures" with scenarios {
-  on_machine(() => {
-    var scene = Scene.new("web --count 1", load: 10, first_update: 4004ms, period: 5004ms)
-    set_process(1000, "web", "SS")
-    scene.threads = 15
-    scene.stop_at(scene.next_update + 2ms * each(0..70))
-    scene.run_updates(8, threads: 0)
-    scene.tool.signal(:cont)
-    scene.run_updates(1, threads: 0)
-
-    is_from_before = scene.machine_activity() == ["15.00 15.00"]
-    expect scene.latest().time
-      == if is_from_before { "2027-03-01 09:00:04 UTC" } else { "2027-03-01 09:00:49 UTC" }
-  })
-}
-
-test "a pause while steady figures are being read doesn't make them look new" with scenarios {
-  on_machine(() => {
-    var scene = Scene.new("web --count 1", first_update: 4500ms, period: 5004ms)
-    scene.stop_at(5500ms + 2ms * each(0..70))
-    scene.run_updates(8, threads: 9)
-    scene.tool.signal(:cont)
-    scene.run_updates(1, threads: 9)
-
-    is_from_before = scene.machine_activity() == ["0.00 0.00"]
-    expect scene.latest().time
-      == if is_from_before { "2027-03-01 09:00:05 UTC" } else { "2027-03-01 09:00:49 UTC" }
-  })
-}
+import ./scenarios/times { Length, Phase, Tick }
 
 test "a program that's held up at every update still reports" with scenarios {
   on_machine(() => {
@@ -95,78 +20,6 @@ test "a program that's held up at every update still reports" with scenarios {
     }
 
     expect scene.machine_activity() == List.filled(4, "5.00 5.00")
-  })
-}
-
-test "load that ended during a pause is only a memory" with scenarios {
-  on_machine(() => {
-    var scene = Scene.new(load: 10, period: 5004ms)
-    scene.run_updates(1, threads: 0)
-    scene.tool.signal(:stop)
-    scene.run_updates(14, threads: 100)
-    scene.run_updates(7, threads: 0)
-    scene.tool.signal(:cont)
-    scene.run_updates(1, threads: 0)
-
-    expect scene.machine_activity().filter(cells => cells != "0.00 0.00") == []
-    [one, five, fifteen] = scene.kernel.figures()
-    expect scene.latest().row("of which fading memory") == "{one} {five} {fifteen}"
-    expect scene.latest().row("if nothing stops").ends_with(" 0.00")
-  })
-}
-
-type StretchLength = Int where 1 <= it <= 10
-type Stretches = List<Stretch> where it.size <= 4
-
-// For some updates the kernel counts the same number of threads. The program is paused or continued
-// `offset` milliseconds into the first, and with `is_long` a pause lasts 15 times as long.
-data Stretch { threads: u8, updates: StretchLength, is_paused: Bool, is_long: Bool, offset: u16 }
-
-// The last 30 seconds are six updates, and the program's count of them may be two behind.
-const settled_updates = 8
-
-test "however it's paused, load from before the last 30s isn't shown as activity" (
-  earlier: u8,
-  stretches: Stretches,
-  last_offset: u16,
-) with scenarios {
-  set_time_limit(120s)
-  on_machine(() => {
-    var scene = Scene.new(load: Load(earlier), first_update: 6001ms, period: 5001ms)
-    var counted = List<(Moment, u8)>()
-    scene.run_until(1s)
-
-    // The machine stays as it was while the program goes on, and has to be reported on again.
-    ending = Stretch {
-      threads: stretches.last()?.threads else 0,
-      updates: 4,
-      is_paused: false,
-      is_long: false,
-      offset: last_offset,
-    }
-
-    var stretch_began = Clock.now()
-    for stretch in stretches + [ending] {
-      stretch_began = Clock.now()
-      scene.threads = stretch.threads
-      time = scene.next_update - scene.period + 1ms * (stretch.offset % 5001)
-      if stretch.is_paused { scene.stop_at(time) } else { scene.continue_at(time) }
-      for _ in 0..stretch.updates * (if stretch.is_paused and stretch.is_long { 15 } else { 1 }) {
-        scene.run_until(scene.next_update)
-        counted.push((Clock.now(), stretch.threads))
-      }
-    }
-
-    reports = scene.reports()
-    expect reports.count(report => report.moment() >= stretch_began) >= 2
-    for report in reports {
-      // A report's time is cut down to a whole second.
-      so_far = counted.filter(((moment, _)) => moment < report.moment() + 1s)
-      recent = so_far.last_items(settled_updates).map(((_, threads)) => threads)
-      if recent.size == settled_updates and recent.all(threads => threads == recent[0]) {
-        expect report.activity("Machine's load") == "{recent[0]}.00 {recent[0]}.00"
-      }
-    }
   })
 }
 
@@ -316,16 +169,8 @@ test "a count that's still one short doesn't pass an old sample off as recent" w
   })
 }
 
-type Phase = Int where 1 <= it <= 50
 type Lead = Int where 0 <= it <= 50
-type Tick = Int where 1 <= it <= 10
-type Periods = Int where 0 <= it <= 7
 type Turns = List<Turn> where 1 <= it.size <= 4
-
-// A time of up to 40 seconds.
-data Length { periods: Periods, tenths: Phase }
-
-fn Length.duration(self) -> Duration { 5s * @periods + 100ms * @tenths }
 
 // The program runs, the machine's threads may change, and the program is paused `lead` tenths of a
 // second later.
@@ -739,108 +584,6 @@ test "the summary has the updates that were missed in a pause that a signal ends
     expect scene.summary().seconds == 60
     expect scene.summary().row("short of CPU").starts_with("0m{seconds.zero_pad(2)}s ")
     expect scene.summary().row("missed") == "0m{60 - seconds}s"
-  })
-}
-
-// Db is read before web, and these sleeping threads keep a sample going from 110 ms after an update
-// until past `mid_sample`.
-const crowd = "S".repeat(200)
-const mid_sample = 150ms
-
-fn Scene.set_threads_in_a_crowd(edit self, web: Size, db: Size) {
-  @set_threads(web, db)
-  set_process(2000, "db", "D".repeat(db) + crowd)
-}
-
-test "load that began during a pause in a sample is only shown as an estimate" with scenarios {
-  on_machine(() => {
-    var scene = Scene.new("--summary --count 3 web db")
-    scene.run_until(1s)
-    scene.set_threads_in_a_crowd(0, 6)
-    scene.stop_at(7s + mid_sample)
-    scene.run_until(20s)
-    scene.set_threads_in_a_crowd(0, 0)
-    scene.run_until(52s)
-    scene.set_threads_in_a_crowd(20, 0)
-    scene.continue_at(68s)
-    scene.run_until(74s)
-    expect scene.tool.wait_for_exit(1s) == 0
-
-    reports = scene.reports()
-    expect reports.map(report => report.time[11..19]) == ["09:00:02", "09:00:07", "09:01:12"]
-    expect reports[0].verdict == "waiting" and reports[2].activity("web runnable") == "20.00 20.00"
-    expect scene.notes() == [[], [estimates_note], [missed_note("12 samples")]]
-    expect scene.summary().seconds == 75
-    expect scene.summary().row("missed") == "1m00s"
-    expect scene.summary().notes == ["the threads were estimated in 1 sample."]
-  })
-}
-
-test "a sample is an estimate if it ends over 5 seconds after its figures" with scenarios {
-  on_machine(() => {
-    (pause, is_estimate) = each((8s, true), (5s, true), (4s, false), (3s, false))
-    var scene = Scene.new("--summary --count 2 db")
-    scene.run_until(1s)
-    scene.set_threads_in_a_crowd(0, 6)
-    scene.stop_at(7s + mid_sample)
-    scene.continue_at(7s + mid_sample + pause)
-    expect scene.tool.wait_for_exit(1s) == 0
-
-    expect scene.latest().time == "2027-03-01 09:00:07 UTC"
-    expect scene.tool.stdout().count("uninterruptible  6.00 ") == 3
-    if is_estimate {
-      expect scene.verdicts() == ["4 CPUs: waiting", "4 CPUs: unexplained"]
-      expect scene.notes() == [[], [estimates_note]]
-      expect scene.summary().notes == ["the threads were estimated in 1 sample."]
-    } else {
-      expect scene.verdicts() == ["4 CPUs: waiting", "4 CPUs: waiting"]
-      expect not scene.tool.stdout().contains("Note:")
-    }
-  })
-}
-
-type Offset = Int where 0 <= it <= 500
-type Pauses = List<Length> where 1 <= it.size <= 3
-
-test "wherever it's paused, load is shown within 5 seconds of its time, or with the note" (
-  offset: Offset,
-  pauses: Pauses,
-) with scenarios {
-  set_time_limit(120s)
-  on_machine(() => {
-    // The pauses follow each other closely, and web only wakes as the last one ends.
-    var scene = Scene.new("--summary web db")
-    scene.set_threads_in_a_crowd(0, 6)
-    var time = 7s + 1ms * offset
-    for pause in pauses {
-      scene.continue_at(time)
-      scene.stop_at(time + 10ms)
-      time += 10ms + pause.duration()
-    }
-
-    scene.run_until(time)
-    scene.set_threads_in_a_crowd(3, 6)
-    busy_since = Clock.now()
-    scene.continue_at(time)
-    scene.run_until(time + 30s)
-    scene.tool.signal(:int)
-    expect scene.tool.wait_for_exit(1s) == 130
-
-    reports = scene.reports()
-    for at, first in reports {
-      // A report's time is cut down to a whole second.
-      if first.row("web runnable").starts_with("0.00 ") or busy_since - first.moment() <= 6s {
-        continue
-      }
-
-      // A sample that follows a gap leaves "last 30s" when the start of the gap does.
-      since = reports[at - 1].seconds + 5
-      including_it = [first] + reports[at + 1..].filter(later => later.seconds - since < 30)
-      expect including_it.all(report => report.has_estimate() and report.verdict == "unexplained")
-      expect scene.summary().notes.any(note => note.contains("were estimated"))
-    }
-
-    expect not scene.tool.stdout().contains("couldn't be read")
   })
 }
 
