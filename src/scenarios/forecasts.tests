@@ -114,3 +114,25 @@ test "a service's threads are ongoing even if the kernel counts none" with scena
     expect scene.latest().row("if web stops") == "3.64 2.21 1.34 0.49 0.02 0.00"
   })
 }
+
+test "--forecast 5 starts from the 5-minute figure, and fades as that does" with scenarios {
+  on_machine(() => {
+    var scene = Scene.new("--every 30s --count 1 --forecast 5 web db", load: 20)
+    scene.run_until(1s)
+    scene.set_threads(3, 5)
+    scene.run_until(28s)
+    expect scene.tool.wait_for_exit(1s) == 0
+    expect scene.verdicts() == ["4 CPUs: waiting"]
+    expect scene.latest().row("Machine's load") == "8.00 8.00 15.27 18.85 19.62"
+    expect scene.latest().row("of which fading memory") == "7.27 10.85 11.62"
+    expect scene.tool.stdout().ends_with("""
+
+      The 5 min figure    now  in 30s  in 1m  in 2m  in 5m  in 15m
+      if nothing stops  18.85   17.81  16.88  15.26  11.97    8.53
+      if web stops      18.85   17.53  16.33  14.27  10.07    5.68
+      if db stops       18.85   17.34  15.97  13.61   8.80    3.78
+
+
+      """)
+  })
+}

@@ -95,3 +95,48 @@ test "threads are sampled just after each update, wherever it starts between two
     }
   })
 }
+
+test "times of day are in the local time zone" with scenarios {
+  on_machine(settings: ["TZ=IST-5:30"], () => {
+    var scene = Scene.new("--summary --count 1 web")
+    scene.run_until(1s)
+    scene.set_threads(2, 0)
+    scene.run_until(3s)
+    expect scene.latest().time == "2027-03-01 14:30:02 IST"
+    expect scene.summary().peak_time == "2027-03-01 14:30:02 IST"
+    expect scene.summary().row("calm") == "0m05s 0m05s 2027-03-01 14:30:02 IST"
+  })
+}
+
+test "a control character in a label or a pick is never printed" with scenarios {
+  on_machine(() => {
+    var scene = Scene.new("--summary --count 1 'a\tb=web,x\u{1b}[2Jy' 'c\nd=nope'")
+    scene.run_until(1s)
+    scene.set_threads(2, 0)
+    scene.run_until(3s)
+    expect not scene.tool.stdout().has('\t') and not scene.tool.stdout().has('\u{1b}')
+    for rows in [scene.latest().contributions.rows, scene.summary().contributions.rows] {
+      expect rows[..4].map(row => row.name) == ["a�b", "a�b", "c�d", "c�d"]
+    }
+
+    expect scene.latest().forecasts.rows[1..].map(row => row.name)
+      == ["if a�b stops", "if c�d stops"]
+    expect scene.latest().notes
+      == ["no process was found for \"x�[2Jy\" in a�b.", "no process was found for c�d."]
+    expect scene.summary().notes == [
+      "no process was ever found for \"x�[2Jy\" in a�b.",
+      "no process was ever counted for c�d.",
+    ]
+  })
+}
+
+test "a wide character in a label takes two columns" with scenarios {
+  on_machine(() => {
+    var scene = Scene.new("--count 1 試験=web db")
+    scene.run_until(1s)
+    scene.set_threads(2, 1)
+    scene.run_until(3s)
+    expect scene.tool.stdout().contains("\n試験{" ".repeat(13)}runnable ")
+    expect scene.tool.stdout().contains("\ndb{" ".repeat(15)}runnable ")
+  })
+}

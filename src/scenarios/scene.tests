@@ -6,9 +6,9 @@ import /src/helpers { Fake, Kernel }
 import /src/main
 import /src/printed { PrintedReport, PrintedSummary }
 
-// Runs a test on an idle machine with 4 CPUs.
-pub fn on_machine(test_body: fn()) {
-  scenarios.run(main.main, autostart: false, () => {
+// Runs a test on an idle machine with 4 CPUs. `settings` are its environment variables.
+pub fn on_machine(settings: [Str] = [], test_body: fn()) {
+  scenarios.run(main.main, autostart: false, settings: settings, () => {
     scenarios.write_file("/proc/stat", "cpu  4 0\ncpu0 1 0\ncpu1 1 0\ncpu2 1 0\ncpu3 1 0\nctxt 9\n")
     publish(Kernel {})
     test_body()

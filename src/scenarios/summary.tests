@@ -195,3 +195,22 @@ test "a watch that fails, or whose output is closed, has no summary" with scenar
     expect scene.reports().size == 1 and scene.summary_text() == ""
   })
 }
+
+test "a watch of over an hour has its length in minutes" with scenarios {
+  set_time_limit(120s)
+  on_machine(() => {
+    var scene = Scene.new("--summary --every 61m --count 1 web")
+    scene.run_until(1s)
+    scene.set_threads(2, 0)
+    scene.run_until(61m)
+    expect scene.tool.wait_for_exit(1s) == 0
+    expect scene.tool.stdout().contains("\n2027-03-01 10:00:58 UTC, after watching for 61m00s\n")
+    expect scene.latest().row("web runnable").ends_with(" 1.96")
+    expect scene.latest().row("Remainder unexplained").ends_with(" +0.04")
+    expect scene.latest().row("Machine's load").ends_with(" 2.00")
+
+    expect scene.summary_text().starts_with("Summary of 61m00s on 4 CPUs\n")
+    expect scene.summary().row("calm") == "61m00s 61m00s 2027-03-01 09:00:02 UTC"
+    expect scene.summary().peak_time == "2027-03-01 09:05:27 UTC"
+  })
+}

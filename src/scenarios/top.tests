@@ -162,3 +162,16 @@ test "--top takes a whole number, at least 1, and --help says so" with scenarios
       )
   })
 }
+
+test "a service that --top leaves out can make the machine short of CPU" with scenarios {
+  on_machine(() => {
+    var scene = Scene.new("--count 1 --top 1 db web")
+    scene.run_until(1s)
+    scene.set_threads(5, 6)
+    scene.run_until(3s)
+    expect shown_services(scene) == ["db"]
+    expect scene.latest().activity("db runnable") == "0.00 0.00"
+    expect scene.latest().activity("Other services runnable") == "5.00 5.00"
+    expect scene.verdicts() == ["4 CPUs: short of CPU"]
+  })
+}
