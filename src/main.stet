@@ -16,8 +16,9 @@ import ./sampler { Sample }
 import ./selection { Top }
 import ./services { Roster }
 import ./summary { Summary }
+import ./timing { last_30s_updates, time_of, update_period }
 import ./verdict { Cpus }
-import ./watch { Watch, recent_updates }
+import ./watch { Watch }
 
 // Shows which services the machine's load averages come from. A SERVICE is [LABEL=]PICK[,PICK...],
 // and a PICK is a process's name, the start of one followed by *, pid:ID for a process and its
@@ -42,7 +43,10 @@ Options is cli.Cli {
 }
 
 type Arguments = List<Text> where it.size > 0
-type Interval = Duration where it >= 5s and it.round_down(5s) == it, "has to be a multiple of 5s"
+
+type Interval = Duration
+  where it >= update_period and it.round_down(update_period) == it, "has to be a multiple of 5s"
+
 type ReportCount = Int where it >= 1
 type Minutes = Int where Span.lasting(it) is not none, "has to be 1, 5 or 15"
 
@@ -51,7 +55,7 @@ type Minutes = Int where Span.lasting(it) is not none, "has to be 1, 5 or 15"
 const poll_interval = 100ms
 
 // A sample that ends any longer after its figures were read may have threads from a later update.
-const longest_sample = 5s
+const longest_sample = update_period
 
 // How long a signal waits for the summary, before it ends the program anyway.
 const grace = 10s
@@ -194,7 +198,7 @@ fn run(options: Options) {
     if updates == 0 { continue }
 
     // These figures don't tell what the machine is doing now, and the next update's will.
-    if is_in_doubt or updates > recent_updates {
+    if is_in_doubt or updates > last_30s_updates {
       watch.skip(updates, reading.load)
       summary.skip(updates)
       continue
@@ -210,7 +214,7 @@ fn run(options: Options) {
     is_late = is_too_late_for(reading)
     watch.record(updates, reading.load, sample.counts, is_estimate or is_late)
     summary.record(watch, sample, time)
-    if 5s * (watch.updates - reported_at) < options.every { continue }
+    if time_of(watch.updates - reported_at) < options.every { continue }
 
     print_whole(
       report.render(time, roster.services, watch, sample, forecast_span, cpus, options.top)

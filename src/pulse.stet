@@ -1,13 +1,13 @@
 // Works out when the kernel updates its averages, so that ours can move at the same moments. If
 // they were out of step, a load of 40 could leave a remainder of 3 that meant nothing.
 import ./average { Figures }
-import ./watch { recent_updates }
+import ./timing { last_30s_updates, update_period }
 
-// The kernel's period is five seconds and one tick, and a tick is 10 ms at most.
-const longest_period = 5010ms
+// The kernel adds one tick to its period, and a tick is 10 ms at most.
+const longest_period = update_period + 10ms
 
 // Readings that are any further apart can have two updates between them. That's a hold-up.
-const longest_gap = 5s
+const longest_gap = update_period
 
 // After this many doubtful changes in a row, the next is estimated. Otherwise a program that's held
 // up at every update might never report.
@@ -118,7 +118,7 @@ pub fn Pulse.count_updates(edit self, reading: Reading) -> Progress {
   // `updated_by` is a little late, so an update that's nearly due may have been made already.
   most_updates = (reading.ended + patience - @updated_by) / longest_period
   may_be_short = is_changed and (most_updates > updates or (is_held_up and @is_steady))
-  can_estimate = most_updates <= recent_updates
+  can_estimate = most_updates <= last_30s_updates
 
   // A count that was left short stays so, until it catches up or a change is seen at once.
   may_still_be_short = @waits > 0 and not @is_steady and is_changed and not is_seen_at_once

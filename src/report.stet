@@ -8,6 +8,7 @@ import ./sampler { Sample }
 import ./selection { Selection, Top }
 import ./services { Service }
 import ./summary { Summary }
+import ./timing { time_of, updates_in }
 import ./verdict { Cpus, Verdict }
 import ./watch { Watch }
 
@@ -36,7 +37,7 @@ fn signed(load: Load) -> Text {
 }
 
 fn length(updates: Size) -> Text {
-  seconds = updates * 5
+  seconds = time_of(updates).seconds()
   "{seconds / 60}m{(seconds % 60).zero_pad(2)}s"
 }
 
@@ -97,13 +98,13 @@ fn contributions(labels: [Text], selection: Selection, watch: Watch) -> Text {
   unicode.format_table(rows, [:left, :left, :right, :right, :right, :right, :right])
 }
 
-table Horizon     | heading: Str | updates: Size {
-  now             | "now"        | 0
-  half_a_minute   | "in 30s"     | 6
-  one_minute      | "in 1m"      | 12
-  two_minutes     | "in 2m"      | 24
-  five_minutes    | "in 5m"      | 60
-  fifteen_minutes | "in 15m"     | 180
+table Horizon     | heading: Str | ahead: Duration {
+  now             | "now"        | 0s
+  half_a_minute   | "in 30s"     | 30s
+  one_minute      | "in 1m"      | 1m
+  two_minutes     | "in 2m"      | 2m
+  five_minutes    | "in 5m"      | 5m
+  fifteen_minutes | "in 15m"     | 15m
 }
 
 fn horizon_row(label: Str, cell: fn(Horizon) -> Text) -> List<Text> {
@@ -122,7 +123,7 @@ fn forecast_row(
 
   horizon_row(
     label,
-    horizon => forecast.figure_after(load, lately, stopped, span, horizon.updates).text(),
+    horizon => forecast.figure_after(load, lately, stopped, span, updates_in(horizon.ahead)).text(),
   )
 }
 

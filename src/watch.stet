@@ -8,11 +8,8 @@ import ./history {
   threads_in,
 }
 import ./ledger { Account, Count, Ledger }
+import ./timing { last_30s_updates }
 import ./verdict { Cpus, Verdict, called_for, judge }
-
-// "Lately" is this many updates, or 30 seconds. A single sample of a busy server is too erratic to
-// say where its load is heading.
-pub const recent_updates = 6
 
 // `updates` counts the kernel's updates since watching began, and `missed` those with no sample.
 // For proofs, `first_load` is the load at the start, and `samples` is every snapshot since.
@@ -144,7 +141,7 @@ pub fn Watch.record(
   is_estimate: Bool = false,
 ) {
   require counts.sum(count => count.runnable + count.uninterruptible) <= max_threads
-  proved require counts.size == @service_count and updates <= recent_updates
+  proved require counts.size == @service_count and updates <= last_30s_updates
 
   claim @load == load and @updates == old @updates + updates
   spec counted = census.threads_counted((old @load)[0], load[0], updates)
@@ -189,7 +186,7 @@ pub fn Watch.record(
   }
 
   proof history.window_slides(@samples, latest)
-  @recent.retain(snapshot => update - snapshot.since < recent_updates)
+  @recent.retain(snapshot => update - snapshot.since < last_30s_updates)
   @recent.push(latest)
   @samples = proof_only(samples)
 
