@@ -84,7 +84,7 @@ fn contributions(labels: [Text], selection: Selection, watch: Watch) -> Text {
   proved require selection.is_of(labels.size)
 
   var headings: List<Text> = ["Service", "Threads", "now", "last 30s"]
-  var columns: List<Breakdown> = [watch.now(), watch.lately()]
+  var columns: List<Breakdown> = [watch.now(), watch.last_30s()]
   var memory: List<Text> = ["  of which", "fading memory", "", ""]
   for span in Span.all {
     headings.push("{span.minutes} min")
@@ -115,15 +115,16 @@ fn horizon_row(label: Str, cell: fn(Horizon) -> Text) -> List<Text> {
 fn forecast_row(
   label: Str,
   load: Figure,
-  lately: Breakdown,
+  last_30s: Breakdown,
   stopped: Size?,
   span: Span,
 ) -> List<Text> {
-  proved require forecast.is_activity(lately) and forecast.can_stop(lately, stopped)
+  proved require forecast.is_activity(last_30s) and forecast.can_stop(last_30s, stopped)
 
   horizon_row(
     label,
-    horizon => forecast.figure_after(load, lately, stopped, span, updates_in(horizon.ahead)).text(),
+    horizon => forecast.figure_after(load, last_30s, stopped, span, updates_in(horizon.ahead))
+      .text(),
   )
 }
 
@@ -133,18 +134,18 @@ fn forecasts(labels: [Text], selection: Selection, watch: Watch, span: Span) -> 
 
   // Every forecast starts from the chosen figure and the "last 30s" column.
   claim before forecast.figure_after(from, activity, _, fading_as, _) {
-    from == watch.load[Int(span)] and activity == watch.lately() and fading_as == span
+    from == watch.load[Int(span)] and activity == watch.last_30s() and fading_as == span
   }
 
   load = watch.load[Int(span)]
-  lately = watch.lately()
+  last_30s = watch.last_30s()
   var rows: List<List<Text>> = [
     horizon_row("The {span.minutes} min figure", horizon => horizon.heading),
-    forecast_row("if nothing stops", load, lately, none, span),
+    forecast_row("if nothing stops", load, last_30s, none, span),
   ]
 
   for at in selection.shown {
-    rows.push(forecast_row("if {labels[at]} stops", load, lately, at, span))
+    rows.push(forecast_row("if {labels[at]} stops", load, last_30s, at, span))
   }
 
   unicode.format_table(rows, [:left, :right, :right, :right, :right, :right, :right])

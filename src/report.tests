@@ -48,9 +48,9 @@ test "the printed forecasts and memory follow from the printed last 30s" (
   }
 
   rows = Table.read(contributions(labels, Selection.everything(3), watch)).rows
-  lately = rows[..8].map(row => row.numbers()[1])
-  used = [lately[0] + lately[1], lately[2] + lately[3], lately[4] + lately[5]]
-  ongoing = used.sum() + max(lately[7], 0)
+  last_30s = rows[..8].map(row => row.numbers()[1])
+  used = [last_30s[0] + last_30s[1], last_30s[2] + last_30s[3], last_30s[4] + last_30s[5]]
+  ongoing = used.sum() + max(last_30s[7], 0)
   figures = copy rows[8].numbers()[2..]
   expect rows[9].numbers() == figures.map(figure => max(figure - ongoing, 0))
 

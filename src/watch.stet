@@ -15,7 +15,7 @@ import ./verdict { Cpus, Verdict, called_for, judge }
 // For proofs, `first_load` is the load at the start, and `samples` is every snapshot since.
 pub type Watch {
   ledgers: List<Ledger>,
-  recent: List<Snapshot> = [],
+  last_30s_samples: List<Snapshot> = [],
   pub readonly load: Figures,
   pub readonly updates: Size = 0,
   pub readonly missed: Size = 0,
@@ -27,7 +27,7 @@ pub type Watch {
   claim every snapshot in @samples { snapshot.is_possible(@service_count) }
   claim every snapshot in @samples { snapshot.update - 6 < snapshot.since <= snapshot.update }
   claim every snapshot in @samples { 1 <= snapshot.update <= last_update(@samples) }
-  claim @recent == last_30s(@samples)
+  claim @last_30s_samples == last_30s(@samples)
   claim @ledgers.size == 3
   claim every at, ledger in @ledgers {
     Int(ledger.span) == at and is_kept(ledger, @service_count, @first_load, @samples, @updates)
@@ -186,8 +186,8 @@ pub fn Watch.record(
   }
 
   proof history.window_slides(@samples, latest)
-  @recent.retain(snapshot => update - snapshot.since < last_30s_updates)
-  @recent.push(latest)
+  @last_30s_samples.retain(snapshot => update - snapshot.since < last_30s_updates)
+  @last_30s_samples.push(latest)
   @samples = proof_only(samples)
 
   @load = load
@@ -243,7 +243,7 @@ pub fn Watch.latest(self) -> read Snapshot {
   claim @samples.last() == result
   claim result.update == @updates and result.counts.size == @service_count
 
-  @recent[@recent.size - 1]
+  @last_30s_samples[@last_30s_samples.size - 1]
 }
 
 pub fn Watch.now(self) -> Breakdown {
@@ -257,42 +257,42 @@ pub fn Watch.now(self) -> Breakdown {
         and share.uninterruptible.units == latest.counts[service].uninterruptible * 100
     }
 
-  activity(@recent.last_items(1))
+  activity(@last_30s_samples.last_items(1))
 }
 
-pub fn Watch.lately(self) -> Breakdown {
+pub fn Watch.last_30s(self) -> Breakdown {
   proved require @is_sampled()
 
   claim result.shares.size == @service_count and shows_mean(result, last_30s(@samples))
   claim forecast.is_activity(result)
 
-  column = activity(@recent)
-  proof history.means_fit_in_a_figure(column, @recent)
+  column = activity(@last_30s_samples)
+  proof history.means_fit_in_a_figure(column, @last_30s_samples)
   column
 }
 
-// Whether the threads in `lately` rest on any estimate.
+// Whether the threads in "last 30s" rest on any estimate.
 pub fn Watch.has_estimate(self) -> Bool {
   claim result == last_30s(@samples).any(snapshot => snapshot.is_estimate)
 
-  @recent.any(snapshot => snapshot.is_estimate)
+  @last_30s_samples.any(snapshot => snapshot.is_estimate)
 }
 
 pub fn Watch.memory(self, span: Span) -> Figure {
   proved require @is_sampled()
 
-  claim result.units == max(@load[Int(span)].units - forecast.heads_for(@lately(), none), 0)
+  claim result.units == max(@load[Int(span)].units - forecast.heads_for(@last_30s(), none), 0)
 
-  forecast.memory(@load[Int(span)], @lately())
+  forecast.memory(@load[Int(span)], @last_30s())
 }
 
 pub fn Watch.verdict(self, cpus: Cpus) -> Verdict {
   proved require @is_sampled()
 
   spec has_estimate = last_30s(@samples).any(snapshot => snapshot.is_estimate)
-  claim result == called_for(@lately(), has_estimate, @load[0], cpus)
+  claim result == called_for(@last_30s(), has_estimate, @load[0], cpus)
 
-  judge(@lately(), @has_estimate(), @average(:one_minute).total, cpus)
+  judge(@last_30s(), @has_estimate(), @average(:one_minute).total, cpus)
 }
 
 spec fn Watch.saw_at_most(self, service: Int, kind: Kind, most: Int) -> Bool {

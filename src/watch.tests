@@ -33,7 +33,7 @@ test "load that nobody saw goes to the remainder" {
   expect (watch.updates, watch.missed) == (12, 11)
 }
 
-test "lately is the last six updates" {
+test "last 30s is the last six updates" {
   var kernel = Kernel {}, watch = Watch.new(1, [0, 0, 0])
   for threads in [90, 6, 0, 0, 0, 0, 3] {
     kernel.update(threads + 1)
@@ -41,16 +41,16 @@ test "lately is the last six updates" {
   }
 
   expect (watch.now().shares[0].uninterruptible, watch.now().total) == (3, 4)
-  expect (watch.lately().shares[0].uninterruptible, watch.lately().total) == (1.50, 2.50)
+  expect (watch.last_30s().shares[0].uninterruptible, watch.last_30s().total) == (1.50, 2.50)
   expect watch.memory(:one_minute) == watch.load[0] - 2.50
   expect watch.memory(:fifteen_minutes) == 0
 }
 
-test "samples from before a pause aren't recent" {
+test "samples from before a pause aren't in the last 30s" {
   var watch = Watch.new(1, [0, 0, 0])
   watch.record(1, [0, 0, 0], [Count { runnable: 8 }])
   watch.record(6, [0, 0, 0], [Count {}])
-  expect watch.lately().shares[0].runnable == 0
+  expect watch.last_30s().shares[0].runnable == 0
 }
 
 test "earlier load that's still going on isn't called a memory" {
@@ -68,27 +68,27 @@ test "rounding can take the ongoing activity past Linux's limit on threads" {
     watch.record(1, [0, 0, 0], counts)
   }
 
-  expect watch.lately().shares.map(share => share.runnable) == [4_194_303, 0.17, 0.17, 0.67]
+  expect watch.last_30s().shares.map(share => share.runnable) == [4_194_303, 0.17, 0.17, 0.67]
   expect watch.memory(:one_minute) == 0
-  expect forecast.figure_after(0, watch.lately(), none, :one_minute, 1000) == 4_194_304.01
+  expect forecast.figure_after(0, watch.last_30s(), none, :one_minute, 1000) == 4_194_304.01
 }
 
-test "after a short pause, lately is the mean of the samples that were taken" {
+test "after a short pause, last 30s is the mean of the samples that were taken" {
   var watch = Watch.new(1, [0, 0, 0])
   for (updates, threads) in [(1, 90), (1, 8), (5, 3)] {
     watch.record(updates, [0, 0, 0], [Count { runnable: threads }])
   }
 
-  expect watch.lately().shares[0].runnable == 5.50
+  expect watch.last_30s().shares[0].runnable == 5.50
 }
 
-test "an estimate across a pause is recent only as long as all of the pause is" {
+test "an estimate across a pause is in the last 30s only as long as all of the pause is" {
   var kernel = Kernel {}, watch = Watch.new(1, [0, 0, 0])
   for threads in [100, 0, 0, 0, 0, 0] { kernel.update(threads) }
   watch.record(6, kernel.figures(), [Count {}])
-  expect watch.lately().total == 13
+  expect watch.last_30s().total == 13
 
   kernel.update(0)
   watch.record(1, kernel.figures(), [Count {}])
-  expect watch.lately().total == 0
+  expect watch.last_30s().total == 0
 }
