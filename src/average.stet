@@ -32,7 +32,6 @@ pub fn Span.lasting(minutes: Int) -> Span? { Span.all.first_where(span => span.m
 
 // One value for each Span, in order.
 pub type Figures = [Figure; 3]
-pub type Levels = [Level; 3]
 
 pub fn level_of(figure: Figure) -> Level {
   claim result == figure.units * 10_000

@@ -34,3 +34,9 @@ pub fn Breakdown.new(accounts: [Account], unknown: Level, total: Figure) -> Brea
   remainder = Load.units(total.units - explained - rounded(unknown).units)
   Breakdown { shares, unknown: rounded(unknown), remainder, total }
 }
+
+// A service's two figures together, in hundredths.
+pub spec fn Breakdown.load_of(self, service: Int) -> Int {
+  share = @shares.get(service) else return 0
+  share.runnable.units + share.uninterruptible.units
+}

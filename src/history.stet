@@ -138,7 +138,7 @@ pub proof fn means_fit_in_a_figure(column: Breakdown, samples: [Snapshot]) {
   services = range_list(0, column.shares.size)
   all_threads_fit(samples, column.shares.size)
   prove every service in services {
-    shown(column, service) * samples.size <= 200 * seen(samples, service)
+    column.load_of(service) * samples.size <= 200 * seen(samples, service)
   } by {
     at_most_doubled(
       column.shares[service].runnable,
@@ -154,23 +154,17 @@ pub proof fn means_fit_in_a_figure(column: Breakdown, samples: [Snapshot]) {
 
   sum_le(
     services,
-    service => shown(column, service) * samples.size,
+    service => column.load_of(service) * samples.size,
     service => 200 * seen(samples, service),
   )
   sum_scaled(
     services,
     samples.size,
-    service => shown(column, service),
-    service => shown(column, service) * samples.size,
+    service => column.load_of(service),
+    service => column.load_of(service) * samples.size,
   )
-  prove services.sum(service => shown(column, service))
+  prove services.sum(service => column.load_of(service))
     == column.shares.sum(share => share.runnable.units + share.uninterruptible.units)
-}
-
-// A service's two figures in a column, in hundredths.
-spec fn shown(column: Breakdown, service: Int) -> Int {
-  share = column.shares.get(service) else return 0
-  share.runnable.units + share.uninterruptible.units
 }
 
 // A service's threads in both states, added up over the samples.

@@ -18,14 +18,8 @@ pub spec fn Selection.is_of(self, service_count: Int) -> Bool {
     and every at in @shown + @hidden { at < service_count }
 }
 
-// A service's two figures in a column, in hundredths.
-spec fn load_of(column: Breakdown, at: Int) -> Int {
-  share = column.shares.get(at) else return 0
-  share.runnable.units + share.uninterruptible.units
-}
-
 spec fn is_ahead(column: Breakdown, a: Int, b: Int) -> Bool {
-  load_of(column, a) > load_of(column, b) or (load_of(column, a) == load_of(column, b) and a < b)
+  column.load_of(a) > column.load_of(b) or (column.load_of(a) == column.load_of(b) and a < b)
 }
 
 pub fn Selection.everything(service_count: Size) -> Selection {
@@ -46,7 +40,7 @@ pub fn Selection.busiest(column: Breakdown, top: Top) -> Selection {
   // A service is never out of sight while a quieter one is in view.
   claim every service in 0..column.shares.size {
     result.shown.has(service)
-      or every at in result.shown { load_of(column, at) >= load_of(column, service) }
+      or every at in result.shown { column.load_of(at) >= column.load_of(service) }
   }
 
   var shown: List<Size> = List.filled_by(column.shares.size, at => at)
@@ -60,7 +54,7 @@ pub fn Selection.others(self, column: Breakdown) -> Others {
   proved require @is_of(column.shares.size)
 
   // Whatever is hidden, the column still adds up to the machine's load.
-  claim @shown.sum(at => load_of(column, at))
+  claim @shown.sum(at => column.load_of(at))
       + result.runnable.units
       + result.uninterruptible.units
       + column.unknown.units
@@ -78,7 +72,7 @@ pub fn Selection.hides_load(self, column: Breakdown) -> Bool {
   proved require @is_of(column.shares.size)
 
   claim result
-    == (@shown.sum(at => load_of(column, at)) + column.unknown.units + column.remainder.units
+    == (@shown.sum(at => column.load_of(at)) + column.unknown.units + column.remainder.units
       != column.total.units)
 
   @others(column) != Others { runnable: 0, uninterruptible: 0 }
