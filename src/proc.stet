@@ -48,16 +48,6 @@ fn parse_stat(contents: [u8]) -> Stat? {
   }
 }
 
-fn parse_figure(word: Str) -> Figure? {
-  figure = try Figure.of(try Load.read(word))
-  if figure.units <= max_threads * 100 { figure } else { none }
-}
-
-fn parse_load(contents: Str) -> Figures? {
-  [one, five, fifteen, ..] = contents.words().list() else return none
-  [try parse_figure(one), try parse_figure(five), try parse_figure(fifteen)]
-}
-
 pub data Unrecognized { path: Text }
 
 Unrecognized is Shown {
@@ -76,11 +66,41 @@ fn despite_pauses<T: Owned>(attempt: fn() -> T fails io.Error) -> T {
   }
 }
 
-fn read_loadavg() -> Text { despite_pauses(() => io.read_text("/proc/loadavg")) }
+// /proc/loadavg is a line such as "0.20 0.18 0.12 1/80 11206". A part is none if it's in another
+// form, which only matters to the caller that needs that part.
+data Loadavg { figures: Figures?, runnable: Int?, last_id: Int? }
 
-pub fn load() -> Figures {
-  parse_load(read_loadavg()) else fail Unrecognized { path: "/proc/loadavg" }
+fn parse_figure(word: Str) -> Figure? {
+  figure = try Figure.of(try Load.read(word))
+  if figure.units <= max_threads * 100 { figure } else { none }
 }
+
+fn parse_figures(words: [Str]) -> Figures? {
+  [one, five, fifteen, ..] = words else return none
+  [try parse_figure(one), try parse_figure(five), try parse_figure(fifteen)]
+}
+
+fn parse_loadavg(contents: Str) -> Loadavg {
+  words = contents.words().list()
+  Loadavg {
+    figures: parse_figures(words),
+    runnable: words.get(3)?.cut('/').0.to_int(),
+    last_id: words.get(4)?.to_int(),
+  }
+}
+
+fn read_loadavg<T: Owned>(part: fn(Loadavg) -> T?) -> T {
+  contents = despite_pauses(() => io.read_text("/proc/loadavg"))
+  part(parse_loadavg(contents)) else fail Unrecognized { path: "/proc/loadavg" }
+}
+
+pub fn load() -> Figures { read_loadavg(file => file.figures) }
+
+// How many threads on the whole machine are runnable at this moment.
+pub fn runnable_threads() -> Int { read_loadavg(file => file.runnable) }
+
+// The id that Linux last gave to a process or a thread.
+fn last_id() -> Int { read_loadavg(file => file.last_id) }
 
 // /proc/stat has a line such as "cpu3 ..." for each CPU that's online, even if this program may not
 // run on it. The line for plain "cpu" is their total.
@@ -88,17 +108,6 @@ pub fn online_cpus() -> Cpus {
   lines = despite_pauses(() => io.read_text("/proc/stat")).lines()
   count = lines.count(line => line.strip_prefix("cpu")?.get(0)?.is_digit() else false)
   Cpus.of(count) else fail Unrecognized { path: "/proc/stat" }
-}
-
-// How many threads on the whole machine are runnable at this moment.
-pub fn runnable_threads() -> Int {
-  read_loadavg().words().get(3)?.cut('/').0.to_int()
-    else fail Unrecognized { path: "/proc/loadavg" }
-}
-
-// The id that Linux last gave to a process or a thread.
-fn last_id() -> Int {
-  read_loadavg().words().get(4)?.to_int() else fail Unrecognized { path: "/proc/loadavg" }
 }
 
 // Returns none if the process or the thread has ended. One that ends partway through a call gives

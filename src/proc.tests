@@ -35,6 +35,13 @@ test "impossible figures are refused" {
   expect load() fails Unrecognized { .. }
 }
 
+test "a part of /proc/loadavg that's missing only fails the read that needs it" {
+  Fs.files["/proc/loadavg"] = "1.00 2.00 3.00\n".bytes
+  expect load() == [1, 2, 3]
+  expect runnable_threads() fails Unrecognized { path: "/proc/loadavg" }
+  expect last_id() fails Unrecognized { path: "/proc/loadavg" }
+}
+
 test "a read that's refused at once isn't made again" {
   Fs.files["/proc/loadavg"] = "0.00 0.00 0.00 1/153 1926\n".bytes
   Fs.read.answer_next(:failed(:busy))
