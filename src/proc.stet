@@ -54,13 +54,34 @@ Unrecognized is Shown {
   fn text(self) -> LogLine { "{@path}: it isn't in the form that Linux writes" }
 }
 
-// A call can time out if this program is paused in the middle of it, so it's then made again. One
-// that's refused at once isn't, since that could go on forever.
-fn despite_pauses<T: Owned>(attempt: fn() -> T fails io.Error) -> T {
+// What a file is about. The watch can go on without any one process, but not without the machine.
+type Subject = machine | process
+
+// A file call is `busy` both when it times out, which takes 30 seconds, and when it's refused at
+// once. Any limit between the two tells them apart.
+const longest_refusal = 1s
+
+// Whether to make a call again, after it has failed this many times.
+fn is_worth_retrying(subject: Subject, failure: io.Error, failures: Size, took: Duration) -> Bool {
+  match subject {
+    // It times out whenever this program is paused in the middle of it. A refusal could be
+    // repeated forever.
+    :machine => failure.reason is :busy and took > longest_refusal
+
+    // It may time out in the same way, but if it does so twice, the process may really be stuck.
+    // One that ends partway through a call gives ESRCH, which arrives as `other`, and a second try
+    // then finds that it's missing.
+    :process => failure.reason is :busy | :other and failures == 1
+  }
+}
+
+fn with_retries<T: Owned>(subject: Subject, attempt: fn() -> T fails io.Error) -> T {
+  var failures = 0
   loop {
     began = Clock.monotonic()
     return attempt() catch e {
-      if e.reason is :busy and Clock.monotonic() - began > 1s { continue }
+      failures += 1
+      if is_worth_retrying(subject, e, failures, took: Clock.monotonic() - began) { continue }
       fail e
     }
   }
@@ -90,7 +111,7 @@ fn parse_loadavg(contents: Str) -> Loadavg {
 }
 
 fn read_loadavg<T: Owned>(part: fn(Loadavg) -> T?) -> T {
-  contents = despite_pauses(() => io.read_text("/proc/loadavg"))
+  contents = with_retries(:machine, () => io.read_text("/proc/loadavg"))
   part(parse_loadavg(contents)) else fail Unrecognized { path: "/proc/loadavg" }
 }
 
@@ -105,21 +126,14 @@ fn last_id() -> Int { read_loadavg(file => file.last_id) }
 // /proc/stat has a line such as "cpu3 ..." for each CPU that's online, even if this program may not
 // run on it. The line for plain "cpu" is their total.
 pub fn online_cpus() -> Cpus {
-  lines = despite_pauses(() => io.read_text("/proc/stat")).lines()
+  lines = with_retries(:machine, () => io.read_text("/proc/stat")).lines()
   count = lines.count(line => line.strip_prefix("cpu")?.get(0)?.is_digit() else false)
   Cpus.of(count) else fail Unrecognized { path: "/proc/stat" }
 }
 
-// Returns none if the process or the thread has ended. One that ends partway through a call gives
-// ESRCH, which arrives as `other`, and a second try then finds that it's missing. A call that times
-// out because this program was paused gets a second try too, but no more, in case it's really
-// stuck.
+// Returns none if the process or the thread has ended.
 fn unless_ended<T: Owned>(attempt: fn() -> T fails io.Error) -> T? {
-  {
-    attempt() catch io.Error { reason: :other | :busy, .. } { attempt() }
-  } catch io.Error { reason: :missing, .. } {
-    return none
-  }
+  with_retries(:process, attempt) catch io.Error { reason: :missing, .. } { return none }
 }
 
 fn read_stat(folder: Path) -> Stat? {
@@ -128,7 +142,7 @@ fn read_stat(folder: Path) -> Stat? {
 }
 
 pub fn process_ids() -> List<Int> {
-  despite_pauses(() => io.list_names("/proc")).filter_map(name => name.to_int())
+  with_retries(:machine, () => io.list_names("/proc")).filter_map(name => name.to_int())
 }
 
 // Returns none if the process has ended.
