@@ -15,6 +15,10 @@ const longest_rest = 50ms
 // Rests make reading about three times as slow, so there are none after this much of a sample.
 const time_for_rests = 1s
 
+// This many of a process's newest threads are read straight after the listing. Any that serves a
+// single request could end during a rest.
+const urgent_threads = 8
+
 // One sample's progress. This program hasn't slept since `running_since`.
 pub type Pace { running_since: MonotonicTime, rests_until: MonotonicTime }
 
@@ -25,8 +29,16 @@ pub fn Pace.new(runnable: Int) -> Pace {
   Pace { running_since: now, rests_until: now + time }
 }
 
+// Call this before listing a process's threads.
+pub fn Pace.before_listing(edit self) { @give_way() }
+
+// Call this before reading each of them. `position` is 0 for the newest.
+pub fn Pace.before_thread(edit self, position: Size) {
+  if position >= urgent_threads { @give_way() }
+}
+
 // Lets any threads that are queuing behind this program run, if it's time to.
-pub fn Pace.give_way(edit self) {
+fn Pace.give_way(edit self) {
   now = Clock.monotonic()
   if now >= @rests_until or now - @running_since < longest_run { return }
 

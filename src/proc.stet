@@ -161,10 +161,6 @@ fn thread_ids(id: Int) -> List<Int> {
 
 fn thread_state(id: Int, thread: Int) -> State? { read_stat("/proc/{id}/task/{thread}")?.state }
 
-// This many of a process's newest threads are read straight after the listing. Any that serves a
-// single request could end during a rest.
-const urgent_threads = 8
-
 // Returns the state of each thread that's still there. The process's own stat file only has the
 // state of its first thread.
 pub fn thread_states(id: Int, edit pace: Pace) -> List<State> {
@@ -181,14 +177,14 @@ pub fn thread_states(id: Int, edit pace: Pace) -> List<State> {
     }
   }
 
-  pace.give_way()
+  pace.before_listing()
   threads = thread_ids(id)
   var states = List<State>()
   for at, thread in threads {
     invariant thread_state.calls.size == at
     invariant every done in threads[..at] { thread_state(id, done) called }
 
-    if at >= urgent_threads { pace.give_way() }
+    pace.before_thread(at)
     if thread_state(id, thread) is some(state) { states.push(state) }
   }
 
