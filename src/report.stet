@@ -174,13 +174,13 @@ fn blind_spots(services: [Service], watch: Watch, sample: Sample) -> Text {
   var notes = ""
   for at, service in services {
     name = printf.replace_control_chars(service.label)
-    if not has_match(service, sample.matched) {
+    if not has_match(service, sample.found.matched) {
       notes.add("Note: no process was found for {name}.\n")
-    } else if not sample.has_own[at] {
+    } else if not sample.found.has_own[at] {
       notes.add("Note: every process that {name} picks is counted under an earlier service.\n")
     }
 
-    notes.add(notes_on_picks(service, sample.matched, "no process was found"))
+    notes.add(notes_on_picks(service, sample.found.matched, "no process was found"))
   }
 
   if sample.unreadable > 0 {
@@ -253,12 +253,12 @@ fn verdict_times(summary: Summary) -> Text {
 fn summary_notes(services: [Service], summary: Summary) -> Text {
   var notes = ""
   for at, service in services {
-    if not summary.totals[at].was_present {
+    if not summary.found.has_own[at] {
       name = printf.replace_control_chars(service.label)
       notes.add("Note: no process was ever counted for {name}.\n")
     }
 
-    notes.add(notes_on_picks(service, summary.matched, "no process was ever found"))
+    notes.add(notes_on_picks(service, summary.found.matched, "no process was ever found"))
   }
 
   if summary.estimated > 0 {

@@ -1,4 +1,5 @@
 import ./average { Figures }
+import ./found { Found }
 import ./helpers { Kernel }
 import ./ledger { Count }
 import ./printed { PrintedReport, Row, Table }
@@ -112,7 +113,8 @@ test "--top prints the busiest services' own lines, keeps the rest of a report, 
       look.seen.map(seen => Count { runnable: seen?.0 else 0, uninterruptible: seen?.1 else 0 })
     watch.record(1, kernel.figures(), counts)
 
-    sample = Sample { counts, has_own: [false, true, false, false], matched: Set.of(["b", "c"]) }
+    found = Found { has_own: [false, true, false, false], matched: Set.of(["b", "c"]) }
+    sample = Sample { counts, found }
     whole = printed.reports_in(render("now", named, watch, sample, span, 4, none))[0]
     shown = printed.reports_in(render("now", named, watch, sample, span, 4, top))
     expect shown == [cut_down(whole, top)]

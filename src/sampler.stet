@@ -1,21 +1,15 @@
 // Takes one look at the threads of the services' processes.
 import unix
 import ./average { max_threads }
+import ./found { Found }
 import ./ledger { Count }
 import ./pace { Pace }
 import ./proc { Stat, State }
 import ./services { Processes, Roster, Service }
 
-// `counts` has an item for each service, and `has_own` says whether any process went to it.
-// `matched` has each pick, as typed, that matched a process, whichever service that went to.
-// Neither counts a zombie whose threads have all ended.
-// `unreadable` is how many processes couldn't be read, any of which may belong to a service.
-pub data Sample {
-  counts: List<Count>,
-  has_own: List<Bool>,
-  matched: Set<Text> = Set(),
-  unreadable: Size = 0,
-}
+// `counts` has an item for each service. `unreadable` is how many processes couldn't be read, any
+// of which may belong to a service.
+pub data Sample { counts: List<Count>, found: Found, unreadable: Size = 0 }
 
 fn add_threads(count: Count, states: [State]) -> Count {
   require max(count.runnable, count.uninterruptible) + states.size <= max_threads
@@ -61,8 +55,8 @@ fn read_processes() -> (Processes, Size) {
   }
 
   claim if succeeds {
-    every proc.process returned found {
-      if found is some(process) { result.0.has(process.id) }
+    every proc.process returned stat {
+      if stat is some(process) { result.0.has(process.id) }
     }
   }
 
@@ -78,13 +72,13 @@ fn read_processes() -> (Processes, Size) {
 
       if tried.has(id) { continue }
       tried.add(id)
-      found = proc.process(id) catch _ {
+      stat = proc.process(id) catch _ {
         unreadable += 1
         continue
       }
 
       // Its threads are found by the id in its stat file, so that's the one that mustn't repeat.
-      if found is some(process) { processes[process.id] = process }
+      if stat is some(process) { processes[process.id] = process }
     }
   }
 
@@ -93,54 +87,6 @@ fn read_processes() -> (Processes, Size) {
 
 pub fn enroll(take chosen: List<Service>) -> Roster { Roster.new(chosen, read_processes().0) }
 
-// Whether `matched` has every pick that matches the process.
-spec fn has_picks_of(
-  matched: Set<Text>,
-  roster: Roster,
-  process: Stat,
-  units: [Text],
-  processes: Processes,
-) -> Bool {
-  every service in roster.services {
-    every pick in service.picks {
-      not roster.is_picked(process, units, pick, processes) or matched.has(pick.typed)
-    }
-  }
-}
-
-// Records that the process was found, for its owner and for each pick that matches it.
-fn Sample.mark_found(
-  edit self,
-  roster: Roster,
-  owner: Size,
-  process: Stat,
-  units: [Text],
-  processes: Processes,
-) {
-  require owner < @has_own.size
-
-  claim @counts == old @counts and @has_own.size == (old @has_own).size
-  claim every at, had in old @has_own { @has_own[at] == (had or at == owner) }
-  claim has_picks_of(@matched, roster, process, units, processes)
-  claim every typed in old @matched { @matched.has(typed) }
-  claim every typed in @matched {
-    (old @matched).has(typed) or any service in roster.services {
-      any pick in service.picks {
-        pick.typed == typed and roster.is_picked(process, units, pick, processes)
-      }
-    }
-  }
-
-  @has_own[owner] = true
-  for service in roster.services {
-    for pick in service.picks {
-      if not @matched.has(pick.typed) and roster.is_picked(process, units, pick, processes) {
-        @matched.add(pick.typed)
-      }
-    }
-  }
-}
-
 fn Sample.add_process(
   edit self,
   roster: Roster,
@@ -148,7 +94,7 @@ fn Sample.add_process(
   processes: Processes,
   edit pace: Pace,
 ) {
-  claim @counts.size == (old @counts).size and @has_own.size == (old @has_own).size
+  claim @counts.size == (old @counts).size and @found.has_own.size == (old @found).has_own.size
 
   // It asks who owns the process, and reads its threads if anyone does.
   claim if succeeds {
@@ -189,20 +135,18 @@ fn Sample.add_process(
     == (old @counts).sum(count => count.uninterruptible) + threads_read(:uninterruptible)
 
   // If it's living, a pick that matches it by name or id isn't left out, whatever can't be read.
-  claim if was_seen_living(process) { has_picks_of(@matched, roster, process, [], processes) }
-  claim every typed in old @matched { @matched.has(typed) }
+  claim if was_seen_living(process) { @found.has_picks_of(roster, process, [], processes) }
+  claim every typed in (old @found).matched { @found.matched.has(typed) }
 
   // A zombie with no other thread is no process.
-  claim if process.threads <= 1 and not was_seen_living(process) {
-    @matched == old @matched and @has_own == old @has_own
-  }
+  claim if process.threads <= 1 and not was_seen_living(process) { @found == old @found }
 
   var units = List<Text>()
   if roster.needs_units() {
     units = proc.units(process.id) catch e {
       // Its threads can't be given to anyone, but a service that picks it anyway isn't missing.
       if roster.owner(process, [], processes) is some(first) and process.is_living([]) {
-        @mark_found(roster, first, process, [], processes)
+        @found.mark(roster, first, process, [], processes)
       }
 
       fail e
@@ -211,11 +155,11 @@ fn Sample.add_process(
 
   owner = roster.owner(process, units, processes) else return
   states = proc.thread_states(process.id, edit pace) catch e {
-    if process.is_living([]) { @mark_found(roster, owner, process, units, processes) }
+    if process.is_living([]) { @found.mark(roster, owner, process, units, processes) }
     fail e
   }
 
-  if process.is_living(states) { @mark_found(roster, owner, process, units, processes) }
+  if process.is_living(states) { @found.mark(roster, owner, process, units, processes) }
   @counts[owner] = add_threads(@counts[owner], states)
 }
 
@@ -233,20 +177,20 @@ spec fn was_seen_living(process: Stat) -> Bool {
 
 pub fn sample(roster: Roster) -> Sample {
   claim if succeeds {
-    result.counts.size == roster.services.size and result.has_own.size == roster.services.size
+    result.counts.size == roster.services.size and result.found.has_own.size == roster.services.size
   }
 
   // Every process is considered, with this roster, apart from this program.
   claim if succeeds {
-    any read_processes returned found {
-      every id, process in found.0 {
+    any read_processes returned listed {
+      every id, process in listed.0 {
         Process.pid returned id or Sample.add_process(process: process) called
       }
     }
   }
 
   claim before Sample.add_process(_, given, _, among, _) {
-    identical(given, roster) and last read_processes returned found and identical(among, found.0)
+    identical(given, roster) and last read_processes returned listed and identical(among, listed.0)
   }
 
   // No process has its threads read twice, and this program's own aren't read at all.
@@ -263,11 +207,11 @@ pub fn sample(roster: Roster) -> Sample {
 
   // No pick is left out if it matches, by name or id, a living process that was read.
   claim if succeeds {
-    any read_processes returned found {
-      every id, process in found.0 {
+    any read_processes returned listed {
+      every id, process in listed.0 {
         Process.pid returned id
           or not was_seen_living(process)
-          or has_picks_of(result.matched, roster, process, [], found.0)
+          or result.found.has_picks_of(roster, process, [], listed.0)
       }
     }
   }
@@ -279,7 +223,7 @@ pub fn sample(roster: Roster) -> Sample {
   (processes, unreadable) = read_processes()
   var seen = Sample {
     counts: List.filled(roster.services.size, Count {}),
-    has_own: List.filled(roster.services.size, false),
+    found: Found.nothing(roster.services.size),
     unreadable,
   }
 
@@ -296,7 +240,7 @@ pub fn sample(roster: Roster) -> Sample {
       _rest.has(done)
         or Process.pid returned done
         or not was_seen_living(other)
-        or has_picks_of(seen.matched, roster, other, [], processes)
+        or seen.found.has_picks_of(roster, other, [], processes)
     }
 
     invariant seen.counts.sum(count => count.runnable) == threads_read(:runnable)

@@ -18,8 +18,7 @@ test "threads are added up across a service's processes" {
   run(400, "other", "RD")
   expect sample_of(["exams", "web", "mail"]) == Sample {
     counts: [Count { runnable: 2, uninterruptible: 3 }, Count {}, Count {}],
-    has_own: [true, true, false],
-    matched: Set.of(["exams", "web"]),
+    found: Found { has_own: [true, true, false], matched: Set.of(["exams", "web"]) },
   }
 }
 
@@ -40,8 +39,7 @@ test "a process that can't be read is reported, and the others still count" {
   Fs.denied = [each("/proc/100/stat", "/proc/100/task", "/proc/100/task/100/stat")]
   expect sample_of(["exams"]) == Sample {
     counts: [Count { uninterruptible: 1 }],
-    has_own: [true],
-    matched: Set.of(["exams"]),
+    found: Found { has_own: [true], matched: Set.of(["exams"]) },
     unreadable: 1,
   }
 }
@@ -54,8 +52,7 @@ test "a process or a thread that ends during the sample is left out" {
   Fs.files["/proc/200/task/201/comm"] = []
   expect sample_of(["exams"]) == Sample {
     counts: [Count { uninterruptible: 1 }],
-    has_own: [true],
-    matched: Set.of(["exams"]),
+    found: Found { has_own: [true], matched: Set.of(["exams"]) },
   }
 }
 
@@ -135,17 +132,17 @@ test "it agrees with a plain count, however the picks overlap" (
 ) {
   var expected = Sample {
     counts: List.filled(chosen.size, Count {}),
-    has_own: List.filled(chosen.size, false),
+    found: Found { has_own: List.filled(chosen.size, false) },
   }
 
   for slot, drawn in machine {
     drawn.install(slot)
     owner =
       chosen.find_where(choices => choices.any(choice => choice.picks(machine, slot))) else continue
-    if drawn.is_living() { expected.has_own[owner] = true }
+    if drawn.is_living() { expected.found.has_own[owner] = true }
     for choice in chosen.flat_map(choices => choices) {
       if drawn.is_living() and choice.picks(machine, slot) {
-        expected.matched.add(choice.argument())
+        expected.found.matched.add(choice.argument())
       }
     }
 
@@ -240,8 +237,7 @@ test "a process whose files make no sense is unreadable, and the others still co
   Fs.files[each("/proc/100/stat", "/proc/100/task/100/stat")] = each("", "100 (exams) R").bytes
   expect sample_of(["exams"]) == Sample {
     counts: [Count { uninterruptible: 1 }],
-    has_own: [true],
-    matched: Set.of(["exams"]),
+    found: Found { has_own: [true], matched: Set.of(["exams"]) },
     unreadable: 1,
   }
 }

@@ -1,14 +1,15 @@
 // Adds up a whole watch as it goes, in memory that doesn't grow with its length.
 import ./average { mean_level, rounded }
 import ./breakdown { Breakdown }
+import ./found { Found }
 import ./history { Snapshot, shows_mean, threads_in }
 import ./ledger { Account }
 import ./sampler { Sample }
 import ./verdict { Cpus, Verdict }
 import ./watch { Watch }
 
-// One service's threads, added up over the samples, and whether it ever had a process of its own.
-pub data Total { runnable: Size = 0, uninterruptible: Size = 0, was_present: Bool = false }
+// One service's threads, added up over the samples.
+pub data Total { runnable: Size = 0, uninterruptible: Size = 0 }
 
 // The "1 min" column at one sample.
 pub data Peak { time: Text, column: Breakdown }
@@ -33,13 +34,13 @@ pub data Entry { time: Text, column: Breakdown, verdict: Verdict }
 
 // `totals` has an item for each service, and `tallies` for each Verdict. `estimated` and
 // `incomplete` count the samples with an estimate, and with a process that couldn't be read.
-// `matched` has each pick that matched in any sample.
+// `found` has whatever any sample found.
 // For proofs, `snapshots` and `entries` have an item for every sample.
 pub type Summary {
   pub readonly cpus: Cpus,
   pub readonly totals: List<Total>,
   pub readonly tallies: List<Tally>,
-  pub readonly matched: Set<Text> = Set(),
+  pub readonly found: Found,
   pub readonly peak: Peak? = none,
   pub readonly updates: Size = 0,
   pub readonly missed: Size = 0,
@@ -82,6 +83,7 @@ pub fn Summary.new(service_count: Size, cpus: Cpus) -> Summary {
     cpus,
     totals: List.filled(service_count, Total {}),
     tallies: List.filled(Verdict.all.size, Tally {}),
+    found: Found.nothing(service_count),
   }
 }
 
@@ -102,21 +104,21 @@ pub fn Summary.record(edit self, watch: Watch, sample: Sample, time: Str) {
   claim @entries == old @entries + [entry]
   claim @snapshots == old @snapshots + [watch.latest()] and @updates == watch.updates
   claim every typed: Text {
-    @matched.has(typed) == ((old @matched).has(typed) or sample.matched.has(typed))
+    @found.matched.has(typed)
+      == ((old @found).matched.has(typed) or sample.found.matched.has(typed))
   }
 
   latest = watch.latest()
   for at, edit total in @totals {
     total.runnable += latest.counts[at].runnable
     total.uninterruptible += latest.counts[at].uninterruptible
-    if sample.has_own[at] { total.was_present = true }
   }
 
   column = watch.average(:one_minute)
   if @peak.map(peak => column.total > peak.column.total) else true { @peak = Peak { time, column } }
 
   @tallies[Int(watch.verdict(@cpus))].add(watch.updates, time)
-  @matched.add_all(sample.matched)
+  @found.add_all(sample.found)
   if latest.is_estimate { @estimated += 1 }
   if sample.unreadable > 0 { @incomplete += 1 }
   @machine_total += latest.machine

@@ -23,7 +23,7 @@ fn play(steps: [Step], cpus: Cpus) -> (Summary, List<Shown?>) {
 
     sample = Sample {
       counts: step.seen.map(((r, d, _)) => Count { runnable: r, uninterruptible: d }),
-      has_own: step.seen.map(((_, _, has_own)) => has_own),
+      found: Found { has_own: step.seen.map(((_, _, has_own)) => has_own) },
       unreadable: step.unreadable,
     }
 
@@ -98,9 +98,7 @@ test "it counts samples for its notes, and not processes or reports" (steps: Lis
   sampled = steps.filter(step => step.skipped is none or not step.is_late)
   expect summary.estimated == sampled.count(step => step.is_late)
   expect summary.incomplete == sampled.count(step => step.unreadable > 0)
-  for at, total in summary.totals {
-    expect total.was_present == sampled.any(step => step.seen[at].2)
-  }
+  expect summary.found.has_own == List.filled_by(2, at => sampled.any(step => step.seen[at].2))
 }
 
 test "ten years of the most threads that Linux allows have a mean" {
