@@ -1,9 +1,9 @@
 // Turns a watch into the text that the user reads.
-import printf
 import unicode
 import ./average { Figure, Load, Span }
 import ./breakdown { Breakdown }
 import ./forecast
+import ./notes
 import ./sampler { Sample }
 import ./selection { Selection, Top }
 import ./services { Service }
@@ -151,56 +151,6 @@ fn forecasts(labels: [Text], selection: Selection, watch: Watch, span: Span) -> 
   unicode.format_table(rows, [:left, :right, :right, :right, :right, :right, :right])
 }
 
-fn has_match(service: Service, matched: Set<Text>) -> Bool {
-  service.picks.any(pick => matched.has(pick.typed))
-}
-
-// Names each pick that matched nothing, unless they all did, which the service's own note covers.
-fn notes_on_picks(service: Service, matched: Set<Text>, wording: Str) -> Text {
-  var notes = ""
-  if not has_match(service, matched) { return notes }
-
-  name = printf.replace_control_chars(service.label)
-  for pick in service.picks {
-    if matched.has(pick.typed) { continue }
-    notes.add("Note: {wording} for \"{printf.replace_control_chars(pick.typed)}\" in {name}.\n")
-  }
-
-  notes
-}
-
-// Says what the watch couldn't see, so that a zero isn't taken for an idle service.
-fn blind_spots(services: [Service], watch: Watch, sample: Sample) -> Text {
-  var notes = ""
-  for at, service in services {
-    name = printf.replace_control_chars(service.label)
-    if not has_match(service, sample.found.matched) {
-      notes.add("Note: no process was found for {name}.\n")
-    } else if not sample.found.has_own[at] {
-      notes.add("Note: every process that {name} picks is counted under an earlier service.\n")
-    }
-
-    notes.add(notes_on_picks(service, sample.found.matched, "no process was found"))
-  }
-
-  if sample.unreadable > 0 {
-    processes = sample.unreadable.with_noun("process", "processes")
-    notes.add("Note: {processes} couldn't be read, so any load there is in the remainder.\n")
-  }
-
-  if watch.missed > 0 {
-    samples = watch.missed.with_noun("sample", "samples")
-    notes.add("Note: the watch has missed {samples}, so any load then went to the remainder.\n")
-  }
-
-  if watch.has_estimate() {
-    notes.add("Note: the watch was held up, so ")
-    notes.add("the recent threads and the forecasts are estimates.\n")
-  }
-
-  notes
-}
-
 pub fn render(
   time: Str,
   services: [Service],
@@ -228,7 +178,7 @@ pub fn render(
     "{heading}\nVerdict for {cpus.with_noun("CPU")}: {watch.verdict(cpus).label}\n",
     contributions(labels, selection, watch),
     forecasts(labels, selection, watch, forecast_span),
-    blind_spots(services, watch, sample),
+    notes.for_report(services, watch, sample),
   ]
 
   sections.filter(section => not section.is_empty()).join("\n") + "\n"
@@ -250,30 +200,6 @@ fn verdict_times(summary: Summary) -> Text {
   unicode.format_table(rows, [:left, :right, :right, :left])
 }
 
-fn summary_notes(services: [Service], summary: Summary) -> Text {
-  var notes = ""
-  for at, service in services {
-    if not summary.found.has_own[at] {
-      name = printf.replace_control_chars(service.label)
-      notes.add("Note: no process was ever counted for {name}.\n")
-    }
-
-    notes.add(notes_on_picks(service, summary.found.matched, "no process was ever found"))
-  }
-
-  if summary.estimated > 0 {
-    samples = summary.estimated.with_noun("sample")
-    notes.add("Note: the threads were estimated in {samples}.\n")
-  }
-
-  if summary.incomplete > 0 {
-    samples = summary.incomplete.with_noun("sample")
-    notes.add("Note: some processes couldn't be read in {samples}.\n")
-  }
-
-  notes
-}
-
 pub fn render_summary(services: [Service], summary: Summary) -> Text {
   proved require services.size == summary.totals.size
 
@@ -287,7 +213,7 @@ pub fn render_summary(services: [Service], summary: Summary) -> Text {
     unicode.format_table(rows, [:left, :left, :right, :right]),
     "The 1 min figure peaked at {peak.time}.\n",
     verdict_times(summary),
-    summary_notes(services, summary),
+    notes.for_summary(services, summary),
   ]
 
   sections.filter(section => not section.is_empty()).join("\n")
