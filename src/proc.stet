@@ -14,9 +14,13 @@ pub type State = runnable | uninterruptible | resting | ended
 pub data Stat { id: Int, name: List<u8>, state: State, parent: Int, started: u64, threads: Int = 1 }
 
 // A process looks like a zombie once its first thread has ended, though others may live on.
-// `states` has those that could be read, and any other that it had is taken to be living.
-pub fn Stat.is_living(self, states: [State]) -> Bool {
-  @state is not :ended or states.any(state => state is not :ended) or @threads > max(states.size, 1)
+// `states` has those that were still there, and any other that it had is taken to be living. It's
+// none if the threads couldn't be read.
+pub fn Stat.is_living(self, states: List<State>?) -> Bool {
+  if @state is not :ended { return true }
+
+  seen = states else return @threads > 1
+  seen.any(state => state is not :ended) or @threads > max(seen.size, 1)
 }
 
 fn state_of(letter: u8) -> State {

@@ -64,6 +64,12 @@ test "a zombie is living if another thread was, even one that ended before it co
   expect not zombie.is_living([:ended, :ended])
 }
 
+test "a zombie whose threads can't be read is living if it has more than one" {
+  threads = each(1, 2)
+  zombie = parse_stat(stat_line(10, "exams", "Z", threads: threads)) else panic("it's a stat line")
+  expect zombie.is_living(none) == (threads == 2)
+}
+
 test "the newest threads come first, even after the ids have wrapped around" {
   Fake { id: 98, name: "exams", states: "SSSSS" }.install(edit Fs.files)
   Fs.files["/proc/loadavg"] = "0.00 0.00 0.00 1/153 100\n".bytes

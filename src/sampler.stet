@@ -87,6 +87,17 @@ fn read_processes() -> (Processes, Size) {
 
 pub fn enroll(take chosen: List<Service>) -> Roster { Roster.new(chosen, read_processes().0) }
 
+// Returns none if they're needed and can't be read.
+fn units_of(process: Stat, roster: Roster) -> List<Text>? {
+  if not roster.needs_units() { return [] }
+  proc.units(process.id) catch _ { none }
+}
+
+// Returns none if they can't be read.
+fn states_of(process: Stat, edit pace: Pace) -> List<State>? {
+  proc.thread_states(process.id, edit pace) catch _ { none }
+}
+
 fn Sample.add_process(
   edit self,
   roster: Roster,
@@ -96,8 +107,9 @@ fn Sample.add_process(
 ) {
   claim @counts.size == (old @counts).size and @found.has_own.size == (old @found).has_own.size
 
-  // It asks who owns the process, and reads its threads if anyone does.
-  claim if succeeds {
+  // It asks who owns the process, and reads its threads if anyone does, unless a read fails.
+  claim @unreadable == old @unreadable + if a_read_failed() { 1 } else { 0 }
+  claim if not a_read_failed() {
     any Roster.owner(asked, about, _, among) returned owner {
       identical(asked, roster)
         and about == process
@@ -141,27 +153,24 @@ fn Sample.add_process(
   // A zombie with no other thread is no process.
   claim if process.threads <= 1 and not was_seen_living(process) { @found == old @found }
 
-  var units = List<Text>()
-  if roster.needs_units() {
-    units = proc.units(process.id) catch e {
-      // Its threads can't be given to anyone, but a service that picks it anyway isn't missing.
-      if roster.owner(process, [], processes) is some(first) and process.is_living([]) {
-        @found.mark(roster, first, process, [], processes)
-      }
-
-      fail e
-    }
+  // Without its units, nobody knows whose its threads are. But a service that picks it by name or
+  // id isn't missing, so it's taken to be in no unit.
+  units = units_of(process, roster)
+  known_units = units else []
+  owner = roster.owner(process, known_units, processes) else {
+    if units is none { @unreadable += 1 }
+    return
   }
 
-  owner = roster.owner(process, units, processes) else return
-  states = proc.thread_states(process.id, edit pace) catch e {
-    if process.is_living([]) { @found.mark(roster, owner, process, units, processes) }
-    fail e
+  states = if units is none { none } else { states_of(process, edit pace) }
+  if process.is_living(states) { @found.mark(roster, owner, process, known_units, processes) }
+  match states {
+    some(seen) => @counts[owner] = add_threads(@counts[owner], seen)
+    none => @unreadable += 1
   }
-
-  if process.is_living(states) { @found.mark(roster, owner, process, units, processes) }
-  @counts[owner] = add_threads(@counts[owner], states)
 }
+
+spec fn a_read_failed() -> Bool { proc.units failed _ or proc.thread_states failed _ }
 
 // How many of the threads that have been read so far were in this state.
 spec fn threads_read(wanted: State) -> Int {
@@ -249,7 +258,7 @@ pub fn sample(roster: Roster) -> Sample {
     // This program is always running when it looks at itself.
     if id == Process.pid() { continue }
 
-    seen.add_process(roster, process, processes, edit pace) catch _ { seen.unreadable += 1 }
+    seen.add_process(roster, process, processes, edit pace)
   }
 
   seen
