@@ -16,7 +16,7 @@ import ./sampler { Sample }
 import ./selection { Top }
 import ./services { Roster }
 import ./summary { Summary }
-import ./timing { last_30s_updates, time_of, update_period }
+import ./timing { time_of, update_period }
 import ./verdict { Cpus }
 import ./watch { Watch }
 
@@ -123,10 +123,10 @@ fn run(options: Options) {
       and load == reading.load
       and last Pulse.count_updates returned progress
       and updates == progress.updates
-      and not progress.is_in_doubt
+      and progress.trust is :exact | :estimate
       and last is_too_late_for(timed) returned is_late
       and timed == reading
-      and is_estimate == (progress.is_estimate or is_late)
+      and is_estimate == (progress.trust is :estimate or is_late)
       and last sampler.sample returned sample
       and counts == sample.counts
       and sampler.sample.calls.size == Watch.record.calls.size + 1
@@ -142,7 +142,7 @@ fn run(options: Options) {
       and load == reading.load
       and last Pulse.count_updates returned progress
       and updates == progress.updates
-      and (progress.is_in_doubt or updates > 6)
+      and (progress.trust is :in_doubt(_) or updates > 6)
   }
 
   // A report is of the latest figures, and leaves out no update.
@@ -194,11 +194,11 @@ fn run(options: Options) {
     invariant summary.snapshots.size == Watch.record.calls.size and unsampled == 0
 
     reading = read_load()
-    Progress { updates, is_in_doubt, is_estimate } = pulse.count_updates(reading)
+    Progress { updates, trust } = pulse.count_updates(reading)
     if updates == 0 { continue }
 
     // These figures don't tell what the machine is doing now, and the next update's will.
-    if is_in_doubt or updates > last_30s_updates {
+    if trust is :in_doubt(_) | :too_old {
       watch.skip(updates, reading.load)
       summary.skip(updates)
       continue
@@ -212,7 +212,7 @@ fn run(options: Options) {
     }
 
     is_late = is_too_late_for(reading)
-    watch.record(updates, reading.load, sample.counts, is_estimate or is_late)
+    watch.record(updates, reading.load, sample.counts, trust is :estimate or is_late)
     summary.record(watch, sample, time)
     if time_of(watch.updates - reported_at) < options.every { continue }
 

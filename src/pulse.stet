@@ -9,28 +9,56 @@ const longest_period = update_period + 10ms
 // Readings that are any further apart can have two updates between them. That's a hold-up.
 const longest_gap = update_period
 
-// After this many doubtful changes in a row, the next is estimated. Otherwise a program that's held
-// up at every update might never report.
-const most_waits = 2
+// Readings that are no further apart than this show just when a change came. So the time of an
+// update is only known to within this much.
+const close_gap = 500ms
 
 // How long to wait for a late update before deciding that it left the figures as they were.
 const patience = 500ms
+
+// After this many waits in a row, the next count is estimated. Otherwise a program that's held up
+// at every update might never report.
+const most_waits = 2
 
 // The figures, as they were at some time between `began` and `ended`. On an overloaded machine
 // those can be far apart.
 pub data Reading { load: Figures, began: MonotonicTime, ended: MonotonicTime }
 
+// Why a count of updates may not match the change in the figures, and so would give a wrong number
+// of threads for the machine. Only those that have `uses_a_wait` count toward `most_waits`.
+pub table Doubt  | uses_a_wait: Bool {
+  // The figures changed, and the kernel may have made one more update than is certain.
+  maybe_short    | true
+
+  // Steady figures changed during a hold-up, and nobody knows at which update they began to.
+  was_steady     | true
+
+  // It's one of those two, but over so long that an estimate might not fit in the last 30 seconds.
+  after_long_gap | false
+
+  // The figures changed too lately for this to be a new update. It's one that a count was short of.
+  catching_up    | false
+
+  // The figures hadn't changed, but took so long to read that they may have since.
+  slow_reading   | false
+}
+
+// What the figures say about the machine's threads at the latest update. The first two are sampled,
+// and the other two wait for the next update.
+pub type Trust =
+  | exact     // They give the kernel's own count.
+  | estimate  // They give a mean over what may be several updates.
+  | too_old   // That mean would reach back over 30 seconds.
+  | in_doubt(Doubt)
+
 // How many more updates are certain to have happened. After a hold-up the count can be one short,
-// and catch up later. `is_in_doubt` marks both, since those updates don't match the change in the
-// figures, and would give a wrong number of threads for the machine. It also marks a reading that
-// took so long that its figures may be out of date, and a hold-up during which steady figures began
-// to change. `is_estimate` marks updates whose number of threads may be wrong even without that.
-pub data Progress { updates: Size, is_in_doubt: Bool, is_estimate: Bool = false }
+// and catch up later.
+pub data Progress { updates: Size, trust: Trust }
 
 // The last update that was counted happened no later than `updated_by`. Every reading since
 // `steady_since` has shown `load`, and the latest began at `read_at`. `is_steady` is whether that
 // update left the figures as they were, or there's been none. Only the clock has then timed it.
-// `waits` counts the doubtful changes of up to 30 seconds since the last update that was trusted.
+// `waits` is how many waits have been used since the last count that wasn't in doubt.
 pub type Pulse {
   load: Figures,
   updated_by: MonotonicTime,
@@ -71,8 +99,84 @@ spec fn Truth.explains(self, pulse: Pulse, reading: Reading) -> Bool {
     and (@made > @shown or reading.load == pulse.load)
 }
 
+// Whether the reading and the one before it were both made within this long.
+fn Pulse.is_within(self, gap: Duration, reading: Reading) -> Bool {
+  reading.ended - @read_at <= gap
+}
+
 // A change in the figures shows an update. Those on a steady machine, or while this program wasn't
 // running, only show by the clock.
+fn Pulse.certain_updates(self, reading: Reading) -> Size {
+  elapsed = reading.began - @updated_by
+  if reading.load == @load {
+    max((elapsed - patience) / longest_period, 0)
+  } else {
+    max(elapsed / longest_period, 1)
+  }
+}
+
+fn Pulse.doubt_if_unchanged(self, reading: Reading) -> Doubt? {
+  if reading.began - @steady_since < longest_period { return :catching_up }
+  if reading.ended - reading.began > longest_period { :slow_reading } else { none }
+}
+
+fn Pulse.doubt_if_changed(self, reading: Reading, updates: Size) -> Doubt? {
+  // `updated_by` is a little late, so an update that's nearly due may have been made already.
+  most_updates = (reading.ended + close_gap - @updated_by) / longest_period
+  doubt: Doubt = if most_updates > updates {
+    :maybe_short
+  } else if @is_steady and not @is_within(longest_gap, reading) {
+    :was_steady
+  } else {
+    return none
+  }
+
+  if most_updates > last_30s_updates { :after_long_gap } else { doubt }
+}
+
+// A count that was left short stays so, until it catches up or a change is seen at once.
+fn Pulse.may_still_be_short(self, reading: Reading) -> Bool {
+  @waits > 0 and not @is_steady and reading.load != @load and not @is_within(close_gap, reading)
+}
+
+// The first of these that fits decides whether the program waits, estimates or trusts the count.
+fn Pulse.trust_in(self, reading: Reading, updates: Size) -> Trust {
+  doubt = if reading.load == @load {
+    @doubt_if_unchanged(reading)
+  } else {
+    @doubt_if_changed(reading, updates)
+  }
+
+  if doubt is some(reason) and not (reason.uses_a_wait and @waits >= most_waits) {
+    return :in_doubt(reason)
+  }
+
+  if updates > last_30s_updates { return :too_old }
+  if doubt is not none or @may_still_be_short(reading) { return :estimate }
+  if updates > 1 or not @is_within(longest_gap, reading) { return :estimate }
+  :exact
+}
+
+fn Pulse.advance(edit self, reading: Reading, progress: Progress) {
+  is_changed = reading.load != @load
+  @updated_by = if is_changed and @is_within(close_gap, reading) {
+    reading.ended
+  } else {
+    min(@updated_by + longest_period * progress.updates, reading.ended)
+  }
+
+  if is_changed { @steady_since = reading.ended }
+  @load = reading.load
+  @read_at = reading.began
+  if progress.updates == 0 { return }
+
+  @is_steady = not is_changed
+  match progress.trust {
+    :in_doubt(doubt) => if doubt.uses_a_wait { @waits += 1 }
+    :exact | :estimate | :too_old => @waits = 0
+  }
+}
+
 pub fn Pulse.count_updates(edit self, reading: Reading) -> Progress {
   claim @load == reading.load and @read_at == reading.began
   claim @steady_since == if reading.load == old @load { old @steady_since } else { reading.ended }
@@ -88,62 +192,29 @@ pub fn Pulse.count_updates(edit self, reading: Reading) -> Progress {
 
   // Unchanged figures are only trusted if the kernel's latest update really left them as they were.
   claim every truth: Truth {
-    if truth.explains(old self, reading) and reading.load == old @load and not result.is_in_doubt {
+    if truth.explains(old self, reading)
+        and reading.load == old @load
+        and result.trust is not :in_doubt(_) {
       not truth.is_made_by(truth.made, @steady_since)
     }
   }
 
-  // A count that's neither in doubt nor an estimate is of one update, and the kernel made no other
+  // An exact count is of one update, and the kernel made no other
   // since the last reading. So the two figures are those that `census.recovers_the_count` needs.
   claim every truth: Truth {
     if truth.explains(old self, reading)
         and truth.period >= 5_000_000
         and not truth.is_made_by(truth.shown + 1, old @read_at)
-        and not result.is_in_doubt
-        and not result.is_estimate {
+        and result.trust is :exact {
       result.updates <= 1 and truth.made <= truth.shown + 1
     }
   }
 
-  elapsed = reading.began - @updated_by
-  is_changed = reading.load != @load
-  is_held_up = reading.ended - @read_at > longest_gap
-  is_seen_at_once = reading.ended - @read_at <= patience
-  updates = if is_changed {
-    max(elapsed / longest_period, 1)
-  } else {
-    max((elapsed - patience) / longest_period, 0)
-  }
+  // A count that spans more than 30 seconds is never sampled, and no other is called too old.
+  claim result.trust is :in_doubt(_) or (result.trust is :too_old) == (result.updates > 6)
 
-  // `updated_by` is a little late, so an update that's nearly due may have been made already.
-  most_updates = (reading.ended + patience - @updated_by) / longest_period
-  may_be_short = is_changed and (most_updates > updates or (is_held_up and @is_steady))
-  can_estimate = most_updates <= last_30s_updates
-
-  // A count that was left short stays so, until it catches up or a change is seen at once.
-  may_still_be_short = @waits > 0 and not @is_steady and is_changed and not is_seen_at_once
-  is_estimate = is_held_up or updates > 1 or may_be_short or may_still_be_short
-
-  is_in_doubt = if is_changed {
-    may_be_short and not (can_estimate and @waits >= most_waits)
-  } else {
-    reading.began - @steady_since < longest_period or reading.ended - reading.began > longest_period
-  }
-
-  // A change between two close readings shows just when the kernel updates.
-  @updated_by = if is_changed and is_seen_at_once {
-    reading.ended
-  } else {
-    min(@updated_by + longest_period * updates, reading.ended)
-  }
-
-  if is_changed { @steady_since = reading.ended }
-  if updates > 0 {
-    @is_steady = not is_changed
-    if not is_in_doubt { @waits = 0 } else if is_changed and can_estimate { @waits += 1 }
-  }
-
-  @load = reading.load
-  @read_at = reading.began
-  Progress { updates, is_in_doubt, is_estimate }
+  updates = @certain_updates(reading)
+  progress = Progress { updates, trust: @trust_in(reading, updates) }
+  @advance(reading, progress)
+  progress
 }

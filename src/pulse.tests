@@ -6,8 +6,11 @@ fn reading(changes: Size, time: Duration, taking: Duration = 0s) -> Reading {
   Reading { load: [Load.units(changes), 0, 0], began, ended: began + taking }
 }
 
-fn estimate(updates: Size) -> Progress {
-  Progress { updates, is_in_doubt: false, is_estimate: true }
+fn exact(updates: Size) -> Progress { Progress { updates, trust: :exact } }
+fn estimate(updates: Size) -> Progress { Progress { updates, trust: :estimate } }
+
+fn in_doubt(updates: Size, doubt: Doubt) -> Progress {
+  Progress { updates, trust: :in_doubt(doubt) }
 }
 
 test "a change is an update, however soon it comes" {
@@ -39,11 +42,10 @@ test "a slow reading doesn't count an update twice" {
 test "a count that may be one short is in doubt, and so is the update that catches up" {
   // The kernel updates every 5 seconds from the start, and the program sees the first at 5.1s.
   var pulse = Pulse.new(reading(0, 100ms))
-  expect pulse.count_updates(reading(1, 5.1s)) == Progress { updates: 1, is_in_doubt: false }
-  expect pulse.count_updates(reading(4, 20.05s))
-    == Progress { updates: 2, is_in_doubt: true, is_estimate: true }
-  expect pulse.count_updates(reading(4, 20.65s)) == Progress { updates: 1, is_in_doubt: true }
-  expect pulse.count_updates(reading(5, 25.05s)) == Progress { updates: 1, is_in_doubt: false }
+  expect pulse.count_updates(reading(1, 5.1s)) == exact(1)
+  expect pulse.count_updates(reading(4, 20.05s)) == in_doubt(2, :maybe_short)
+  expect pulse.count_updates(reading(4, 20.65s)) == in_doubt(1, :catching_up)
+  expect pulse.count_updates(reading(5, 25.05s)) == exact(1)
 }
 
 test "a program that isn't held up has no doubt, whichever updates change the figures" (
@@ -56,13 +58,13 @@ test "a program that isn't held up has no doubt, whichever updates change the fi
     time = 100ms * poll
     made = (time + period - first_update) / period
     progress = pulse.count_updates(reading(is_changing[..made].count(changed => changed), time))
-    expect progress.updates == 0 or progress == Progress { updates: 1, is_in_doubt: false }
+    expect progress.updates == 0 or progress == exact(1)
   }
 }
 
 test "a program that's only slow has no doubt" {
   var pulse = Pulse.new(reading(0, 0s))
-  expect pulse.count_updates(reading(1, 100ms)) == Progress { updates: 1, is_in_doubt: false }
+  expect pulse.count_updates(reading(1, 100ms)) == exact(1)
   expect pulse.count_updates(reading(2, 8.5s)) == estimate(1)
   expect pulse.count_updates(reading(4, 17s)) == estimate(2)
   expect pulse.count_updates(reading(4, 25.5s)) == estimate(1)
@@ -71,7 +73,7 @@ test "a program that's only slow has no doubt" {
 test "a hold-up is more than 5 seconds between readings, wherever in a reading it may have come" {
   var pulse = Pulse.new(reading(0, 0s))
   expect pulse.count_updates(reading(1, 100ms)).updates == 1
-  expect not pulse.count_updates(reading(2, 5.1s)).is_estimate
+  expect pulse.count_updates(reading(2, 5.1s)) == exact(1)
   expect pulse.count_updates(reading(3, 10.101s)) == estimate(1)
   expect pulse.count_updates(reading(4, 14s, taking: 2s)) == estimate(1)
   expect pulse.count_updates(reading(5, 20.2s)) == estimate(1)
@@ -79,29 +81,41 @@ test "a hold-up is more than 5 seconds between readings, wherever in a reading i
 
 test "steady figures that change during a hold-up are in doubt" {
   var pulse = Pulse.new(reading(0, 0s))
-  expect pulse.count_updates(reading(1, 8.5s)).is_in_doubt
+  expect pulse.count_updates(reading(1, 8.5s)) == in_doubt(1, :was_steady)
   expect pulse.count_updates(reading(1, 14s)) == estimate(1)
-  expect pulse.count_updates(reading(2, 22s)).is_in_doubt
+  expect pulse.count_updates(reading(2, 22s)) == in_doubt(2, :was_steady)
 }
 
 test "a third change in a row isn't waited out, unless it may span more than 30 seconds" {
   var pulse = Pulse.new(reading(0, 0s))
   for (changes, time) in [(1, 9s), (1, 11s), (2, 19s), (2, 21s)] {
-    expect pulse.count_updates(reading(changes, time)).is_in_doubt
+    expect pulse.count_updates(reading(changes, time)).trust is :in_doubt(_)
   }
 
   time = each(54.5s, 54.7s)
   expect pulse.count_updates(reading(3, time))
-    == Progress { updates: 6, is_in_doubt: time == 54.7s, is_estimate: true }
+    == if time == 54.7s { in_doubt(6, :after_long_gap) } else { estimate(6) }
 }
 
 test "a long pause isn't one of the two waits" {
   var pulse = Pulse.new(reading(0, 0s))
   for (changes, time) in [(1, 75s), (2, 84.9s), (3, 94.9s)] {
-    expect pulse.count_updates(reading(changes, time)).is_in_doubt
+    expect pulse.count_updates(reading(changes, time)).trust is :in_doubt(_)
   }
 
   expect pulse.count_updates(reading(4, 104.9s)) == estimate(2)
+}
+
+test "a count that's certain is too old once it spans more than 30 seconds" {
+  var pulse = Pulse.new(reading(0, 0s))
+  expect pulse.count_updates(reading(1, 100ms)) == exact(1)
+  expect pulse.count_updates(reading(2, 32s)) == estimate(6)
+  expect pulse.count_updates(reading(3, 67s)) == Progress { updates: 7, trust: :too_old }
+}
+
+test "unchanged figures are in doubt if they took a whole period to read" {
+  var pulse = Pulse.new(reading(0, 0s))
+  expect pulse.count_updates(reading(0, 6s, taking: 5.1s)) == in_doubt(1, :slow_reading)
 }
 
 // Each step waits for up to 25 seconds, and is followed by a reading.
