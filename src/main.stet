@@ -10,7 +10,7 @@ import unix
 import zone
 import ./average { Span }
 import ./proc
-import ./pulse { Progress, Pulse, Reading }
+import ./pulse { Pulse, Reading }
 import ./report
 import ./sampler { Sample }
 import ./selection { Top }
@@ -54,9 +54,6 @@ type Minutes = Int where Span.lasting(it) is not none, "has to be 1, 5 or 15"
 // kernel they're seen. That also keeps the work of sampling out of the kernel's count.
 const poll_interval = 100ms
 
-// A sample that ends any longer after its figures were read may have threads from a later update.
-const longest_sample = update_period
-
 // How long a signal waits for the summary, before it ends the program anyway.
 const grace = 10s
 
@@ -96,13 +93,6 @@ fn whole_sample(roster: Roster) -> Sample? {
   if tasks.is_canceled() { none } else { sample }
 }
 
-// Whether threads that have just been read are too late for these figures.
-fn is_too_late_for(reading: Reading) -> Bool {
-  claim last Clock.monotonic returned now and result == (now - reading.began > 5s)
-
-  Clock.monotonic() - reading.began > longest_sample
-}
-
 fn run(options: Options) {
   // There's one watch, and it starts from the kernel's figures.
   claim before Watch.new(_, load) {
@@ -124,17 +114,17 @@ fn run(options: Options) {
       and last Pulse.count_updates returned progress
       and updates == progress.updates
       and progress.trust is :exact | :estimate
-      and last is_too_late_for(timed) returned is_late
-      and timed == reading
-      and is_estimate == (progress.trust is :estimate or is_late)
+      and last Clock.monotonic returned now
+      and is_estimate == (progress.trust is :estimate or now - reading.began > 5s)
       and last sampler.sample returned sample
       and counts == sample.counts
       and sampler.sample.calls.size == Watch.record.calls.size + 1
-      and is_too_late_for.calls.size == sampler.sample.calls.size
   }
 
   // Each sample is timed once it has ended.
-  claim before is_too_late_for(_) { sampler.sample.calls.size == is_too_late_for.calls.size + 1 }
+  claim before Watch.record(_) {
+    after sampler.sample(_) returned _ { Clock.monotonic called }
+  }
 
   // Updates only go without a sample if their count is in doubt, or they span more than 30 seconds.
   claim before Watch.skip(_, updates, load) {
@@ -185,20 +175,21 @@ fn run(options: Options) {
 
   var pulse = Pulse.new(first), watch = Watch.new(roster.services.size, first.load)
   var summary = Summary.new(roster.services.size, cpus)
-  var reports = 0, reported_at = 0, unsampled = 0
+  var reports = 0, reported_at = 0
   while reports != options.count and tasks.sleep(poll_interval) is :woke {
     invariant sampler.sample.calls.size == Watch.record.calls.size
-    invariant is_too_late_for.calls.size == Watch.record.calls.size
+    invariant pulse.updates == watch.updates
     invariant watch.updates == Pulse.count_updates.calls.sum(call => call.result?.updates else 0)
     invariant summary.updates == watch.updates and summary.snapshots == watch.samples
-    invariant summary.snapshots.size == Watch.record.calls.size and unsampled == 0
+    invariant summary.snapshots.size == Watch.record.calls.size
 
     reading = read_load()
-    Progress { updates, trust } = pulse.count_updates(reading)
+    progress = pulse.count_updates(reading)
+    updates = progress.updates
     if updates == 0 { continue }
 
     // These figures don't tell what the machine is doing now, and the next update's will.
-    if trust is :in_doubt(_) | :too_old {
+    if progress.trust is :in_doubt(_) | :too_old {
       watch.skip(updates, reading.load)
       summary.skip(updates)
       continue
@@ -206,13 +197,9 @@ fn run(options: Options) {
 
     // A report has the time of its figures, since a sample can be held up for any length of time.
     time = local.format("%F %T %Z", Clock.now())
-    sample = whole_sample(roster) else {
-      unsampled = updates
-      break
-    }
-
-    is_late = is_too_late_for(reading)
-    watch.record(updates, reading.load, sample.counts, trust is :estimate or is_late)
+    sample = whole_sample(roster) else break
+    is_estimate = progress.is_estimate(reading, sample_ended: Clock.monotonic())
+    watch.record(updates, reading.load, sample.counts, is_estimate)
     summary.record(watch, sample, time)
     if time_of(watch.updates - reported_at) < options.every { continue }
 
@@ -228,7 +215,8 @@ fn run(options: Options) {
   // A signal may have ended a long pause, as `kill` does after Ctrl-Z. But if there's been just one
   // update, it was about to be sampled, and so wasn't missed.
   if reports != options.count {
-    unsampled += pulse.count_updates(read_load()).updates
+    _ = pulse.count_updates(read_load())
+    unsampled = pulse.updates - summary.updates
     if unsampled > 1 { summary.skip(unsampled) }
   }
 

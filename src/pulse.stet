@@ -9,6 +9,9 @@ const longest_period = update_period + 10ms
 // Readings that are any further apart can have two updates between them. That's a hold-up.
 const longest_gap = update_period
 
+// A sample that ends any longer after its figures were read may have threads from a later update.
+const longest_sample = update_period
+
 // Readings that are no further apart than this show just when a change came. So the time of an
 // update is only known to within this much.
 const close_gap = 500ms
@@ -55,11 +58,20 @@ pub type Trust =
 // and catch up later.
 pub data Progress { updates: Size, trust: Trust }
 
-// The last update that was counted happened no later than `updated_by`. Every reading since
-// `steady_since` has shown `load`, and the latest began at `read_at`. `is_steady` is whether that
-// update left the figures as they were, or there's been none. Only the clock has then timed it.
-// `waits` is how many waits have been used since the last count that wasn't in doubt.
+// Whether a sample of the latest update is an estimate. Either the machine's number of threads is,
+// or the services' were read too late.
+pub fn Progress.is_estimate(self, reading: Reading, sample_ended: MonotonicTime) -> Bool {
+  claim result == (@trust is :estimate or sample_ended - reading.began > 5s)
+
+  @trust is :estimate or sample_ended - reading.began > longest_sample
+}
+
+// It has counted `updates` in all, and the last happened no later than `updated_by`. Every reading
+// since `steady_since` has shown `load`, and the latest began at `read_at`. `is_steady` is whether
+// that update left the figures as they were, or there's been none. Only the clock has then timed
+// it. `waits` is how many waits have been used since the last count that wasn't in doubt.
 pub type Pulse {
+  pub readonly updates: Size = 0,
   load: Figures,
   updated_by: MonotonicTime,
   steady_since: MonotonicTime,
@@ -69,7 +81,7 @@ pub type Pulse {
 }
 
 pub fn Pulse.new(first: Reading) -> Pulse {
-  claim result.load == first.load and result.updated_by == first.ended
+  claim result.updates == 0 and result.load == first.load and result.updated_by == first.ended
   claim result.steady_since == first.ended and result.read_at == first.began
 
   Pulse {
@@ -170,6 +182,7 @@ fn Pulse.advance(edit self, reading: Reading, progress: Progress) {
   @read_at = reading.began
   if progress.updates == 0 { return }
 
+  @updates += progress.updates
   @is_steady = not is_changed
   match progress.trust {
     :in_doubt(doubt) => if doubt.uses_a_wait { @waits += 1 }
@@ -178,6 +191,7 @@ fn Pulse.advance(edit self, reading: Reading, progress: Progress) {
 }
 
 pub fn Pulse.count_updates(edit self, reading: Reading) -> Progress {
+  claim @updates == old @updates + result.updates
   claim @load == reading.load and @read_at == reading.began
   claim @steady_since == if reading.load == old @load { old @steady_since } else { reading.ended }
   claim reading.load == old @load or result.updates >= 1
