@@ -10,15 +10,16 @@ import unix
 import zone
 import ./average { Span }
 import ./proc
-import ./pulse { Pulse, Reading }
+import ./pulse { Pulse }
 import ./report
 import ./sampler { Sample }
 import ./selection { Top }
-import ./services { Roster }
+import ./services
 import ./summary { Summary }
 import ./timing { time_of, update_period }
 import ./verdict { Cpus }
 import ./watch { Watch }
+import ./watcher { Watcher }
 
 // Shows which services the machine's load averages come from. A SERVICE is [LABEL=]PICK[,PICK...],
 // and a PICK is a process's name, the start of one followed by *, pid:ID for a process and its
@@ -66,13 +67,14 @@ claim never uses programs
 claim never uses network
 claim never uses unix.ProcessControl
 
-fn read_load() -> Reading {
-  claim if succeeds { proc.load returned result.load }
-
-  began = Clock.monotonic()
-  load = tasks.uncanceled(forever, () => proc.load())
-  Reading { load, began, ended: Clock.monotonic() }
-}
+// The rules on these calls are claims of Watcher's methods, so nothing else may make them.
+claim never uses Watch.new except [Watcher.start]
+claim never uses Pulse.count_updates except [Watcher.count_updates]
+claim never uses Watcher.take_sample except [Watcher.poll]
+claim never uses sampler.sample except [Watcher.take_sample]
+claim never uses Watch.record except [Watcher.take_sample]
+claim never uses Watch.skip except [Watcher.poll]
+claim never uses Summary.record except [Watcher.take_sample]
 
 // A signal doesn't cut this short, so the summary follows the whole of the last sample's report.
 fn print_whole(text: Str) { tasks.uncanceled(forever, () => io.write_stdout(text)) }
@@ -83,81 +85,7 @@ fn count_cpus() -> Cpus {
   }
 }
 
-// Returns none after a signal, since no more processes can then be read, and some may be left out.
-fn whole_sample(roster: Roster) -> Sample? {
-  sample = sampler.sample(roster) catch e {
-    if tasks.is_canceled() { return none }
-    fail e
-  }
-
-  if tasks.is_canceled() { none } else { sample }
-}
-
-fn run(options: Options) {
-  // There's one watch, and it starts from the kernel's figures.
-  claim before Watch.new(_, load) {
-    Watch.new never called and last read_load returned first and load == first.load
-  }
-
-  // It's given the latest figures, the updates that led to them, and a sample that's used once.
-  claim before Pulse.count_updates(_, reading) {
-    last read_load returned latest and reading == latest
-  }
-
-  claim before sampler.sample(_) {
-    last Pulse.count_updates returned progress and progress.updates > 0
-  }
-
-  claim before Watch.record(_, updates, load, counts, is_estimate) {
-    last read_load returned reading
-      and load == reading.load
-      and last Pulse.count_updates returned progress
-      and updates == progress.updates
-      and progress.trust is :exact | :estimate
-      and last Clock.monotonic returned now
-      and is_estimate == (progress.trust is :estimate or now - reading.began > 5s)
-      and last sampler.sample returned sample
-      and counts == sample.counts
-      and sampler.sample.calls.size == Watch.record.calls.size + 1
-  }
-
-  // Each sample is timed once it has ended.
-  claim before Watch.record(_) {
-    after sampler.sample(_) returned _ { Clock.monotonic called }
-  }
-
-  // Updates only go without a sample if their count is in doubt, or they span more than 30 seconds.
-  claim before Watch.skip(_, updates, load) {
-    last read_load returned reading
-      and load == reading.load
-      and last Pulse.count_updates returned progress
-      and updates == progress.updates
-      and (progress.trust is :in_doubt(_) or updates > 6)
-  }
-
-  // A report is of the latest figures, and leaves out no update.
-  claim before report.render(_, _, watch, _, _, _, _) {
-    last read_load returned reading
-      and watch.load == reading.load
-      and watch.updates == Pulse.count_updates.calls.sum(call => call.result?.updates else 0)
-  }
-
-  // The summary is given each sample in turn, whether or not that's reported.
-  claim before Summary.record(summary, watch, _, _) {
-    watch.samples.size == Watch.record.calls.size
-      and watch.samples == summary.snapshots + [watch.latest()]
-  }
-
-  // It's printed once, with every sample. It leaves out no update, apart from one that a signal
-  // came too soon after.
-  claim before report.render_summary(_, summary) {
-    report.render_summary never called
-      and summary.snapshots.size == Watch.record.calls.size
-      and 0
-        <= Pulse.count_updates.calls.sum(call => call.result?.updates else 0) - summary.updates
-        <= 1
-  }
-
+fn start(options: Options) -> Watcher {
   // A read that a signal cut short would be reported as a failure.
   (roster, local, cpus) = tasks.uncanceled(
     forever,
@@ -168,59 +96,63 @@ fn run(options: Options) {
     ),
   )
 
-  forecast_span = Span.lasting(options.forecast) else panic("Minutes rules out any other number")
+  Watcher.start(roster, local, cpus)
+}
 
-  first = read_load()
+fn print_report(options: Options, watcher: Watcher, time: Str, sample: Sample) {
+  proved require watcher.watch.is_sampled()
+
+  span = Span.lasting(options.forecast) else panic("Minutes rules out any other number")
+  cpus = watcher.summary.cpus
+  print_whole(
+    report.render(time, watcher.roster.services, watcher.watch, sample, span, cpus, options.top)
+  )
+}
+
+// How many updates have been counted so far.
+spec fn updates_counted() -> Int {
+  Pulse.count_updates.calls.sum(call => call.result?.updates else 0)
+}
+
+fn run(options: Options) {
+  // There's one watch.
+  claim Watch.new.calls.size <= 1
+
+  // A report is of the latest figures, and leaves out no update.
+  claim before report.render(_, _, watch, _, _, _, _) {
+    last watcher.read_load returned reading
+      and watch.load == reading.load
+      and watch.updates == updates_counted()
+  }
+
+  // The summary is printed once, with every sample. It leaves out no update, apart from one that a
+  // signal came too soon after.
+  claim before report.render_summary(_, summary) {
+    report.render_summary never called
+      and summary.snapshots.size == Watch.record.calls.size
+      and 0 <= updates_counted() - summary.updates <= 1
+  }
+
+  var watcher = start(options), reports = 0, reported_at = 0
   print_whole(report.legend)
-
-  var pulse = Pulse.new(first), watch = Watch.new(roster.services.size, first.load)
-  var summary = Summary.new(roster.services.size, cpus)
-  var reports = 0, reported_at = 0
   while reports != options.count and tasks.sleep(poll_interval) is :woke {
-    invariant sampler.sample.calls.size == Watch.record.calls.size
-    invariant pulse.updates == watch.updates
-    invariant watch.updates == Pulse.count_updates.calls.sum(call => call.result?.updates else 0)
-    invariant summary.updates == watch.updates and summary.snapshots == watch.samples
-    invariant summary.snapshots.size == Watch.record.calls.size
+    invariant watcher.is_in_step() and watcher.watch.updates == updates_counted()
+    invariant watcher.watch.samples.size == Watch.record.calls.size
 
-    reading = read_load()
-    progress = pulse.count_updates(reading)
-    updates = progress.updates
-    if updates == 0 { continue }
-
-    // These figures don't tell what the machine is doing now, and the next update's will.
-    if progress.trust is :in_doubt(_) | :too_old {
-      watch.skip(updates, reading.load)
-      summary.skip(updates)
-      continue
+    match watcher.poll() {
+      :no_sample => {}
+      :interrupted => break
+      :sampled(time, sample) => if time_of(watcher.watch.updates - reported_at) >= options.every {
+        print_report(options, watcher, time, sample)
+        reported_at = watcher.watch.updates
+        reports += 1
+      }
     }
-
-    // A report has the time of its figures, since a sample can be held up for any length of time.
-    time = local.format("%F %T %Z", Clock.now())
-    sample = whole_sample(roster) else break
-    is_estimate = progress.is_estimate(reading, sample_ended: Clock.monotonic())
-    watch.record(updates, reading.load, sample.counts, is_estimate)
-    summary.record(watch, sample, time)
-    if time_of(watch.updates - reported_at) < options.every { continue }
-
-    print_whole(
-      report.render(time, roster.services, watch, sample, forecast_span, cpus, options.top)
-    )
-    reported_at = watch.updates
-    reports += 1
   }
 
   if not options.summary { return }
-
-  // A signal may have ended a long pause, as `kill` does after Ctrl-Z. But if there's been just one
-  // update, it was about to be sampled, and so wasn't missed.
-  if reports != options.count {
-    _ = pulse.count_updates(read_load())
-    unsampled = pulse.updates - summary.updates
-    if unsampled > 1 { summary.skip(unsampled) }
-  }
-
-  print_whole(report.render_summary(roster.services, summary))
+  if reports != options.count { watcher.end_by_signal() }
+  print_whole(report.render_summary(watcher.roster.services, watcher.summary))
 }
 
 fn exit_code_of(options: Options) -> u8 {
