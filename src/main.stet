@@ -13,10 +13,10 @@ import ./proc
 import ./pulse { Pulse }
 import ./report
 import ./sampler { Sample }
+import ./schedule { Interval, ReportCount, Schedule }
 import ./selection { Top }
 import ./services
 import ./summary { Summary }
-import ./timing { time_of, update_period }
 import ./verdict { Cpus }
 import ./watch { Watch }
 import ./watcher { Watcher }
@@ -44,11 +44,6 @@ Options is cli.Cli {
 }
 
 type Arguments = List<Text> where it.size > 0
-
-type Interval = Duration
-  where it >= update_period and it.round_down(update_period) == it, "has to be a multiple of 5s"
-
-type ReportCount = Int where it >= 1
 type Minutes = Int where Span.lasting(it) is not none, "has to be 1, 5 or 15"
 
 // Threads are sampled just after each of the kernel's updates, so this is how much later than the
@@ -133,25 +128,24 @@ fn run(options: Options) {
       and 0 <= updates_counted() - summary.updates <= 1
   }
 
-  var watcher = start(options), reports = 0, reported_at = 0
+  var watcher = start(options), schedule = Schedule.new(options.every, options.count)
   print_whole(report.legend)
-  while reports != options.count and tasks.sleep(poll_interval) is :woke {
+  while not schedule.is_finished() and tasks.sleep(poll_interval) is :woke {
     invariant watcher.is_in_step() and watcher.watch.updates == updates_counted()
     invariant watcher.watch.samples.size == Watch.record.calls.size
 
     match watcher.poll() {
       :no_sample => {}
       :interrupted => break
-      :sampled(time, sample) => if time_of(watcher.watch.updates - reported_at) >= options.every {
+      :sampled(time, sample) => if schedule.is_due(watcher.watch.updates) {
         print_report(options, watcher, time, sample)
-        reported_at = watcher.watch.updates
-        reports += 1
+        schedule.count_report(watcher.watch.updates)
       }
     }
   }
 
   if not options.summary { return }
-  if reports != options.count { watcher.end_by_signal() }
+  if not schedule.is_finished() { watcher.end_by_signal() }
   print_whole(report.render_summary(watcher.roster.services, watcher.summary))
 }
 
