@@ -52,7 +52,7 @@ fn whole_sample(roster: Roster) -> Sample? {
 }
 
 pub fn Watcher.start(take roster: Roster, take local: Zone, cpus: Cpus) -> Watcher {
-  // There's one watch, and it starts from the kernel's figures.
+  // The watch starts from the kernel's figures.
   claim before Watch.new(_, load) {
     Watch.new never called and last read_load returned first and load == first.load
   }
