@@ -103,7 +103,7 @@ If a service has no process of its own, a note says whether none was found, or t
 | `--cpus 8` | Judges the load by that many CPUs. The default is all that were online at the start. If they can't be counted, you have to give it. |
 | `--top 3` | Shows only that many services in each report's tables, busiest first. |
 
-Each number is a whole one, at least 1. For `--top`, each report adds up each service's two displayed "1 min" figures, and a tie goes to the one that you named first. If those left out have any load, two **Other services** rows give their total, which can include a service that has only just become busy. Every service is still watched, so no figure, forecast, verdict, note or summary changes.
+`--count`, `--cpus` and `--top` take a whole number, at least 1. For `--top`, each report adds up each service's two displayed "1 min" figures, and a tie goes to the one that you named first. If those left out have any load, two **Other services** rows give their total, which can include a service that has only just become busy. Every service is still watched, so no figure, forecast, verdict, note or summary changes.
 
 Whyload exits with 2 for a mistake in the command line, and with 1 if it can't go on, as when there's no /proc. `--summary` doesn't change the exit status.
 
